@@ -1,0 +1,23 @@
+// The ways to write a note.
+part of ruby
+
+// A bracket, which may have several characters.
+pub type Symbol = Text where it.size > 0
+
+pub data Brackets { open: Symbol, close: Symbol }
+
+// If several symbols match at one place, the first that's listed wins.
+pub data Notation { brackets: List<Brackets> }
+
+// 漢字《かんじ》, as in the books of Aozora Bunko.
+pub const aozora: Notation = Notation { brackets: [Brackets { open: "《", close: "》" }] }
+
+// 漢字[かんじ], with ASCII or full-width brackets.
+pub const square_brackets: Notation = Notation {
+  brackets: [Brackets { open: "[", close: "]" }, Brackets { open: "［", close: "］" }],
+}
+
+// 漢字{かんじ}, with ASCII or full-width braces.
+pub const braces: Notation = Notation {
+  brackets: [Brackets { open: `{`, close: `}` }, Brackets { open: "\u{ff5b}", close: "\u{ff5d}" }],
+}

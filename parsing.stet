@@ -1,0 +1,98 @@
+// Reading the notes in a text.
+part of ruby
+
+import ./letters
+
+pub type Problem = no_base | no_reading | unclosed
+
+Problem is Shown {
+  fn text(self) -> Text {
+    match self {
+      :no_base => "the note has no base"
+      :no_reading => "the note has no reading"
+      :unclosed => "the note isn't closed"
+    }
+  }
+}
+
+// A faulty note, and where its opening bracket is. `offset` counts bytes from 0. `line` and
+// `column` count from 1, and the column is in code points.
+pub data ParseError { problem: Problem, offset: Int, line: Int, column: Int }
+
+ParseError is Shown {
+  fn text(self) -> Text { "line {@line}, column {@column}: {@problem}" }
+}
+
+// Splits a text into an annotated segment for each note, and plain ones for what's between them.
+// It fails at the first faulty note.
+pub fn parse(source: Str, notation: Notation = aozora) -> List<Segment> fails ParseError {
+  var segments = List<Segment>(), done: Size = 0
+  while next_note(source, done, notation) is some(note) {
+    if note.start > done { segments.push(plain(source[done..note.start])) }
+    segments.push(annotated(note.base, note.reading))
+    done = note.end
+  }
+
+  if done < source.size { segments.push(plain(source[done..])) }
+  segments
+}
+
+// A base and its reading, which are written from byte `start` of the source up to `end`.
+type Note { start: Size, end: Size, base: Str, reading: Str }
+
+// Returns the first note in source[done..]. Its base never reaches back before `done`.
+fn next_note(source: Str, done: Size, notation: Notation) -> Note? fails ParseError {
+  from source
+
+  for at in done..source.size {
+    if not source.is_boundary(at) { continue }
+    pair = notation.brackets.first_where(each => is_at(source, each.open, at)) else continue
+
+    reading = enclosed(source[at + pair.open.size..], pair) else fail error(source, at, :unclosed)
+    word = letters.last_word(source[done..at]) else fail error(source, at, :no_base)
+    if reading.is_blank() { fail error(source, at, :no_reading) }
+
+    start = done + word.start
+    end = at + pair.open.size + reading.size + pair.close.size
+    return Note { start, end, base: source[start..at], reading }
+  }
+
+  none
+}
+
+// Returns what comes before the closing bracket, given the text after an opening one. The search
+// stops at the end of the line or another opening bracket, or one slip would hide pages of text.
+fn enclosed(text: Str, pair: Brackets) -> Str? {
+  from text
+
+  for at in 0..text.size {
+    if is_at(text, pair.close, at) { return text[..at] }
+    if is_at(text, pair.open, at) or is_line_break(text[at]) { break }
+  }
+
+  none
+}
+
+fn is_at(text: Str, symbol: Str, at: Size) -> Bool {
+  require at <= text.size
+
+  text.bytes[at..].starts_with(symbol)
+}
+
+fn is_line_break(byte: u8) -> Bool { byte is '\n' | '\r' }
+
+fn error(source: Str, offset: Size, problem: Problem) -> ParseError {
+  var line = 1, column = 1, previous: Char? = none
+  for c in source[..offset].chars {
+    if c is '\n' | '\r' {
+      if not (c == '\n' and previous == '\r') { line += 1 }
+      column = 1
+    } else {
+      column += 1
+    }
+
+    previous = c
+  }
+
+  ParseError { problem, offset, line, column }
+}

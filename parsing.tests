@@ -1,0 +1,71 @@
+test "a note belongs to the run of one script before it" {
+  expect parse("吾輩《わがはい》は猫《ねこ》である")
+    == [annotated("吾輩", "わがはい"), plain("は"), annotated("猫", "ねこ"), plain("である")]
+
+  expect parse("熱いコーヒー《珈琲》") == [plain("熱い"), annotated("コーヒー", "珈琲")]
+  expect parse("an API《エーピーアイ》") == [plain("an "), annotated("API", "エーピーアイ")]
+}
+
+test "a base stops at the note before it" {
+  expect parse("漢《かん》字《じ》") == [annotated("漢", "かん"), annotated("字", "じ")]
+}
+
+test "text with no notes is one plain segment" {
+  expect parse("") == []
+  text = each("猫である", " \r\n\t", "閉じるだけ》", "猫[ねこ]")
+  expect parse(text) == [plain(text)]
+}
+
+test "each notation reads its own brackets" {
+  expected: List<Segment> = [plain("お"), annotated("茶", "ちゃ")]
+  expect parse(each("お茶[ちゃ]", "お茶［ちゃ］"), square_brackets) == expected
+  expect parse(each(`お茶{ちゃ}`, "お茶\u{ff5b}ちゃ\u{ff5d}"), braces) == expected
+}
+
+test "a caller's own brackets may be long, or the same at both ends" {
+  own = Notation {
+    brackets: [Brackets { open: "((", close: "))" }, Brackets { open: "/", close: "/" }],
+  }
+
+  expect parse("汉((hàn))字/zì/(x)", own)
+    == [annotated("汉", "hàn"), annotated("字", "zì"), plain("(x)")]
+}
+
+test "the segments give back the text and its reading" {
+  segments = parse(" 吾輩《わがはい》は\r\n猫《ねこ》。")
+  expect base_text(segments) == " 吾輩は\r\n猫。"
+  expect full_reading(segments) == " わがはいは\r\nねこ。"
+}
+
+test "a note with no base is an error" {
+  text = each(
+    "《ねこ》",
+    "猫。《ねこ》",
+    "猫 《ねこ》",
+    "猫\n《ねこ》",
+    "猫《ねこ》《ネコ》",
+    "☆《ほし》",
+  )
+  expect parse(text) fails ParseError { problem: :no_base, .. }
+}
+
+test "a note with no reading is an error" {
+  expect parse(each("猫《》", "猫《 \u{3000}》")) fails ParseError { problem: :no_reading, .. }
+}
+
+test "a note has to be closed on its line, before the next one opens" {
+  text = each("猫《", "猫《ねこ", "猫《ね\nこ》", "猫《ね\rこ》", "猫《ねこと犬《いぬ》")
+  expect parse(text) fails ParseError { problem: :unclosed, offset: 3, .. }
+  expect parse("猫[ねこ］", square_brackets) fails ParseError { problem: :unclosed, .. }
+}
+
+test "an error says where its note is" {
+  line_break = each("\n", "\r\n", "\r")
+  _ = parse("猫《ねこ》{line_break}{line_break}a。《いぬ》") catch e {
+    expect e.offset == 19 + 2 * line_break.size
+    expect "{e}" == "line 3, column 3: the note has no base"
+    return
+  }
+
+  panic("the note was accepted")
+}
