@@ -1,13 +1,15 @@
 // The ways to write a note.
 part of ruby
 
-// A bracket, which may have several characters.
+// A bracket or a marker, which may have several characters.
 pub type Symbol = Text where it.size > 0
 
 pub data Brackets { open: Symbol, close: Symbol }
 
-// If several symbols match at one place, the first that's listed wins.
-pub data Notation { brackets: List<Brackets> }
+// A marker says where a base starts, as in お｜食べ物《たべもの》. Only the last one before a note
+// on the same line does that, and any other is ordinary text. If several symbols match at one
+// place, brackets come before markers, and then the first that's listed wins.
+pub data Notation { brackets: List<Brackets>, markers: List<Symbol> = ["｜", "|"] }
 
 // 漢字《かんじ》, as in the books of Aozora Bunko.
 pub const aozora: Notation = Notation { brackets: [Brackets { open: "《", close: "》" }] }

@@ -37,27 +37,55 @@ pub fn parse(source: Str, notation: Notation = aozora) -> List<Segment> fails Pa
   segments
 }
 
-// A base and its reading, which are written from byte `start` of the source up to `end`.
+// A base and its reading, which are written from byte `start` of the source up to `end`. That
+// includes the brackets, and the marker if there is one.
 type Note { start: Size, end: Size, base: Str, reading: Str }
+
+// A range of bytes in the source.
+type Span { start: Size, end: Size }
 
 // Returns the first note in source[done..]. Its base never reaches back before `done`.
 fn next_note(source: Str, done: Size, notation: Notation) -> Note? fails ParseError {
   from source
 
+  var marker: Span? = none
   for at in done..source.size {
     if not source.is_boundary(at) { continue }
-    pair = notation.brackets.first_where(each => is_at(source, each.open, at)) else continue
 
-    reading = enclosed(source[at + pair.open.size..], pair) else fail error(source, at, :unclosed)
-    word = letters.last_word(source[done..at]) else fail error(source, at, :no_base)
-    if reading.is_blank() { fail error(source, at, :no_reading) }
+    if notation.brackets.first_where(each => is_at(source, each.open, at)) is some(pair) {
+      return read_note(source, done, marker, at, pair)
+    }
 
-    start = done + word.start
-    end = at + pair.open.size + reading.size + pair.close.size
-    return Note { start, end, base: source[start..at], reading }
+    if is_line_break(source[at]) {
+      marker = none
+    } else if notation.markers.first_where(each => is_at(source, each, at)) is some(symbol) {
+      marker = Span { start: at, end: at + symbol.size }
+    }
   }
 
   none
+}
+
+// Reads the note whose opening bracket is at `at`.
+fn read_note(source: Str, done: Size, marker: Span?, at: Size, pair: Brackets) -> Note
+    fails ParseError {
+  from source
+
+  reading = enclosed(source[at + pair.open.size..], pair) else fail error(source, at, :unclosed)
+  lead = marker else unmarked(source, done, at) else fail error(source, at, :no_base)
+
+  // A caller's long marker can overlap the bracket.
+  if lead.end > at or source[lead.end..at].is_blank() { fail error(source, at, :no_base) }
+  if reading.is_blank() { fail error(source, at, :no_reading) }
+
+  end = at + pair.open.size + reading.size + pair.close.size
+  Note { start: lead.start, end, base: source[lead.end..at], reading }
+}
+
+// Where a marker would go, to mark the word that source[done..at] ends with.
+fn unmarked(source: Str, done: Size, at: Size) -> Span? {
+  start = done + (try letters.last_word(source[done..at])).start
+  Span { start, end: start }
 }
 
 // Returns what comes before the closing bracket, given the text after an opening one. The search

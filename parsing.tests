@@ -69,3 +69,44 @@ test "an error says where its note is" {
 
   panic("the note was accepted")
 }
+
+test "a marker says where a base starts" {
+  bar = each("｜", "|")
+  expect parse("霧の{bar}ロンドン警視庁《ヤード》へ")
+    == [plain("霧の"), annotated("ロンドン警視庁", "ヤード"), plain("へ")]
+  expect parse("一番{bar}獰悪《どうあく》") == [plain("一番"), annotated("獰悪", "どうあく")]
+  expect parse("{bar}☆《ほし》") == [annotated("☆", "ほし")]
+  expect parse("{bar} New York 《 ニュー ヨーク》") == [annotated(" New York ", " ニュー ヨーク")]
+}
+
+test "a marker that starts no base is ordinary text" {
+  expect parse("a|b｜") == [plain("a|b｜")]
+  expect parse("a|b｜c猫《ねこ》") == [plain("a|b"), annotated("c猫", "ねこ")]
+  expect parse("｜あの\nお茶《ちゃ》") == [plain("｜あの\nお"), annotated("茶", "ちゃ")]
+  expect parse("猫《ね｜こ》と犬《いぬ》")
+    == [annotated("猫", "ね｜こ"), plain("と"), annotated("犬", "いぬ")]
+}
+
+test "a marker serves one note" {
+  expect parse("｜お茶《おちゃ》とお湯《ゆ》")
+    == [annotated("お茶", "おちゃ"), plain("とお"), annotated("湯", "ゆ")]
+}
+
+test "a marker with nothing after it leaves the note with no base" {
+  expect parse(each("｜《ねこ》", "猫｜《ねこ》", "猫｜ 《ねこ》")) fails ParseError {
+    problem: :no_base,
+    ..,
+  }
+}
+
+test "a caller can choose the markers, or have none" {
+  spaced = Notation { ..square_brackets, markers: [" "] }
+  expect parse("あの お茶[おちゃ]", spaced) == [plain("あの"), annotated("お茶", "おちゃ")]
+  expect parse("|お茶《ちゃ》", Notation { ..aozora, markers: [] })
+    == [plain("|お"), annotated("茶", "ちゃ")]
+}
+
+test "a long marker that overlaps the bracket leaves no base" {
+  odd = Notation { ..square_brackets, markers: ["^["] }
+  expect parse("猫^[ねこ]", odd) fails ParseError { problem: :no_base, .. }
+}
