@@ -1,4 +1,4 @@
-// What the package knows about characters: which of them make up one word.
+// What the package knows about characters: which of them make up one word, and which spell sounds.
 import unicode { Script }
 
 // The part that a character plays in a word.
@@ -55,4 +55,25 @@ pub fn last_word(text: Str) -> Word? {
   }
 
   word
+}
+
+fn is_phonetic_script(script: Script) -> Bool {
+  script is :hiragana | :katakana | :hangul | :bopomofo
+}
+
+// Whether the text has phonetic letters, and otherwise only the signs that are written among them.
+pub fn is_phonetic_text(text: Str) -> Bool {
+  var has_letter = false
+  for c in text.chars {
+    match role(c) {
+      :letter(script) => if is_phonetic_script(script) { has_letter = true } else { return false }
+      :mark | :kana_mark => {}
+      // These part the words of a name, or are Bopomofo's tones.
+      :separator => if c is not ' ' | '\u{3000}' | '・' | '･' | 'ˉ' | 'ˊ' | 'ˇ' | '\u{02cb}' | '˙' {
+        return false
+      }
+    }
+  }
+
+  has_letter
 }

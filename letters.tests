@@ -49,3 +49,18 @@ test "a long-vowel sign stays with the kana before it" {
   expect word_ending("あのｺｰﾋｰﾊﾟﾝ") == "ｺｰﾋｰﾊﾟﾝ"
   expect word_ending("東京ー大阪") == "大阪"
 }
+
+test "phonetic text is kana, Hangul or Bopomofo" {
+  expect is_phonetic_text(
+    each(
+      "かんじ",
+      "ニュー・ヨーク",
+      "やまだ たろう",
+      "か\u{3099}",
+      "ﾊﾟﾝ",
+      "한자",
+      "ㄏㄢ\u{02cb} ㄗ\u{02cb}",
+    )
+  )
+  expect not is_phonetic_text(each("", " ", "ー", "・", "kanji", "お茶", "はい。", "1つ"))
+}

@@ -4,7 +4,9 @@ part of ruby
 // A bracket or a marker, which may have several characters.
 pub type Symbol = Text where it.size > 0
 
-pub data Brackets { open: Symbol, close: Symbol }
+// Set `is_also_prose` for brackets that the text uses for other things too. They then make a note
+// only if they hold phonetic letters and follow kanji or a marker. Otherwise they're ordinary text.
+pub data Brackets { open: Symbol, close: Symbol, is_also_prose: Bool = false }
 
 // A marker says where a base starts, as in お｜食べ物《たべもの》. Only the last one before a note
 // on the same line does that, and any other is ordinary text. If several symbols match at one
@@ -23,3 +25,14 @@ pub const square_brackets: Notation = Notation {
 pub const braces: Notation = Notation {
   brackets: [Brackets { open: `{`, close: `}` }, Brackets { open: "\u{ff5b}", close: "\u{ff5d}" }],
 }
+
+// 漢字(かんじ), with ASCII or full-width parentheses.
+pub const parentheses: Notation = Notation {
+  brackets: [
+    Brackets { open: "(", close: ")", is_also_prose: true },
+    Brackets { open: "（", close: "）", is_also_prose: true },
+  ],
+}
+
+// Both 漢字《かんじ》 and 漢字(かんじ), as web novels are written.
+pub const web_novel: Notation = Notation { brackets: aozora.brackets + parentheses.brackets }

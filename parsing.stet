@@ -53,10 +53,10 @@ fn next_note(source: Str, done: Size, notation: Notation) -> Note? fails ParseEr
     if not source.is_boundary(at) { continue }
 
     if notation.brackets.first_where(each => is_at(source, each.open, at)) is some(pair) {
-      return read_note(source, done, marker, at, pair)
-    }
-
-    if is_line_break(source[at]) {
+      if opens_note(source, done, marker, at, pair) {
+        return read_note(source, done, marker, at, pair)
+      }
+    } else if is_line_break(source[at]) {
       marker = none
     } else if notation.markers.first_where(each => is_at(source, each, at)) is some(symbol) {
       marker = Span { start: at, end: at + symbol.size }
@@ -64,6 +64,15 @@ fn next_note(source: Str, done: Size, notation: Notation) -> Note? fails ParseEr
   }
 
   none
+}
+
+// Tells a note from an aside such as 東京(1964年), whose text would be lost if it became a reading.
+fn opens_note(source: Str, done: Size, marker: Span?, at: Size, pair: Brackets) -> Bool {
+  if not pair.is_also_prose { return true }
+
+  content = enclosed(source[at + pair.open.size..], pair) else return false
+  letters.is_phonetic_text(content)
+    and (marker is not none or letters.last_word(source[done..at])?.script == :han)
 }
 
 // Reads the note whose opening bracket is at `at`.

@@ -110,3 +110,34 @@ test "a long marker that overlaps the bracket leaves no base" {
   odd = Notation { ..square_brackets, markers: ["^["] }
   expect parse("猫^[ねこ]", odd) fails ParseError { problem: :no_base, .. }
 }
+
+test "parentheses are a note if they hold phonetic letters and follow kanji or a marker" {
+  expect parse(each("お茶(ちゃ)", "お茶（ちゃ）"), parentheses)
+    == [plain("お"), annotated("茶", "ちゃ")]
+  expect parse("｜API(エーピーアイ)", parentheses) == [annotated("API", "エーピーアイ")]
+  expect parse("漢字(한자)로", parentheses) == [annotated("漢字", "한자"), plain("로")]
+}
+
+test "other parentheses are ordinary text" {
+  text = each(
+    "東京(1964年)",
+    "そうだ（たぶん）",
+    "（どうしよう）",
+    "猫()",
+    "猫(ねこ",
+    "f(x) | g(y)",
+    "한자(漢字)",
+  )
+  expect parse(text, parentheses) == [plain(text)]
+}
+
+test "a marker with nothing after it leaves parentheses with no base" {
+  expect parse("猫｜(ねこ)", parentheses) fails ParseError { problem: :no_base, .. }
+}
+
+test "an aside can hold notes, or be part of a marked base" {
+  expect parse("猫(黒(くろ)い犬《いぬ》)", web_novel)
+    == [plain("猫("), annotated("黒", "くろ"), plain("い"), annotated("犬", "いぬ"), plain(")")]
+
+  expect parse("｜f(x)《かんすう》", web_novel) == [annotated("f(x)", "かんすう")]
+}
