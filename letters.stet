@@ -1,6 +1,9 @@
 // What the package knows about characters: which of them make up one word, and which spell sounds.
 import unicode { Script }
 
+// A range of bytes in a text.
+pub data Span { start: Size, end: Size }
+
 // The part that a character plays in a word.
 type Role =
   | letter(Script)
@@ -76,4 +79,15 @@ pub fn is_phonetic_text(text: Str) -> Bool {
   }
 
   has_letter
+}
+
+// Whether a character, with any marks on it, is read as itself wherever it's written. The ゞ of
+// いすゞ isn't, since it repeats the letter before it, and nor is a symbol such as ㌔.
+pub fn has_own_sound(letter: Str) -> Bool {
+  c = letter.chars.first() else return false
+  match role(c) {
+    :letter(script) => is_phonetic_script(script) and unicode.category(c) is :other_letter
+    :kana_mark => true
+    :mark | :separator => false
+  }
 }

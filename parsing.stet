@@ -1,7 +1,7 @@
 // Reading the notes in a text.
 part of ruby
 
-import ./letters
+import ./letters { Span }
 
 pub type Problem = no_base | no_reading | unclosed
 
@@ -40,9 +40,6 @@ pub fn parse(source: Str, notation: Notation = aozora) -> List<Segment> fails Pa
 // A base and its reading, which are written from byte `start` of the source up to `end`. That
 // includes the brackets, and the marker if there is one.
 type Note { start: Size, end: Size, base: Str, reading: Str }
-
-// A range of bytes in the source.
-type Span { start: Size, end: Size }
 
 // Returns the first note in source[done..]. Its base never reaches back before `done`.
 fn next_note(source: Str, done: Size, notation: Notation) -> Note? fails ParseError {

@@ -3,7 +3,7 @@
 
 pub module
 
-part notations, parsing
+part notations, parsing, aligning
 
 pub type Kind = plain | annotated
 

@@ -1,0 +1,66 @@
+// Aligns a word, and writes each guide as [base/reading].
+fn aligned(word: Str, reading: Str) -> Text {
+  segments = align(word, reading)
+  expect base_text(segments) == word and full_reading(segments) == reading
+
+  segments
+    .map(each => if each.kind is :plain { each.text } else { "[{each.text}/{each.reading}]" })
+    .join("")
+}
+
+test "shared letters are plain, and guides sit over the rest" {
+  expect align("食べ物", "たべもの")
+    == [annotated("食", "た"), plain("べ"), annotated("物", "もの")]
+  expect aligned("お願い", "おねがい") == "お[願/ねが]い"
+  expect aligned("取り扱う", "とりあつかう") == "[取/と]り[扱/あつか]う"
+  expect aligned("缶コーヒー", "かんコーヒー") == "[缶/かん]コーヒー"
+  expect aligned("學校에서", "학교에서") == "[學校/학교]에서"
+}
+
+test "a guide may hold the same letter as its neighbor" {
+  expect aligned("可愛い", "かわいい") == "[可愛/かわい]い"
+  expect aligned("聞き手", "ききて") == "[聞/き]き[手/て]"
+  expect aligned("お送り", "おおくり") == "お[送/おく]り"
+}
+
+test "a word with no phonetic letters keeps its whole reading" {
+  expect aligned("今日", "きょう") == "[今日/きょう]"
+  expect aligned("汉字", "hànzì") == "[汉字/hànzì]"
+}
+
+test "if more than one alignment fits, the reading stays over the whole word" {
+  expect align("物の怪", "もののけ") == [annotated("物の怪", "もののけ")]
+
+  // Even the り, which both alignments agree on, stays under the guide.
+  expect aligned("取り扱い説明書", "とりあつかいせつめいしょ")
+    == "[取り扱い説明書/とりあつかいせつめいしょ]"
+}
+
+test "if no alignment fits, the reading stays over the whole word" {
+  expect aligned("今日は", "こんにちわ") == "[今日は/こんにちわ]"
+  expect aligned("食べる", "べる") == "[食べる/べる]"
+  expect aligned("ともだち", "ライバル") == "[ともだち/ライバル]"
+}
+
+test "what the reading repeats has no guide" {
+  expect align("ひらがな", "ひらがな") == [plain("ひらがな")]
+  expect align("Tシャツ姿", "Tシャツすがた") == [plain("Tシャツ"), annotated("姿", "すがた")]
+  expect align("食べる。", "たべる。") == [annotated("食", "た"), plain("べる。")]
+}
+
+test "kana that aren't read as themselves get a guide" {
+  expect aligned("霞ヶ関へ", "かすみがせきへ") == "[霞ヶ関/かすみがせき]へ"
+  expect aligned("いすゞ", "いすず") == "いす[ゞ/ず]"
+  expect aligned("5㌔も", "ごキロも") == "[5㌔/ごキロ]も"
+}
+
+test "a letter is never parted from its marks" {
+  expect aligned("木か木", "きか\u{3099}き") == "[木か木/きか\u{3099}き]"
+  expect aligned("葛\u{e0100}の", "くずの") == "[葛\u{e0100}/くず]の"
+}
+
+test "a blank word or reading is an error" {
+  blank = each("", " \u{3000}")
+  expect align(blank, "ねこ") fails :no_base
+  expect align("猫", blank) fails :no_reading
+}
