@@ -64,3 +64,27 @@ test "a blank word or reading is an error" {
   expect align(blank, "ねこ") fails :no_base
   expect align("猫", blank) fails :no_reading
 }
+
+test "hiragana and katakana match, and each side keeps its own spelling" {
+  expect align("消しゴム", "けしごむ")
+    == [annotated("消", "け"), Segment { kind: :plain, text: "しゴム", reading: "しごむ" }]
+  expect aligned("食べ物", "タベモノ") == "[食/タ]べ[物/モノ]"
+  expect aligned("ァヴ音", "ぁゔおん") == "ァヴ[音/おん]"
+  expect aligned("ラーメン", "らーめん") == "ラーメン"
+}
+
+test "a letter in the other kind of kana can make a second alignment" {
+  expect aligned("物の怪", "もノのけ") == "[物の怪/もノのけ]"
+}
+
+test "half-width and decomposed letters match their usual forms" {
+  expect aligned("食ﾊﾟﾝ", "しょくぱん") == "[食/しょく]ﾊﾟﾝ"
+  expect aligned("食へ\u{3099}る", "たべる") == "[食/た]へ\u{3099}る"
+  expect aligned("食べる", "たへ\u{3099}る") == "[食/た]べる"
+  expect aligned("學校에", "학교\u{110b}\u{1166}") == "[學校/학교]에"
+}
+
+test "small and voiced kana don't match their plain forms" {
+  expect aligned("行つた", "いった") == "[行つた/いった]"
+  expect aligned("食へる", "たべる") == "[食へる/たべる]"
+}

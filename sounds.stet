@@ -1,5 +1,5 @@
-// Spells text in a code, so that a search for bytes can find a word's phonetic letters in its
-// reading.
+// Spells text in a code that has the same bytes for letters that sound the same, such as ご and ゴ,
+// so that a search for bytes can find a word's phonetic letters in its reading.
 import unicode
 import ./letters { Span }
 
@@ -54,6 +54,15 @@ pub fn pattern(word: Str) -> Pattern {
 
 fn add_letter(edit code: List<u8>, letter: Str) {
   code.push(letter_start)
-  code.extend(letter)
+  if letters.has_own_sound(letter) { code.extend(sound_of(letter)) } else { code.extend(letter) }
   code.push(letter_end)
+}
+
+// Returns one spelling for all the ways to write a phonetic letter. バ, ば, half-width ﾊﾞ, and は
+// with a combining mark all give ば.
+fn sound_of(letter: Str) -> Text { Text.from_chars(unicode.nfkc(letter).chars.map(to_hiragana)) }
+
+fn to_hiragana(c: Char) -> Char {
+  if c is not 'ァ'..='ヴ' { return c }
+  Char.of(u32(c) - u32('ァ') + u32('ぁ')) else panic("Unicode has both kinds of kana in one order")
 }
