@@ -1,0 +1,119 @@
+// Compares `align` with a slow model that lists every alignment. The model knows only the letters
+// below, and shares no logic with the package.
+import ruby { Segment }
+
+table Letter   | text: Str    | sound: Str {
+  kanji        | "木"         | ""
+  ka           | "か"         | "ka"
+  no           | "の"         | "no"
+  katakana_ka  | "カ"         | "ka"
+  ga           | "が"         | "ga"
+  ga_with_mark | "か\u{3099}" | "ga"
+}
+
+fn written(letters: [Letter]) -> Text { letters.map(letter => letter.text).join("") }
+
+// Every way to give each phonetic letter its own sound, and each run of kanji one letter or more.
+fn alignments(word: [Letter], reading: [Letter]) -> List<List<Segment>> {
+  if word.is_empty() {
+    return if reading.is_empty() { [[]] } else { [] }
+  }
+
+  size = max(1, word.find_where(letter => letter != :kanji) else word.size)
+  var found = List<List<Segment>>()
+  for taken in 1..=reading.size {
+    if word[0] != :kanji and (taken > 1 or reading[0].sound != word[0].sound) { break }
+
+    is_plain = word[0] != :kanji or word[..size] == reading[..taken]
+    first = Segment {
+      kind: if is_plain { :plain } else { :annotated },
+      text: written(word[..size]),
+      reading: written(reading[..taken]),
+    }
+
+    for rest in alignments(word[size..], reading[taken..]) { found.push([first] + rest) }
+  }
+
+  found
+}
+
+fn with_plain_joined(segments: [Segment]) -> List<Segment> {
+  var joined = List<Segment>()
+  for segment in segments {
+    if edit joined.last() is some(last) and last.kind == :plain and segment.kind == :plain {
+      last.text += segment.text
+      last.reading += segment.reading
+    } else {
+      joined.push(segment)
+    }
+  }
+
+  joined
+}
+
+fn expect_same_as_model(word: [Letter], reading: [Letter]) {
+  expected: List<Segment> = match alignments(word, reading) {
+    [only] => with_plain_joined(only)
+    else => [Segment { kind: :annotated, text: written(word), reading: written(reading) }]
+  }
+
+  expect ruby.align(written(word), written(reading)) == expected
+}
+
+// Every list of these letters, from one letter long up to `longest`.
+fn all_words(letters: [Letter], longest: Int) -> List<List<Letter>> {
+  var words = List<List<Letter>>(), latest: List<List<Letter>> = [[]]
+  for _ in 0..longest {
+    latest = latest.flat_map(word => letters.map(letter => word + [letter]))
+    words.extend(latest)
+  }
+
+  words
+}
+
+test "every short word aligns as the model does" {
+  set_time_limit(120s)
+
+  readings = all_words([:ka, :no], 6)
+  for word in all_words([:kanji, :ka, :no], 5) {
+    for reading in readings { expect_same_as_model(word, reading) }
+  }
+}
+
+// A random reading would seldom fit, so this one is made from the word.
+type Piece = shared(Letter) | respelled(Letter, Letter) | kanji(Letter, Letter?)
+type Pieces = List<Piece> where 1 <= it.size <= 10
+
+test "longer words, with every kind of letter, align as the model does" (pieces: Pieces) {
+  var word = List<Letter>(), reading = List<Letter>()
+  for piece in pieces {
+    match piece {
+      :shared(letter) => {
+        word.push(letter)
+        reading.push(letter)
+      }
+      :respelled(letter, spoken) => {
+        word.push(letter)
+        reading.push(spoken)
+      }
+      :kanji(first, second) => {
+        word.push(:kanji)
+        reading.push(first)
+        if second is some(letter) { reading.push(letter) }
+      }
+    }
+  }
+
+  expect_same_as_model(word, reading)
+}
+
+test "any word and reading join back, with no empty piece" (word: Text, reading: Text) {
+  segments = ruby.align(word, reading) catch _ {
+    expect word.is_blank() or reading.is_blank()
+    return
+  }
+
+  expect segments.map(segment => segment.text).join("") == word
+  expect segments.map(segment => segment.reading).join("") == reading
+  expect segments.all(segment => segment.text != "" and segment.reading != "")
+}
