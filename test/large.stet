@@ -1,0 +1,42 @@
+// Runs large and hostile inputs through the built package. Each takes well under a second, and
+// would take many minutes if the work grew with the square of its size.
+import ruby
+
+const count = 500_000
+
+fn check(name: Str, passes: fn() -> Bool fails ruby.ParseError | ruby.AlignError) {
+  started = Clock.monotonic()
+  if not passes() { panic("{name}: wrong answer") }
+
+  elapsed = Clock.monotonic() - started
+  Console.print("{name}: {elapsed}")
+  if elapsed > 30s { panic("{name}: too slow") }
+}
+
+fn is_all_plain(text: Str) -> Bool { ruby.parse(text, ruby.web_novel) == [ruby.plain(text)] }
+
+fn stays_whole(word: Str, reading: Str) -> Bool {
+  ruby.align(word, reading) == [ruby.annotated(word, reading)]
+}
+
+fn main() {
+  check("a shelf of books", () => {
+    segments = ruby.parse("吾輩《わがはい》は｜黒い猫《くろいねこ》である。\n".repeat(count))
+    segments.size == 4 * count
+      and ruby.base_text(segments) == "吾輩は黒い猫である。\n".repeat(count)
+  })
+
+  check("one long base", () => ruby.parse("辻\u{e0100}".repeat(count) + "《つじ》").size == 1)
+  check("parentheses that never close", () => is_all_plain("猫(（".repeat(count)))
+  check("asides on one line", () => is_all_plain("ねこ(ねこ)".repeat(count)))
+  check("markers with no note", () => is_all_plain("｜猫(x)".repeat(count)))
+
+  check(
+    "many anchors",
+    () => ruby.align("木の".repeat(count), "きの".repeat(count)).size == 2 * count,
+  )
+  check("many alignments", () => stays_whole("木の".repeat(count), "の".repeat(3 * count)))
+  check("an anchor that nearly matches everywhere", () => {
+    stays_whole("木{"の".repeat(count)}か木", "の".repeat(2 * count))
+  })
+}
