@@ -20,6 +20,23 @@ AlignError is Shown {
 //
 // If the letters line up in several ways, or in none, the reading stays over the whole word.
 pub fn align(word: Str, reading: Str) -> List<Segment> fails AlignError {
+  claim fails == (word.is_blank() or reading.is_blank())
+  claim if word.is_blank() { fails :no_base }
+  claim if succeeds {
+    joined_texts(result) == word and joined_readings(result) == reading
+  }
+
+  claim if succeeds {
+    if has_one_alignment(sounds.pattern(word), sounds.spell(reading)) {
+      every segment in result {
+        segment.kind == :plain
+          or any gap in sounds.pattern(word).gaps { is_text_at(segment, word, gap) }
+      }
+    } else {
+      result == [annotated(word, reading)]
+    }
+  }
+
   if word.is_blank() { fail :no_base }
   if reading.is_blank() { fail :no_reading }
 
@@ -27,6 +44,14 @@ pub fn align(word: Str, reading: Str) -> List<Segment> fails AlignError {
   spoken = sounds.spell(reading)
   starts = placement.only_fit(pattern.anchors, spoken.code) else return [annotated(word, reading)]
   segments_around(guides(word, reading, pattern, spoken, starts), word, reading)
+}
+
+spec fn has_one_alignment(pattern: sounds.Pattern, spoken: sounds.Spelling) -> Bool {
+  any starts: List<Size> { placement.is_only_fit(pattern.anchors, spoken.code, starts) }
+}
+
+spec fn is_text_at(segment: Segment, word: [u8], span: Span) -> Bool {
+  span.start <= span.end <= word.size and segment.text == word[span.start..span.end]
 }
 
 // A range of the word, and the range of the reading that goes above it.
@@ -40,6 +65,8 @@ fn guides(
   spoken: sounds.Spelling,
   starts: [Size],
 ) -> List<Guide> {
+  claim every guide in result { pattern.gaps.has(guide.base) }
+
   var found = List<Guide>()
   for i, base in pattern.gaps {
     start = spoken.offset(starts[i] + pattern.anchors[i].size)
@@ -56,8 +83,17 @@ fn guides(
 
 // Makes an annotated segment of each guide, and plain ones of what's left between them.
 fn segments_around(guides: [Guide], word: Str, reading: Str) -> List<Segment> {
+  claim joined_texts(result) == word and joined_readings(result) == reading
+  claim every segment in result {
+    segment.kind == :plain or any guide in guides { is_text_at(segment, word, guide.base) }
+  }
+
   var segments = List<Segment>(), word_done: Size = 0, reading_done: Size = 0
   for guide in guides {
+    invariant word_done <= word.size and joined_texts(segments) == word.bytes[..word_done]
+    invariant reading_done <= reading.size
+      and joined_readings(segments) == reading.bytes[..reading_done]
+
     add_shared(
       edit segments,
       word[word_done..guide.base.start],

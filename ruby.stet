@@ -22,6 +22,8 @@ pub fn annotated(base: Str, reading: Str) -> Segment {
 
 // Returns the text without its guides.
 pub fn base_text(segments: [Segment]) -> Text {
+  claim result == joined_texts(segments)
+
   var joined = ""
   for segment in segments { joined.add(segment.text) }
   joined
@@ -29,7 +31,17 @@ pub fn base_text(segments: [Segment]) -> Text {
 
 // Returns the text with each base replaced by its reading.
 pub fn full_reading(segments: [Segment]) -> Text {
+  claim result == joined_readings(segments)
+
   var joined = ""
   for segment in segments { joined.add(segment.reading) }
   joined
+}
+
+pub spec fn joined_texts(segments: [Segment]) -> [u8] {
+  segments.flat_map(segment => segment.text.bytes)
+}
+
+pub spec fn joined_readings(segments: [Segment]) -> [u8] {
+  segments.flat_map(segment => segment.reading.bytes)
 }
