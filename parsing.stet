@@ -49,11 +49,13 @@ fn next_note(source: Str, done: Size, notation: Notation) -> Note? fails ParseEr
   for at in done..source.size {
     if not source.is_boundary(at) { continue }
 
-    if notation.brackets.first_where(each => is_at(source, each.open, at)) is some(pair) {
-      if opens_note(source, done, marker, at, pair) {
+    for pair in notation.brackets {
+      if is_at(source, pair.open, at) and opens_note(source, done, marker, at, pair) {
         return read_note(source, done, marker, at, pair)
       }
-    } else if is_line_break(source[at]) {
+    }
+
+    if is_line_break(source[at]) {
       marker = none
     } else if notation.markers.first_where(each => is_at(source, each, at)) is some(symbol) {
       marker = Span { start: at, end: at + symbol.size }

@@ -141,3 +141,8 @@ test "an aside can hold notes, or be part of a marked base" {
 
   expect parse("｜f(x)《かんすう》", web_novel) == [annotated("f(x)", "かんすう")]
 }
+
+test "an aside's bracket doesn't hide a longer one that starts the same way" {
+  both = Notation { brackets: parentheses.brackets + [Brackets { open: "((", close: "))" }] }
+  expect parse("汉((hàn))字(じ)", both) == [annotated("汉", "hàn"), annotated("字", "じ")]
+}
