@@ -36,3 +36,44 @@ pub const parentheses: Notation = Notation {
 
 // Both 漢字《かんじ》 and 漢字(かんじ), as web novels are written.
 pub const web_novel: Notation = Notation { brackets: aozora.brackets + parentheses.brackets }
+
+// What it means to write segments in a notation. Only claims use the rest of this file.
+
+// Whether `source` is these segments, written out one after another with nothing added or left out.
+pub spec fn spells(source: [u8], segments: [Segment], notation: Notation) -> Bool {
+  last = segments.last() else return source.size == 0
+  any at in 0..source.size {
+    spells(source[..at], segments[..segments.size - 1], notation)
+      and spells_one(source[at..], last, notation)
+  }
+}
+
+pub spec fn spells_one(written: [u8], segment: Segment, notation: Notation) -> Bool {
+  match segment.kind {
+    :plain => written == segment.text and written == segment.reading
+    :annotated => any pair in notation.brackets {
+      spells_note(written, segment.text, segment.reading, pair, notation.markers)
+    }
+  }
+}
+
+pub spec fn spells_note(
+  written: [u8],
+  base: [u8],
+  reading: [u8],
+  pair: Brackets,
+  markers: [Symbol],
+) -> Bool {
+  note = base + pair.open.bytes + reading + pair.close.bytes
+  lacks(reading, pair.close)
+    and (written == note or any marker in markers { written == marker.bytes + note })
+}
+
+// Whether the text has no opening bracket, apart from those that prose uses too.
+pub spec fn has_no_note(text: [u8], notation: Notation) -> Bool {
+  every pair in notation.brackets { pair.is_also_prose or lacks(text, pair.open) }
+}
+
+pub spec fn lacks(text: [u8], symbol: [u8]) -> Bool {
+  every at in 0..text.size { not appears_at(text, symbol, at) }
+}

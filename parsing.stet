@@ -26,14 +26,53 @@ ParseError is Shown {
 // Splits a text into an annotated segment for each note, and plain ones for what's between them.
 // It fails at the first faulty note.
 pub fn parse(source: Str, notation: Notation = aozora) -> List<Segment> fails ParseError {
+  claim if succeeds { spells(source, result, notation) }
+
+  // Together, these leave no way to succeed on a note that has no base.
+  claim if succeeds {
+    every segment in result { has_no_note(segment.text, notation) }
+  }
+
+  claim if succeeds {
+    every segment in result {
+      segment.kind == :plain or not (segment.text.is_blank() or segment.reading.is_blank())
+    }
+  }
+
   var segments = List<Segment>(), done: Size = 0
   while next_note(source, done, notation) is some(note) {
-    if note.start > done { segments.push(plain(source[done..note.start])) }
+    invariant done <= source.size and spells(source.bytes[..done], segments, notation)
+    invariant every segment in segments { has_no_note(segment.text, notation) }
+
+    if note.start > done {
+      proof spells_one_more(
+        source,
+        done,
+        note.start,
+        segments,
+        plain(source[done..note.start]),
+        notation,
+      )
+      segments.push(plain(source[done..note.start]))
+    }
+
+    proof spells_one_more(
+      source,
+      note.start,
+      note.end,
+      segments,
+      annotated(note.base, note.reading),
+      notation,
+    )
     segments.push(annotated(note.base, note.reading))
     done = note.end
   }
 
-  if done < source.size { segments.push(plain(source[done..])) }
+  if done < source.size {
+    proof spells_one_more(source, done, source.size, segments, plain(source[done..]), notation)
+    segments.push(plain(source[done..]))
+  }
+
   segments
 }
 
@@ -44,9 +83,43 @@ type Note { start: Size, end: Size, base: Str, reading: Str }
 // Returns the first note in source[done..]. Its base never reaches back before `done`.
 fn next_note(source: Str, done: Size, notation: Notation) -> Note? fails ParseError {
   from source
+  require done <= source.size
+
+  claim if succeeds and result is some(note) {
+    done <= note.start < note.end <= source.size
+      and not (note.base.is_blank() or note.reading.is_blank())
+      and has_no_note(source.bytes[done..note.start], notation)
+      and has_no_note(note.base, notation)
+      and any pair in notation.brackets {
+        spells_note(
+          source.bytes[note.start..note.end],
+          note.base,
+          note.reading,
+          pair,
+          notation.markers,
+        )
+      }
+  }
+
+  claim if succeeds and result is none { has_no_note(source.bytes[done..], notation) }
 
   var marker: Span? = none
   for at in done..source.size {
+    invariant every pair in notation.brackets {
+      pair.is_also_prose or every passed in done..at { not appears_at(source, pair.open, passed) }
+    }
+
+    invariant if marker is some(span) {
+      done <= span.start < span.end <= source.size
+        and any symbol in notation.markers { symbol == source.bytes[span.start..span.end] }
+    }
+
+    prove every pair in notation.brackets {
+      if appears_at(source, pair.open, at) { source.is_boundary(at) }
+    } by {
+      utf8_match(source, pair.open, at)
+    }
+
     if not source.is_boundary(at) { continue }
 
     for pair in notation.brackets {
@@ -101,6 +174,12 @@ fn unmarked(source: Str, done: Size, at: Size) -> Span? {
 fn enclosed(text: Str, pair: Brackets) -> Str? {
   from text
 
+  claim if result is some(content) {
+    appears_at(text, content, 0)
+      and appears_at(text, pair.close, content.size)
+      and lacks(content, pair.close)
+  }
+
   for at in 0..text.size {
     if is_at(text, pair.close, at) { return text[..at] }
     if is_at(text, pair.open, at) or is_line_break(text[at]) { break }
@@ -111,6 +190,8 @@ fn enclosed(text: Str, pair: Brackets) -> Str? {
 
 fn is_at(text: Str, symbol: Str, at: Size) -> Bool {
   require at <= text.size
+
+  claim result == appears_at(text, symbol, at)
 
   text.bytes[at..].starts_with(symbol)
 }
@@ -131,4 +212,19 @@ fn error(source: Str, offset: Size, problem: Problem) -> ParseError {
   }
 
   ParseError { problem, offset, line, column }
+}
+
+proof fn spells_one_more(
+  source: [u8],
+  start: Int,
+  end: Int,
+  segments: [Segment],
+  next: Segment,
+  notation: Notation,
+) {
+  require 0 <= start < end <= source.size
+  require spells(source[..start], segments, notation),
+    spells_one(source[start..end], next, notation)
+
+  claim spells(source[..end], segments + [next], notation)
 }
