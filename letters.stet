@@ -42,6 +42,8 @@ pub data Word { start: Size, script: Script }
 
 // Returns the word that `text` ends with, or none if it doesn't end with a letter.
 pub fn last_word(text: Str) -> Word? {
+  claim if result is some(found) { found.start < text.size and text.is_boundary(found.start) }
+
   var rest = text, word: Word? = none, needs_kana = false
   while rest.next_back() is some(c) {
     match role(c) {

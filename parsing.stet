@@ -26,6 +26,8 @@ ParseError is Shown {
 // Splits a text into an annotated segment for each note, and plain ones for what's between them.
 // It fails at the first faulty note.
 pub fn parse(source: Str, notation: Notation = aozora) -> List<Segment> fails ParseError {
+  claim never panics
+  claim terminates
   claim if succeeds { spells(source, result, notation) }
 
   // Together, these leave no way to succeed on a note that has no base.
@@ -41,7 +43,7 @@ pub fn parse(source: Str, notation: Notation = aozora) -> List<Segment> fails Pa
 
   var segments = List<Segment>(), done: Size = 0
   while next_note(source, done, notation) is some(note) {
-    invariant done <= source.size and spells(source.bytes[..done], segments, notation)
+    invariant source.is_boundary(done) and spells(source.bytes[..done], segments, notation)
     invariant every segment in segments { has_no_note(segment.text, notation) }
 
     if note.start > done {
@@ -83,10 +85,12 @@ type Note { start: Size, end: Size, base: Str, reading: Str }
 // Returns the first note in source[done..]. Its base never reaches back before `done`.
 fn next_note(source: Str, done: Size, notation: Notation) -> Note? fails ParseError {
   from source
-  require done <= source.size
+  require source.is_boundary(done)
 
   claim if succeeds and result is some(note) {
-    done <= note.start < note.end <= source.size
+    done <= note.start < note.end
+      and source.is_boundary(note.start)
+      and source.is_boundary(note.end)
       and not (note.base.is_blank() or note.reading.is_blank())
       and has_no_note(source.bytes[done..note.start], notation)
       and has_no_note(note.base, notation)
@@ -110,7 +114,9 @@ fn next_note(source: Str, done: Size, notation: Notation) -> Note? fails ParseEr
     }
 
     invariant if marker is some(span) {
-      done <= span.start < span.end <= source.size
+      done <= span.start < span.end
+        and source.is_boundary(span.start)
+        and source.is_boundary(span.end)
         and any symbol in notation.markers { symbol == source.bytes[span.start..span.end] }
     }
 
@@ -188,10 +194,13 @@ fn enclosed(text: Str, pair: Brackets) -> Str? {
   none
 }
 
-fn is_at(text: Str, symbol: Str, at: Size) -> Bool {
+fn is_at(text: Str, symbol: Symbol, at: Size) -> Bool {
   require at <= text.size
 
   claim result == appears_at(text, symbol, at)
+  claim if result { text.is_boundary(at) and text.is_boundary(at + symbol.size) } by {
+    utf8_match(text, symbol, at)
+  }
 
   text.bytes[at..].starts_with(symbol)
 }
