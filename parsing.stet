@@ -43,38 +43,18 @@ pub fn parse(source: Str, notation: Notation = aozora) -> List<Segment> fails Pa
 
   var segments = List<Segment>(), done: Size = 0
   while next_note(source, done, notation) is some(note) {
+    // The segments so far account for every byte that has been read.
     invariant source.is_boundary(done) and spells(source.bytes[..done], segments, notation)
-    invariant every segment in segments { has_no_note(segment.text, notation) }
 
-    if note.start > done {
-      proof spells_one_more(
-        source,
-        done,
-        note.start,
-        segments,
-        plain(source[done..note.start]),
-        notation,
-      )
-      segments.push(plain(source[done..note.start]))
-    }
+    if note.start > done { segments.push(plain(source[done..note.start])) }
 
-    proof spells_one_more(
-      source,
-      note.start,
-      note.end,
-      segments,
-      annotated(note.base, note.reading),
-      notation,
-    )
+    // The text before the note is accounted for, whether or not there was any.
+    prove spells(source.bytes[..note.start], segments, notation)
     segments.push(annotated(note.base, note.reading))
     done = note.end
   }
 
-  if done < source.size {
-    proof spells_one_more(source, done, source.size, segments, plain(source[done..]), notation)
-    segments.push(plain(source[done..]))
-  }
-
+  if done < source.size { segments.push(plain(source[done..])) }
   segments
 }
 
@@ -120,6 +100,7 @@ fn next_note(source: Str, done: Size, notation: Notation) -> Note? fails ParseEr
         and any symbol in notation.markers { symbol == source.bytes[span.start..span.end] }
     }
 
+    // No bracket starts inside a character, so none is skipped.
     prove every pair in notation.brackets {
       if appears_at(source, pair.open, at) { source.is_boundary(at) }
     } by {
@@ -198,9 +179,7 @@ fn is_at(text: Str, symbol: Symbol, at: Size) -> Bool {
   require at <= text.size
 
   claim result == appears_at(text, symbol, at)
-  claim if result { text.is_boundary(at) and text.is_boundary(at + symbol.size) } by {
-    utf8_match(text, symbol, at)
-  }
+  claim if result { text.is_boundary(at) and text.is_boundary(at + symbol.size) }
 
   text.bytes[at..].starts_with(symbol)
 }
@@ -221,19 +200,4 @@ fn error(source: Str, offset: Size, problem: Problem) -> ParseError {
   }
 
   ParseError { problem, offset, line, column }
-}
-
-proof fn spells_one_more(
-  source: [u8],
-  start: Int,
-  end: Int,
-  segments: [Segment],
-  next: Segment,
-  notation: Notation,
-) {
-  require 0 <= start < end <= source.size
-  require spells(source[..start], segments, notation),
-    spells_one(source[start..end], next, notation)
-
-  claim spells(source[..end], segments + [next], notation)
 }

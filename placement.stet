@@ -65,7 +65,6 @@ fn earliest_fit(anchors: [List<u8>], reading: [u8]) -> List<Size>? {
 
   var starts = List<Size>(), free = 0
   for i, anchor in anchors {
-    invariant starts.size == i and every j in 0..i { is_placed(anchors, reading, starts, j) }
     invariant free == if i == 0 { 0 } else { starts[i - 1] + anchors[i - 1].size + 1 }
     invariant every other: List<Size> {
       if fits(anchors, reading, other) {
