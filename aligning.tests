@@ -63,6 +63,8 @@ test "a blank word or reading is an error" {
   blank = each("", " \u{3000}")
   expect align(blank, "ねこ") fails :no_base
   expect align("猫", blank) fails :no_reading
+  expect "{AlignError.no_base}" == "the reading has no base"
+  expect "{AlignError.no_reading}" == "the word has no reading"
 }
 
 test "hiragana and katakana match, and each side keeps its own spelling" {

@@ -146,3 +146,8 @@ test "an aside's bracket doesn't hide a longer one that starts the same way" {
   both = Notation { brackets: parentheses.brackets + [Brackets { open: "((", close: "))" }] }
   expect parse("汉((hàn))字(じ)", both) == [annotated("汉", "hàn"), annotated("字", "じ")]
 }
+
+test "each problem has a message" {
+  expect "{Problem.no_reading}" == "the note has no reading"
+  expect "{Problem.unclosed}" == "the note isn't closed"
+}
