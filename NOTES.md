@@ -13,3 +13,17 @@
 4. The pieces of an aligned reading join back into the full reading, and the pieces of the word into the word.
 5. If exactly one alignment fits, guides sit only over what the word and its reading don't share.
 6. If more than one alignment fits, the reading stays over the whole word.
+
+## Other rules
+- A base never reaches back past the note before it, or past the start of its line. A line ends at LF, CR or CR LF.
+- Only the last marker before a note counts. Any other marker is ordinary text, and so is a closing bracket with no opening one.
+- There's no escape character. A text that uses `《` for something else needs another notation.
+- An opening bracket inside a reading, of the same pair, means that the first note isn't closed.
+- Spaces inside a marked base or a reading are kept, but one that's all spaces counts as missing.
+- Without a marker, spaces, punctuation and symbols end a base, including an apostrophe, a hyphen and `・`.
+- 々, 〆, 〇, ヶ, ヵ and private-use characters count as kanji. ASCII and full-width digits count as Latin letters.
+- An accent or a variation selector goes with the letter before it. So does ー, but only after kana.
+- Parentheses may have spaces, `・` and Bopomofo's tone marks among their phonetic letters.
+- In aligning, half-width and decomposed letters match their usual forms. Small and voiced kana don't match their plain forms, and ー matches only a long-vowel sign.
+- In aligning, ゝ, ゞ, punctuation and spaces aren't phonetic letters. A run of other characters gets no guide if its part of the reading is exactly the same, like the T of Tシャツ.
+- No segment that `parse` or `align` returns is empty, and two plain ones are never neighbors.
