@@ -1,23 +1,60 @@
-// Compares `parse` with a slow model of the web-novel notation. The model knows only the characters
-// below, and shares no logic with the package.
+// Compares `parse` with a slow model, for any notation. The model knows only the characters below,
+// and shares no logic with the package.
 import ruby { ParseError, Problem, Segment }
 
 table Token   | text: Str {
   kanji       | "猫"
   kana        | "ね"
+  katakana    | "ネ"
   latin       | "a"
+  accent      | "\u{301}"
+  long_vowel  | "ー"
   space       | " "
-  line_break  | "\n"
+  line_feed   | "\n"
+  line_return | "\r"
   marker      | "｜"
+  bar         | "|"
   open        | "《"
   close       | "》"
   open_round  | "("
   close_round | ")"
 }
 
+data Pair { open: List<Token>, close: List<Token>, is_also_prose: Bool = false }
+data Style { pairs: List<Pair>, markers: List<List<Token>> }
+
+const web_novel: Style = Style {
+  pairs: [
+    Pair { open: [:open], close: [:close] },
+    Pair { open: [:open_round], close: [:close_round], is_also_prose: true },
+  ],
+  markers: [[:marker], [:bar]],
+}
+
 fn written(tokens: [Token]) -> Text { tokens.map(token => token.text).join("") }
 
-fn is_blank(tokens: [Token]) -> Bool { tokens.all(token => token == :space) }
+fn notation_of(style: Style) -> ruby.Notation {
+  ruby.Notation {
+    brackets: style.pairs.map(pair => ruby.Brackets {
+      open: written(pair.open),
+      close: written(pair.close),
+      is_also_prose: pair.is_also_prose,
+    }),
+    markers: style.markers.map(marker => written(marker)),
+  }
+}
+
+fn is_line_break(token: Token) -> Bool { token is :line_feed | :line_return }
+
+fn is_blank(tokens: [Token]) -> Bool {
+  tokens.all(token => token == :space or is_line_break(token))
+}
+
+fn is_at(tokens: [Token], symbol: [Token], at: Int) -> Bool {
+  tokens[at..].first_items(symbol.size) == symbol
+}
+
+fn places(count: Int) -> List<Int> { List.filled_by(count, i => i) }
 
 fn plain(tokens: [Token]) -> List<Segment> {
   if tokens.is_empty() { return [] }
@@ -25,87 +62,185 @@ fn plain(tokens: [Token]) -> List<Segment> {
 }
 
 // What's between the bracket at `at` and its partner, if that comes first on the line.
-fn content(tokens: [Token], at: Int) -> [Token]? {
-  close: Token = if tokens[at] == :open { :close } else { :close_round }
-  after = tokens[at + 1..]
-  inside = after[..try after.find(close)]
-  if inside.has(tokens[at]) or inside.has(:line_break) { none } else { inside }
+fn content(tokens: [Token], at: Int, pair: Pair) -> [Token]? {
+  after = tokens[at + pair.open.size..]
+  size = try places(after.size).find_where(i => is_at(after, pair.close, i))
+  is_cut_off = places(size).any(i => is_at(after, pair.open, i) or is_line_break(after[i]))
+  if is_cut_off { none } else { after[..size] }
 }
 
-fn marker_on_last_line(tokens: [Token]) -> Int? {
-  at = try tokens.find_last(:marker)
-  if tokens[at..].has(:line_break) { none } else { at }
-}
-
-fn is_note(tokens: [Token], at: Int) -> Bool {
-  if tokens[at] != :open_round { return tokens[at] == :open }
-
-  inside = content(tokens, at) else return false
-  inside.has(:kana)
-    and inside.all(token => token is :kana | :space)
-    and (tokens[..at].last() == :kanji or marker_on_last_line(tokens[..at]) is not none)
-}
-
-fn model(tokens: [Token]) -> List<Segment> fails Problem {
-  at = List.filled_by(tokens.size, i => i).find_where(i => is_note(tokens, i))
-    else return plain(tokens)
-  reading = content(tokens, at) else fail :unclosed
-
-  var text_end = at, base_start = at
-  if marker_on_last_line(tokens[..at]) is some(marker) {
-    (text_end, base_start) = (marker, marker + 1)
-  } else if tokens[..at].last() is some(last) and last is :kanji | :kana | :latin {
-    while base_start > 0 and tokens[base_start - 1] == last { base_start -= 1 }
-    text_end = base_start
+// Where the last marker that starts on the line before `at` begins and ends.
+fn last_marker(tokens: [Token], at: Int, style: Style) -> (Int, Int)? {
+  var found = List<(Int, Int)>()
+  for i in 0..at {
+    if tokens[i..at].any(is_line_break) { continue }
+    marker = style.markers.first_where(marker => is_at(tokens, marker, i)) else continue
+    found.push((i, i + marker.size))
   }
 
-  base = tokens[base_start..at]
-  if is_blank(base) { fail :no_base }
-  if is_blank(reading) { fail :no_reading }
-
-  note = Segment { kind: :annotated, text: written(base), reading: written(reading) }
-  plain(tokens[..text_end]) + [note] + model(tokens[at + reading.size + 2..])
+  found.last()
 }
 
-fn expect_same_as_model(tokens: [Token]) {
-  expected = model(tokens) catch problem {
-    _ = ruby.parse(written(tokens), ruby.web_novel) catch e {
-      expect e.problem == problem
+fn is_word(tokens: [Token]) -> Bool {
+  letter = tokens[0]
+  letter is :kanji | :kana | :katakana | :latin and tokens.all(token => {
+    token == letter or token == :accent or (token == :long_vowel and letter is :kana | :katakana)
+  })
+}
+
+// Where the longest word that the tokens end with begins.
+fn word_start(tokens: [Token]) -> Int? { places(tokens.size).find_where(i => is_word(tokens[i..])) }
+
+fn is_note(tokens: [Token], at: Int, pair: Pair, style: Style) -> Bool {
+  if not is_at(tokens, pair.open, at) { return false }
+  if not pair.is_also_prose { return true }
+
+  inside = content(tokens, at, pair) else return false
+  follows_kanji = word_start(tokens[..at]) is some(start) and tokens[start] == :kanji
+  inside.any(token => token is :kana | :katakana)
+    and inside.all(token => token is :kana | :katakana | :accent | :long_vowel | :space)
+    and (follows_kanji or last_marker(tokens, at, style) is not none)
+}
+
+fn error_after(before: [Token], problem: Problem) -> ParseError {
+  lines = written(before).replace("\r\n", "\n").replace("\r", "\n").split_text("\n")
+  column = lines[lines.size - 1].char_count() + 1
+  ParseError { problem, offset: written(before).size, line: lines.size, column }
+}
+
+// Reads what follows the first `done` tokens.
+fn model(whole: [Token], done: Int, style: Style) -> List<Segment> fails ParseError {
+  tokens = whole[done..]
+  for at in 0..tokens.size {
+    pair = style.pairs.first_where(pair => is_note(tokens, at, pair, style)) else continue
+    before = whole[..done + at]
+    reading = content(tokens, at, pair) else fail error_after(before, :unclosed)
+    (text_end, base_start) = last_marker(tokens, at, style)
+      else word_start(tokens[..at]).map(start => (start, start))
+      else fail error_after(before, :no_base)
+
+    base = tokens[min(base_start, at)..at]
+    if is_blank(base) { fail error_after(before, :no_base) }
+    if is_blank(reading) { fail error_after(before, :no_reading) }
+
+    note = Segment { kind: :annotated, text: written(base), reading: written(reading) }
+    end = before.size + pair.open.size + reading.size + pair.close.size
+    return plain(tokens[..text_end]) + [note] + model(whole, end, style)
+  }
+
+  plain(tokens)
+}
+
+fn expect_same_as_model(tokens: [Token], style: Style, notation: ruby.Notation) {
+  expected = model(tokens, 0, style) catch fault {
+    _ = ruby.parse(written(tokens), notation) catch e {
+      expect (written(tokens), e) == (written(tokens), fault)
       return
     }
 
     panic("{written(tokens)} was accepted")
   }
 
-  expect ruby.parse(written(tokens), ruby.web_novel) == expected
+  expect ruby.parse(written(tokens), notation) == expected
 }
 
-fn try_all_endings(start: [Token], more: Int) {
-  expect_same_as_model(start)
-  if more > 0 {
-    for token in Token.all { try_all_endings(start + [token], more - 1) }
+// Calls `check` with every list of these tokens, up to `longest` of them.
+fn each_text(tokens: [Token], longest: Int, check: fn([Token])) {
+  for size in 0..=longest {
+    for n in 0..tokens.size.pow(size) {
+      check(List.filled_by(size, i => tokens[n / tokens.size.pow(i) % tokens.size]))
+    }
   }
 }
 
 test "every short text parses as the model does" {
   set_time_limit(120s)
-  try_all_endings([], 5)
+
+  tokens = Token.all.filter(token => {
+    token is not :katakana | :accent | :long_vowel | :line_return | :bar
+  })
+
+  each_text(tokens, 5, text => expect_same_as_model(text, web_novel, ruby.web_novel))
 }
 
-// Random tokens would seldom make a note, so whole ones are mixed in.
-type Piece = one(Token) | note | round_note | marked_note
+test "every short text of letters, marks and line breaks gives a note the model's base" {
+  set_time_limit(120s)
 
-test "longer texts parse as the model does" (pieces: List<Piece>) {
-  expect_same_as_model(pieces.flat_map(piece => tokens_of(piece)))
+  note = each<List<Token>>([:open, :kana, :close], [:open_round, :kana, :close_round])
+  tokens = Token.all.filter(token => token is not :open | :close | :open_round | :close_round)
+  each_text(tokens, 4, text => expect_same_as_model(text + note, web_novel, ruby.web_novel))
 }
 
-fn tokens_of(piece: Piece) -> List<Token> {
+// In these, symbols repeat, overlap or hold one another.
+const overlapping: List<Style> = [
+  Style {
+    pairs: [Pair { open: [:open, :open], close: [:close, :close] }],
+    markers: [[:open], [:close, :open]],
+  },
+  Style {
+    pairs: [
+      Pair { open: [:open], close: [:close], is_also_prose: true },
+      Pair { open: [:open, :open], close: [:close, :open] },
+    ],
+    markers: [[:close, :close]],
+  },
+  Style { pairs: [Pair { open: [:open], close: [:open] }], markers: [[:close, :close], [:close]] },
+  Style {
+    pairs: [Pair { open: [:open], close: [:open, :close], is_also_prose: true }],
+    markers: [[:close, :kana, :close], [:kana]],
+  },
+]
+
+test "every short text parses as the model does, when symbols overlap" {
+  set_time_limit(120s)
+
+  style = overlapping[each(0..overlapping.size)]
+  notation = notation_of(style)
+  each_text([:kanji, :kana, :open, :close], 7, text => expect_same_as_model(text, style, notation))
+}
+
+// Random tokens would seldom make a note, so whole ones are mixed in. A number picks one of the
+// style's symbols, and markers that it lacks are left out.
+type Few = List<Token> where it.size <= 2
+type Piece = one(Token) | note(u8, Few, Few) | marker(u8) | open(u8) | close(u8)
+
+fn tokens_of(piece: Piece, style: Style) -> List<Token> {
   match piece {
     :one(token) => [token]
-    :note => [:kanji, :open, :kana, :close]
-    :round_note => [:kanji, :open_round, :kana, :close_round]
-    :marked_note => [:marker, :kana, :latin, :open, :kanji, :close]
+    :note(n, base, reading) => {
+      pair = style.pairs[n % style.pairs.size]
+      [Token.kanji] + base + pair.open + [Token.kana] + reading + pair.close
+    }
+    :marker(n) => if style.markers.is_empty() { [] } else { style.markers[n % style.markers.size] }
+    :open(n) => style.pairs[n % style.pairs.size].open
+    :close(n) => style.pairs[n % style.pairs.size].close
   }
+}
+
+// The first faulty note hides the rest, so this tries the text from each piece on.
+fn expect_same_from_each_piece(pieces: [Piece], style: Style, notation: ruby.Notation) {
+  for first in 0..=pieces.size {
+    tokens = pieces[first..].flat_map(piece => tokens_of(piece, style))
+    expect_same_as_model(tokens, style, notation)
+  }
+}
+
+test "longer texts parse as the model does" (pieces: List<Piece>) {
+  expect_same_from_each_piece(pieces, web_novel, ruby.web_novel)
+}
+
+// Any token can be part of a caller's symbol, even a letter, a mark or a line break.
+type Symbol = List<Token> where 1 <= it.size <= 3
+type Pairs = List<(Symbol, Symbol, Bool)> where 1 <= it.size <= 3
+type Markers = List<Symbol> where it.size <= 3
+
+test "any notation parses as the model does" (pairs: Pairs, markers: Markers, pieces: List<Piece>) {
+  style = Style {
+    pairs: pairs.map(((open, close, is_also_prose)) => Pair { open, close, is_also_prose }),
+    markers: markers.map(marker => marker),
+  }
+
+  expect_same_from_each_piece(pieces, style, notation_of(style))
 }
 
 test "any text that has no opening bracket comes back unchanged" (text: Text) {
