@@ -118,7 +118,10 @@ fn next_note(source: Str, done: Size, notation: Notation) -> Note? fails ParseEr
     if is_line_break(source[at]) {
       marker = none
     } else if notation.markers.first_where(each => is_at(source, each, at)) is some(symbol) {
-      marker = Span { start: at, end: at + symbol.size }
+      // The | inside a marker such as <|> isn't another one.
+      end = at + symbol.size
+      if marker is some(outer) and end <= outer.end { continue }
+      marker = Span { start: at, end }
     }
   }
 

@@ -106,6 +106,14 @@ test "a caller can choose the markers, or have none" {
     == [plain("|お"), annotated("茶", "ちゃ")]
 }
 
+test "a marker inside a longer one doesn't break it up" {
+  long = each("<|>", "||", "<|", "|>")
+  nested = Notation { ..square_brackets, markers: [long, "|"] }
+  expect parse("あの{long}お茶[おちゃ]", nested) == [plain("あの"), annotated("お茶", "おちゃ")]
+  expect parse("{long}あの|お茶[おちゃ]", nested)
+    == [plain("{long}あの"), annotated("お茶", "おちゃ")]
+}
+
 test "a long marker that overlaps the bracket leaves no base" {
   odd = Notation { ..square_brackets, markers: ["^["] }
   expect parse("猫^[ねこ]", odd) fails ParseError { problem: :no_base, .. }

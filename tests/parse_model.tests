@@ -69,7 +69,8 @@ fn content(tokens: [Token], at: Int, pair: Pair) -> [Token]? {
   if is_cut_off { none } else { after[..size] }
 }
 
-// Where the last marker that starts on the line before `at` begins and ends.
+// Where the last marker that starts on the line before `at` begins and ends. One that's only a part
+// of another doesn't count.
 fn last_marker(tokens: [Token], at: Int, style: Style) -> (Int, Int)? {
   var found = List<(Int, Int)>()
   for i in 0..at {
@@ -78,7 +79,9 @@ fn last_marker(tokens: [Token], at: Int, style: Style) -> (Int, Int)? {
     found.push((i, i + marker.size))
   }
 
-  found.last()
+  found.last_where(inner => {
+    not found.any(outer => outer != inner and outer.0 <= inner.0 and inner.1 <= outer.1)
+  })
 }
 
 fn is_word(tokens: [Token]) -> Bool {
