@@ -40,12 +40,35 @@ fn is_punctuation(category: unicode.Category) -> Bool {
 // A run of letters of one script. `start` is a byte offset.
 pub data Word { start: Size, script: Script }
 
-// Returns the word that `text` ends with, or none if it doesn't end with a letter.
+// Returns the longest word that `text` ends with, or none if it doesn't end with one.
 pub fn last_word(text: Str) -> Word? {
-  claim if result is some(found) { found.start < text.size and text.is_boundary(found.start) }
+  claim never panics
+  claim terminates
+  claim if result is some(found) { is_word_from(text, found.start, found.script) }
+  claim every start in 0..text.size {
+    every script: Script {
+      if is_word_from(text, start, script) { result is some(found) and found.start <= start }
+    }
+  }
 
   var rest = text, word: Word? = none, needs_kana = false
   while rest.next_back() is some(c) {
+    spec unclaimed = if word is some(found) { found.start } else { text.size }
+
+    invariant rest.size <= text.size
+      and rest == text.bytes[..rest.size]
+      and text.is_boundary(rest.size)
+    invariant if word is some(found) {
+      rest.size <= found.start and is_word_from(text, found.start, found.script)
+    }
+
+    invariant every at in rest.size..unclaimed {
+      role_at(text, at) is none | some(:mark | :kana_mark)
+    }
+
+    invariant needs_kana == any at in rest.size..unclaimed { role_at(text, at) is some(:kana_mark) }
+
+    prove role_at(text, rest.size) == role(c)
     match role(c) {
       :letter(script) => {
         if word is some(found) and found.script != script { break }
@@ -62,25 +85,70 @@ pub fn last_word(text: Str) -> Word? {
   word
 }
 
+// Whether text[start..] is one word: a letter of the script, and then only such letters and the
+// marks that go with them.
+pub spec fn is_word_from(text: [u8], start: Int, script: Script) -> Bool {
+  role_at(text, start) is some(:letter(first))
+    and first == script
+    and every at in start..text.size { goes_with(role_at(text, at), script) }
+}
+
+spec fn goes_with(role: Role?, script: Script) -> Bool {
+  match role {
+    some(:letter(own)) => own == script
+    some(:kana_mark) => script is :hiragana | :katakana
+    some(:separator) => false
+    some(:mark) | none => true
+  }
+}
+
+// The role of the character that starts at a byte, if one does.
+spec fn role_at(text: [u8], at: Int) -> Role? {
+  if not (0 <= at < text.size and utf8_whole(text, at)) { return none }
+  role(try Char.of(try u32.of(utf8_point(text, at))))
+}
+
 fn is_phonetic_script(script: Script) -> Bool {
   script is :hiragana | :katakana | :hangul | :bopomofo
 }
 
 // Whether the text has phonetic letters, and otherwise only the signs that are written among them.
 pub fn is_phonetic_text(text: Str) -> Bool {
+  claim never panics
+  claim terminates
+  claim result
+    == (any c in text.chars { is_phonetic_letter(c) }
+      and every c in text.chars { is_phonetic_letter(c) or is_sign(c) })
+
   var has_letter = false
   for c in text.chars {
+    spec seen = text.chars.remaining()[..text.chars.remaining().size - _rest.chars.remaining().size]
+
+    invariant text.chars.remaining() == seen + _rest.chars.remaining()
+    invariant has_letter == any each in seen { is_phonetic_letter(each) }
+    invariant every each in seen { is_phonetic_letter(each) or is_sign(each) }
+
     match role(c) {
       :letter(script) => if is_phonetic_script(script) { has_letter = true } else { return false }
       :mark | :kana_mark => {}
-      // These part the words of a name, or are Bopomofo's tones.
-      :separator => if c is not ' ' | '\u{3000}' | '・' | '･' | 'ˉ' | 'ˊ' | 'ˇ' | '\u{02cb}' | '˙' {
-        return false
-      }
+      :separator => if not is_reading_separator(c) { return false }
     }
   }
 
   has_letter
+}
+
+// These part the words of a name, or are Bopomofo's tones.
+fn is_reading_separator(c: Char) -> Bool {
+  c is ' ' | '\u{3000}' | '・' | '･' | 'ˉ' | 'ˊ' | 'ˇ' | '\u{02cb}' | '˙'
+}
+
+spec fn is_phonetic_letter(c: Char) -> Bool {
+  role(c) is :letter(:hiragana | :katakana | :hangul | :bopomofo)
+}
+
+spec fn is_sign(c: Char) -> Bool {
+  role(c) is :mark | :kana_mark or (role(c) is :separator and is_reading_separator(c))
 }
 
 // Whether a character, with any marks on it, is read as itself wherever it's written. The ゞ of
