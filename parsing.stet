@@ -29,6 +29,7 @@ pub fn parse(source: Str, notation: Notation = aozora) -> List<Segment> fails Pa
   claim never panics
   claim terminates
   claim if succeeds { spells(source, result, notation) }
+  claim if fails e { is_placed_right(e, source) }
 
   // Together, these leave no way to succeed on a note that has no base.
   claim if succeeds {
@@ -85,6 +86,7 @@ fn next_note(source: Str, done: Size, notation: Notation) -> Note? fails ParseEr
       }
   }
 
+  claim if fails e { is_placed_right(e, source) }
   claim if succeeds and result is none { has_no_note(source.bytes[done..], notation) }
 
   var marker: Span? = none
@@ -190,8 +192,19 @@ fn is_at(text: Str, symbol: Symbol, at: Size) -> Bool {
 fn is_line_break(byte: u8) -> Bool { byte is '\n' | '\r' }
 
 fn error(source: Str, offset: Size, problem: Problem) -> ParseError {
+  require source.is_boundary(offset)
+
+  claim result.problem == problem and result.offset == offset and is_placed_right(result, source)
+
+  spec before = source[..offset].chars.remaining()
   var line = 1, column = 1, previous: Char? = none
   for c in source[..offset].chars {
+    spec seen = before[..before.size - _rest.chars.remaining().size]
+
+    invariant before == seen + _rest.chars.remaining() and previous == seen.last()
+    invariant line == 1 + line_ends(seen)
+    invariant column == seen.size - (seen.find_last_where(each => each is '\n' | '\r') else -1)
+
     if c is '\n' | '\r' {
       if not (c == '\n' and previous == '\r') { line += 1 }
       column = 1

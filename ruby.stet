@@ -3,7 +3,7 @@
 
 pub module
 
-part notations, parsing, aligning
+part notations, grammar, parsing, aligning
 
 pub type Kind = plain | annotated
 
