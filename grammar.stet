@@ -2,8 +2,150 @@
 // should share no code with parsing.stet, so that one slip can't change both.
 part of ruby
 
+// These stand for a Segment, a Span and a ParseError, and have no limits on their sizes.
+pub spec data Piece { kind: Kind, text: [u8], reading: [u8] }
+spec data Range { start: Int, end: Int }
+pub spec data Fault { problem: Problem, offset: Int }
+
+spec data WrittenNote { start: Int, end: Int, base: [u8], reading: [u8] }
+
+pub spec fn pieces_of(segments: [Segment]) -> List<Piece> {
+  segments.map(each => Piece {
+    kind: each.kind,
+    text: each.text.bytes,
+    reading: each.reading.bytes,
+  })
+}
+
+// The pieces of source[done..], or its first faulty note.
+pub spec fn parsed(source: [u8], done: Int, notation: Notation) -> List<Piece> fails Fault {
+  require 0 <= done <= source.size
+  decreases source.size - done
+
+  note = first_note(source, done, notation) else return as_plain(source[done..])
+  as_plain(source[done..note.start])
+    + [Piece { kind: :annotated, text: note.base, reading: note.reading }]
+    + parsed(source, note.end, notation)
+}
+
+spec fn as_plain(text: [u8]) -> List<Piece> {
+  if text.size == 0 { [] } else { [Piece { kind: :plain, text, reading: text }] }
+}
+
+spec fn first_note(source: [u8], done: Int, notation: Notation) -> WrittenNote? fails Fault {
+  require 0 <= done <= source.size
+  claim if succeeds and result is some(note) { done <= note.start < note.end <= source.size }
+
+  at = try note_start(source, done, notation)
+  pair = try note_pair(source, done, at, notation)
+  note_at(source, done, last_marker(source, done, at, notation), at, pair)
+}
+
+// Where the first note in source[done..] has its opening bracket.
+spec fn note_start(source: [u8], done: Int, notation: Notation) -> Int? {
+  claim if result is some(at) {
+    done <= at < source.size and note_pair(source, done, at, notation) is not none
+  }
+
+  claim every at in done..source.size {
+    if note_pair(source, done, at, notation) is not none { result is some(first) and first <= at }
+  }
+
+  places = range_list(done, source.size)
+  prove every at in done..source.size { places[at - done] == at }
+  places.first_where(at => note_pair(source, done, at, notation) is not none)
+}
+
+// The first pair of brackets that opens a note at `at`.
+spec fn note_pair(source: [u8], done: Int, at: Int, notation: Notation) -> Brackets? {
+  if not (0 <= done <= at <= source.size) { return none }
+  marker = last_marker(source, done, at, notation)
+  notation.brackets.first_where(pair => is_note_at(source, done, marker, at, pair))
+}
+
+spec fn is_note_at(source: [u8], done: Int, marker: Range?, at: Int, pair: Brackets) -> Bool {
+  if not (0 <= done <= at and appears_at(source, pair.open, at)) { return false }
+  if not pair.is_also_prose { return true }
+
+  reading = contents(source[at + pair.open.size..], pair) else return false
+  letters.is_phonetic(reading) and (marker is not none or ends_in_kanji(source[done..at]))
+}
+
+spec fn ends_in_kanji(text: [u8]) -> Bool {
+  any start in 0..text.size { letters.is_word_from(text, start, :han) }
+}
+
+spec fn note_at(source: [u8], done: Int, marker: Range?, at: Int, pair: Brackets) -> WrittenNote
+    fails Fault {
+  require 0 <= done <= at, appears_at(source, pair.open, at)
+  require if marker is some(range) { done <= range.start < at and range.start < range.end }
+  claim if succeeds { done <= result.start < result.end <= source.size }
+
+  reading = contents(source[at + pair.open.size..], pair)
+    else fail Fault { problem: :unclosed, offset: at }
+
+  // Without a marker, the base is the longest word that ends at the bracket.
+  lead = marker else {
+    start =
+      done + (longest_word(source[done..at]) else fail Fault { problem: :no_base, offset: at })
+    Range { start, end: start }
+  }
+
+  if lead.end > at or is_all_blank(source[lead.end..at]) {
+    fail Fault { problem: :no_base, offset: at }
+  }
+
+  if is_all_blank(reading) { fail Fault { problem: :no_reading, offset: at } }
+
+  end = at + pair.open.size + reading.size + pair.close.size
+  WrittenNote { start: lead.start, end, base: source[lead.end..at], reading }
+}
+
+// Where the longest word that the text ends with begins.
+spec fn longest_word(text: [u8]) -> Int? {
+  claim if result is some(start) { 0 <= start < text.size and letters.starts_word(text, start) }
+  claim every start in 0..text.size {
+    if letters.starts_word(text, start) { result is some(first) and first <= start }
+  }
+
+  range_list(0, text.size).find_where(start => letters.starts_word(text, start))
+}
+
+// The last marker that starts in source[done..at], on the line of `at`, and isn't inside another.
+spec fn last_marker(source: [u8], done: Int, at: Int, notation: Notation) -> Range? {
+  require 0 <= done, at <= source.size
+  claim if result is some(marker) {
+    done <= marker.start < at and marker.start < marker.end <= source.size
+  }
+
+  if at <= done or source[at - 1] is '\n' | '\r' { return none }
+
+  earlier = last_marker(source, done, at - 1, notation)
+  symbol =
+    notation.markers.first_where(each => appears_at(source, each, at - 1)) else return earlier
+  latest = Range { start: at - 1, end: at - 1 + symbol.size }
+  if earlier is some(outer) and latest.end <= outer.end { outer } else { latest }
+}
+
+// What's before the first closing bracket, unless a line break or an opening bracket comes first.
+spec fn contents(text: [u8], pair: Brackets) -> [u8]? {
+  claim if result is some(inside) { inside.size + pair.close.size <= text.size }
+
+  size = try range_list(0, text.size).find_where(at => appears_at(text, pair.close, at))
+  is_cut_off = any at in 0..size { appears_at(text, pair.open, at) or text[at] is '\n' | '\r' }
+  if is_cut_off { none } else { text[..size] }
+}
+
+spec fn is_all_blank(text: [u8]) -> Bool {
+  every c in utf8_chars(text) { is_blank_char(c) }
+}
+
+pub spec fn is_report_of(error: ParseError, fault: Fault, source: Str) -> Bool {
+  error.problem == fault.problem and error.offset == fault.offset and is_placed_right(error, source)
+}
+
 // Whether the error's line and column are those of its offset.
-pub spec fn is_placed_right(error: ParseError, source: Str) -> Bool {
+spec fn is_placed_right(error: ParseError, source: Str) -> Bool {
   source.is_boundary(error.offset) and is_after(error, source[..error.offset].chars.remaining())
 }
 

@@ -93,6 +93,10 @@ pub spec fn is_word_from(text: [u8], start: Int, script: Script) -> Bool {
     and every at in start..text.size { goes_with(role_at(text, at), script) }
 }
 
+pub spec fn starts_word(text: [u8], start: Int) -> Bool {
+  role_at(text, start) is some(:letter(script)) and is_word_from(text, start, script)
+}
+
 spec fn goes_with(role: Role?, script: Script) -> Bool {
   match role {
     some(:letter(own)) => own == script
@@ -102,10 +106,12 @@ spec fn goes_with(role: Role?, script: Script) -> Bool {
   }
 }
 
-// The role of the character that starts at a byte, if one does.
-spec fn role_at(text: [u8], at: Int) -> Role? {
+spec fn role_at(text: [u8], at: Int) -> Role? { role(try char_at(text, at)) }
+
+// The character that starts at a byte, if one does.
+spec fn char_at(text: [u8], at: Int) -> Char? {
   if not (0 <= at < text.size and utf8_whole(text, at)) { return none }
-  role(try Char.of(try u32.of(utf8_point(text, at))))
+  Char.of(try u32.of(utf8_point(text, at)))
 }
 
 fn is_phonetic_script(script: Script) -> Bool {
@@ -116,17 +122,15 @@ fn is_phonetic_script(script: Script) -> Bool {
 pub fn is_phonetic_text(text: Str) -> Bool {
   claim never panics
   claim terminates
-  claim result
-    == (any c in text.chars { is_phonetic_letter(c) }
-      and every c in text.chars { is_phonetic_letter(c) or is_sign(c) })
+  claim result == is_phonetic(text)
 
   var has_letter = false
   for c in text.chars {
-    spec seen = text.chars.remaining()[..text.chars.remaining().size - _rest.chars.remaining().size]
+    spec seen = text.size - _rest.size
 
-    invariant text.chars.remaining() == seen + _rest.chars.remaining()
-    invariant has_letter == any each in seen { is_phonetic_letter(each) }
-    invariant every each in seen { is_phonetic_letter(each) or is_sign(each) }
+    invariant 0 <= seen and text.is_boundary(seen) and _rest == text.bytes[seen..]
+    invariant has_letter == any at in 0..seen { is_phonetic_letter(char_at(text, at)) }
+    invariant every at in 0..seen { may_be_in_reading(char_at(text, at)) }
 
     match role(c) {
       :letter(script) => if is_phonetic_script(script) { has_letter = true } else { return false }
@@ -143,12 +147,20 @@ fn is_reading_separator(c: Char) -> Bool {
   c is ' ' | '\u{3000}' | '・' | '･' | 'ˉ' | 'ˊ' | 'ˇ' | '\u{02cb}' | '˙'
 }
 
-spec fn is_phonetic_letter(c: Char) -> Bool {
-  role(c) is :letter(:hiragana | :katakana | :hangul | :bopomofo)
+pub spec fn is_phonetic(text: [u8]) -> Bool {
+  any at in 0..text.size { is_phonetic_letter(char_at(text, at)) }
+    and every at in 0..text.size { may_be_in_reading(char_at(text, at)) }
 }
 
-spec fn is_sign(c: Char) -> Bool {
-  role(c) is :mark | :kana_mark or (role(c) is :separator and is_reading_separator(c))
+spec fn is_phonetic_letter(found: Char?) -> Bool {
+  found is some(c) and role(c) is :letter(:hiragana | :katakana | :hangul | :bopomofo)
+}
+
+spec fn may_be_in_reading(found: Char?) -> Bool {
+  c = found else return true
+  is_phonetic_letter(c)
+    or role(c) is :mark | :kana_mark
+    or is_reading_separator(c) and role(c) is :separator
 }
 
 // Whether a character, with any marks on it, is read as itself wherever it's written. The ゞ of

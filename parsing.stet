@@ -28,8 +28,14 @@ ParseError is Shown {
 pub fn parse(source: Str, notation: Notation = aozora) -> List<Segment> fails ParseError {
   claim never panics
   claim terminates
+
+  // It returns just what the rules in grammar.stet say, and fails just where they do.
+  claim if succeeds { pieces_of(result) == parsed(source, 0, notation) }
+  claim if fails e {
+    parsed(source, 0, notation) fails fault and is_report_of(e, fault, source)
+  }
+
   claim if succeeds { spells(source, result, notation) }
-  claim if fails e { is_placed_right(e, source) }
 
   // Together, these leave no way to succeed on a note that has no base.
   claim if succeeds {
@@ -46,6 +52,12 @@ pub fn parse(source: Str, notation: Notation = aozora) -> List<Segment> fails Pa
   while next_note(source, done, notation) is some(note) {
     // The segments so far account for every byte that has been read.
     invariant source.is_boundary(done) and spells(source.bytes[..done], segments, notation)
+
+    spec whole = parsed(source, 0, notation)
+    spec rest = parsed(source, done, notation)
+
+    invariant if rest succeeds { whole == pieces_of(segments) + rest }
+    invariant if rest fails fault { whole fails fault }
 
     if note.start > done { segments.push(plain(source[done..note.start])) }
 
@@ -86,7 +98,11 @@ fn next_note(source: Str, done: Size, notation: Notation) -> Note? fails ParseEr
       }
   }
 
-  claim if fails e { is_placed_right(e, source) }
+  claim if succeeds { first_note(source, done, notation) == as_written(result) }
+  claim if fails e {
+    first_note(source, done, notation) fails fault and is_report_of(e, fault, source)
+  }
+
   claim if succeeds and result is none { has_no_note(source.bytes[done..], notation) }
 
   var marker: Span? = none
@@ -95,6 +111,8 @@ fn next_note(source: Str, done: Size, notation: Notation) -> Note? fails ParseEr
       pair.is_also_prose or every passed in done..at { not appears_at(source, pair.open, passed) }
     }
 
+    invariant as_range(marker) == last_marker(source, done, at, notation)
+    invariant every passed in done..at { note_pair(source, done, passed, notation) is none }
     invariant if marker is some(span) {
       done <= span.start < span.end
         and source.is_boundary(span.start)
@@ -111,8 +129,14 @@ fn next_note(source: Str, done: Size, notation: Notation) -> Note? fails ParseEr
 
     if not source.is_boundary(at) { continue }
 
-    for pair in notation.brackets {
+    for i, pair in notation.brackets {
+      invariant every j in 0..i {
+        not is_note_at(source, done, as_range(marker), at, notation.brackets[j])
+      }
+
       if is_at(source, pair.open, at) and opens_note(source, done, marker, at, pair) {
+        prove note_pair(source, done, at, notation) == pair
+        prove note_start(source, done, notation) == at
         return read_note(source, done, marker, at, pair)
       }
     }
@@ -130,8 +154,24 @@ fn next_note(source: Str, done: Size, notation: Notation) -> Note? fails ParseEr
   none
 }
 
+spec fn as_written(found: Note?) -> WrittenNote? {
+  note = try found
+  WrittenNote {
+    start: note.start,
+    end: note.end,
+    base: note.base.bytes,
+    reading: note.reading.bytes,
+  }
+}
+
+spec fn as_range(span: Span?) -> Range? { Range { start: (try span).start, end: (try span).end } }
+
 // Tells a note from an aside such as 東京(1964年), whose text would be lost if it became a reading.
 fn opens_note(source: Str, done: Size, marker: Span?, at: Size, pair: Brackets) -> Bool {
+  proved require done <= at and source.is_boundary(done) and appears_at(source, pair.open, at)
+
+  claim result == is_note_at(source, done, as_range(marker), at, pair)
+
   if not pair.is_also_prose { return true }
 
   content = enclosed(source[at + pair.open.size..], pair) else return false
@@ -143,6 +183,25 @@ fn opens_note(source: Str, done: Size, marker: Span?, at: Size, pair: Brackets) 
 fn read_note(source: Str, done: Size, marker: Span?, at: Size, pair: Brackets) -> Note
     fails ParseError {
   from source
+  proved require done <= at and source.is_boundary(done) and appears_at(source, pair.open, at)
+  proved require if marker is some(span) {
+    done <= span.start < at
+      and span.start < span.end
+      and source.is_boundary(span.start)
+      and source.is_boundary(span.end)
+  }
+
+  claim if succeeds {
+    source.is_boundary(result.start) and source.is_boundary(result.end)
+  }
+
+  claim if succeeds {
+    as_written(result) == note_at(source, done, as_range(marker), at, pair)
+  }
+
+  claim if fails e {
+    note_at(source, done, as_range(marker), at, pair) fails fault and is_report_of(e, fault, source)
+  }
 
   reading = enclosed(source[at + pair.open.size..], pair) else fail error(source, at, :unclosed)
   lead = marker else unmarked(source, done, at) else fail error(source, at, :no_base)
@@ -157,6 +216,14 @@ fn read_note(source: Str, done: Size, marker: Span?, at: Size, pair: Brackets) -
 
 // Where a marker would go, to mark the word that source[done..at] ends with.
 fn unmarked(source: Str, done: Size, at: Size) -> Span? {
+  proved require done <= at and source.is_boundary(done) and source.is_boundary(at)
+
+  claim if result is some(span) { done <= span.start < at and source.is_boundary(span.start) }
+  claim (result is none) == (longest_word(source.bytes[done..at]) is none)
+  claim if result is some(span) {
+    span.start == span.end and longest_word(source.bytes[done..at]) == span.start - done
+  }
+
   start = done + (try letters.last_word(source[done..at])).start
   Span { start, end: start }
 }
@@ -166,6 +233,8 @@ fn unmarked(source: Str, done: Size, at: Size) -> Span? {
 fn enclosed(text: Str, pair: Brackets) -> Str? {
   from text
 
+  claim (result is none) == (contents(text, pair) is none)
+  claim if result is some(content) { contents(text, pair) == content.bytes }
   claim if result is some(content) {
     appears_at(text, content, 0)
       and appears_at(text, pair.close, content.size)
@@ -173,6 +242,12 @@ fn enclosed(text: Str, pair: Brackets) -> Str? {
   }
 
   for at in 0..text.size {
+    invariant every passed in 0..at {
+      not (appears_at(text, pair.close, passed)
+        or appears_at(text, pair.open, passed)
+        or text[passed] is '\n' | '\r')
+    }
+
     if is_at(text, pair.close, at) { return text[..at] }
     if is_at(text, pair.open, at) or is_line_break(text[at]) { break }
   }
