@@ -45,6 +45,10 @@ pub fn last_word(text: Str) -> Word? {
   claim never panics
   claim terminates
   claim if result is some(found) { is_word_from(text, found.start, found.script) }
+  claim if result is some(found) { is_one_line(text.bytes[found.start..]) } by {
+    line_breaks_are_separators()
+  }
+
   claim every start in 0..text.size {
     every script: Script {
       if is_word_from(text, start, script) { result is some(found) and found.start <= start }
@@ -95,6 +99,14 @@ pub spec fn is_word_from(text: [u8], start: Int, script: Script) -> Bool {
 
 pub spec fn starts_word(text: [u8], start: Int) -> Bool {
   role_at(text, start) is some(:letter(script)) and is_word_from(text, start, script)
+}
+
+pub spec fn is_one_line(text: [u8]) -> Bool {
+  every byte in text { byte is not '\n' | '\r' }
+}
+
+proof fn line_breaks_are_separators() {
+  claim role('\n') is :separator and role('\r') is :separator
 }
 
 spec fn goes_with(role: Role?, script: Script) -> Bool {

@@ -1,7 +1,7 @@
 // Reading the notes in a text.
 part of ruby
 
-import ./letters { Span }
+import ./letters { Span, is_one_line }
 
 pub type Problem = no_base | no_reading | unclosed
 
@@ -48,10 +48,26 @@ pub fn parse(source: Str, notation: Notation = aozora) -> List<Segment> fails Pa
     }
   }
 
+  claim if succeeds { is_tidy(result) }
+
+  // A slip on one line can't put another under a guide, or hide it in one.
+  claim if succeeds {
+    every segment in result {
+      segment.kind == :plain or (is_one_line(segment.text) and is_one_line(segment.reading))
+    }
+  }
+
+  // An error points at an opening bracket, so a text that has none is never refused.
+  claim if fails e {
+    any pair in notation.brackets { appears_at(source, pair.open, e.offset) }
+  }
+
   var segments = List<Segment>(), done: Size = 0
   while next_note(source, done, notation) is some(note) {
     // The segments so far account for every byte that has been read.
     invariant source.is_boundary(done) and spells(source.bytes[..done], segments, notation)
+
+    invariant is_tidy(segments) and segments.last()?.kind != :plain
 
     spec whole = parsed(source, 0, notation)
     spec rest = parsed(source, done, notation)
@@ -87,6 +103,8 @@ fn next_note(source: Str, done: Size, notation: Notation) -> Note? fails ParseEr
       and not (note.base.is_blank() or note.reading.is_blank())
       and has_no_note(source.bytes[done..note.start], notation)
       and has_no_note(note.base, notation)
+      and is_one_line(note.base)
+      and is_one_line(note.reading)
       and any pair in notation.brackets {
         spells_note(
           source.bytes[note.start..note.end],
@@ -103,6 +121,10 @@ fn next_note(source: Str, done: Size, notation: Notation) -> Note? fails ParseEr
     first_note(source, done, notation) fails fault and is_report_of(e, fault, source)
   }
 
+  claim if fails e {
+    any pair in notation.brackets { appears_at(source, pair.open, e.offset) }
+  }
+
   claim if succeeds and result is none { has_no_note(source.bytes[done..], notation) }
 
   var marker: Span? = none
@@ -117,6 +139,7 @@ fn next_note(source: Str, done: Size, notation: Notation) -> Note? fails ParseEr
       done <= span.start < span.end
         and source.is_boundary(span.start)
         and source.is_boundary(span.end)
+        and is_one_line(source.bytes[span.start..at])
         and any symbol in notation.markers { symbol == source.bytes[span.start..span.end] }
     }
 
@@ -189,11 +212,15 @@ fn read_note(source: Str, done: Size, marker: Span?, at: Size, pair: Brackets) -
       and span.start < span.end
       and source.is_boundary(span.start)
       and source.is_boundary(span.end)
+      and is_one_line(source.bytes[span.start..at])
   }
 
   claim if succeeds {
     source.is_boundary(result.start) and source.is_boundary(result.end)
   }
+
+  claim if succeeds { is_one_line(result.base) and is_one_line(result.reading) }
+  claim if fails e { e.offset == at }
 
   claim if succeeds {
     as_written(result) == note_at(source, done, as_range(marker), at, pair)
@@ -219,6 +246,7 @@ fn unmarked(source: Str, done: Size, at: Size) -> Span? {
   proved require done <= at and source.is_boundary(done) and source.is_boundary(at)
 
   claim if result is some(span) { done <= span.start < at and source.is_boundary(span.start) }
+  claim if result is some(span) { is_one_line(source.bytes[span.start..at]) }
   claim (result is none) == (longest_word(source.bytes[done..at]) is none)
   claim if result is some(span) {
     span.start == span.end and longest_word(source.bytes[done..at]) == span.start - done
@@ -239,6 +267,7 @@ fn enclosed(text: Str, pair: Brackets) -> Str? {
     appears_at(text, content, 0)
       and appears_at(text, pair.close, content.size)
       and lacks(content, pair.close)
+      and is_one_line(content)
   }
 
   for at in 0..text.size {

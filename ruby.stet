@@ -45,3 +45,9 @@ pub spec fn joined_texts(segments: [Segment]) -> [u8] {
 pub spec fn joined_readings(segments: [Segment]) -> [u8] {
   segments.flat_map(segment => segment.reading.bytes)
 }
+
+// Whether no segment is empty, and no two plain ones are neighbors.
+pub spec fn is_tidy(segments: [Segment]) -> Bool {
+  every segment in segments { segment.text.size > 0 and segment.reading.size > 0 }
+    and every i in 1..segments.size { segments[i - 1].kind != :plain or segments[i].kind != :plain }
+}
