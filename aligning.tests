@@ -86,6 +86,10 @@ test "half-width and decomposed letters match their usual forms" {
   expect aligned("學校에", "학교\u{110b}\u{1166}") == "[學校/학교]에"
 }
 
+test "a voiced katakana matches its hiragana, even if that takes two characters" {
+  expect aligned("ヷ音", "わ\u{3099}おん") == "ヷ[音/おん]"
+}
+
 test "small and voiced kana don't match their plain forms" {
   expect aligned("行つた", "いった") == "[行つた/いった]"
   expect aligned("食へる", "たべる") == "[食へる/たべる]"

@@ -59,8 +59,9 @@ fn add_letter(edit code: List<u8>, letter: Str) {
 }
 
 // Returns one spelling for all the ways to write a phonetic letter. バ, ば, half-width ﾊﾞ, and は
-// with a combining mark all give ば.
-fn sound_of(letter: Str) -> Text { Text.from_chars(unicode.nfkc(letter).chars.map(to_hiragana)) }
+// with a combining mark all give は and the mark. Letters are taken apart because ヷ has no
+// hiragana of one character.
+fn sound_of(letter: Str) -> Text { Text.from_chars(unicode.nfkd(letter).chars.map(to_hiragana)) }
 
 fn to_hiragana(c: Char) -> Char {
   if c is not 'ァ'..='ヴ' { return c }

@@ -1,0 +1,149 @@
+// The proofs take it as given which script a character has, and which letters sound the same. These
+// tests try whole blocks of characters, from the code charts, through the package's own calls.
+import ruby { annotated, plain }
+
+fn block(first: Char, last: Char) -> List<Char> {
+  List.filled_by(Int(last) - Int(first) + 1, i => u32(Int(first) + i)).filter_map(n => Char.of(n))
+}
+
+// Each row has a letter of one script, and then the characters that make one word with it.
+fn scripts() -> List<(Char, List<Char>)> {
+  kanji = block('\u{3400}', '\u{4dbf}') + block('\u{4e00}', '\u{9fff}')
+  rare_kanji = block('\u{f900}', '\u{fa6d}') + block('\u{20000}', '\u{2a6df}')
+  private_use = block('\u{e000}', '\u{f8ff}') + block('\u{f0000}', '\u{f00ff}')
+  latin = block('a', 'z') + block('A', 'Z') + block('ａ', 'ｚ') + block('Ā', 'ž')
+
+  [
+    ('木', kanji + rare_kanji + private_use + "々〆〇ヶヵ".char_list()),
+    ('の', block('ぁ', 'ゖ') + block('ゝ', 'ゟ')),
+    ('ノ', block('ァ', 'ヴ') + block('ヷ', 'ヺ') + block('ヽ', 'ヿ') + block('ｱ', 'ﾝ')),
+    ('한', block('가', '힣')),
+    ('ㄅ', block('ㄅ', 'ㄯ')),
+    ('x', latin + block('0', '9') + block('０', '９')),
+    ('я', block('А', 'я')),
+  ]
+}
+
+test "a letter makes one base with its own script, and with no other" {
+  set_time_limit(120s)
+
+  rows = scripts()
+  for (own, letters) in rows {
+    for c in letters {
+      for (other, _) in rows {
+        last = ruby.parse("{other}{c}《よみ》").last()
+        expect last == annotated(if other == own { "{other}{c}" } else { "{c}" }, "よみ")
+      }
+    }
+  }
+}
+
+test "spaces, punctuation and symbols end a base" {
+  ascii = block('\u{0}', '\u{7f}').filter(c => c is not 'a'..='z' | 'A'..='Z' | '0'..='9' | '|')
+  others =
+    "\u{85}\u{a0}\u{1680}\u{200b}\u{2028}\u{3000}\u{feff}’‐…、。「」・･！？〜☆😀\u{180e}\u{61c}"
+  for c in ascii + others.char_list() {
+    letter = "木"
+    expect ruby.parse("{letter}{c}{letter}《よみ》") == [plain("木{c}"), annotated("木", "よみ")]
+    expect ruby.parse("{c}《よみ》") fails ruby.ParseError { problem: :no_base, .. }
+  }
+}
+
+test "each kind of mark goes with the letter before it" {
+  mark = each(
+    "\u{301}",
+    "\u{3099}",
+    "\u{fe00}",
+    "\u{e0100}",
+    "\u{200d}",
+    "\u{93e}",
+    "\u{20dd}",
+    "\u{94d}",
+  )
+  expect ruby.parse("の木{mark}木{mark}《よみ》")
+    == [plain("の"), annotated("木{mark}木{mark}", "よみ")]
+}
+
+test "a long-vowel or voicing sign goes only with kana" {
+  sign = each("ー", "ｰ", "゛", "゜", "ﾞ", "ﾟ")
+  kana = each("は", "ハ")
+  expect ruby.parse("木{kana}{sign}《よみ》") == [plain("木"), annotated("{kana}{sign}", "よみ")]
+  expect ruby.parse("木{sign}《よみ》") fails ruby.ParseError { problem: :no_base, .. }
+}
+
+test "parentheses may have spaces, dots and tone marks among their letters" {
+  sign = each(" ", "\u{3000}", "・", "･", "ˉ", "ˊ", "ˇ", "\u{2cb}", "˙")
+  expect ruby.parse("木(ㄇ{sign}ㄨ)", ruby.parentheses) == [annotated("木", "ㄇ{sign}ㄨ")]
+  expect ruby.parse("木({sign})", ruby.parentheses) == [plain("木({sign})")]
+}
+
+// Whether a letter of a word is shared with this letter of its reading.
+fn is_shared(written: Str, spoken: Str) -> Bool {
+  ruby.align("木{written}", "き{spoken}")[0] == annotated("木", "き")
+}
+
+// Each item has all the ways to write one sound.
+fn spellings() -> List<List<Text>> {
+  var found = List<List<Text>>()
+  add_columns(edit found, [
+    "あいうえおかきくけこさしすせそたちつてとなにぬねのはひふへほまみむめもやゆよらりるれろわをんぁぃぅぇぉっゃゅょ",
+    "アイウエオカキクケコサシスセソタチツテトナニヌネノハヒフヘホマミムメモヤユヨラリルレロワヲンァィゥェォッャュョ",
+    "ｱｲｳｴｵｶｷｸｹｺｻｼｽｾｿﾀﾁﾂﾃﾄﾅﾆﾇﾈﾉﾊﾋﾌﾍﾎﾏﾐﾑﾒﾓﾔﾕﾖﾗﾘﾙﾚﾛﾜｦﾝｧｨｩｪｫｯｬｭｮ",
+  ])
+  add_columns(edit found, ["ゐゑゎ", "ヰヱヮ"])
+  add_columns(edit found, ["ー", "ｰ"])
+  add_columns(edit found, ["한하학ㄅㄆ"])
+
+  // A voiced letter may be one character, or a plain letter and a mark.
+  for (hiragana, katakana, base, half_width, mark) in [
+    (
+      "がぎぐげござじずぜぞだぢづでどばびぶべぼゔ",
+      "ガギグゲゴザジズゼゾダヂヅデドバビブベボヴ",
+      "かきくけこさしすせそたちつてとはひふへほう",
+      "ｶｷｸｹｺｻｼｽｾｿﾀﾁﾂﾃﾄﾊﾋﾌﾍﾎｳ",
+      "\u{3099}ﾞ",
+    ),
+    ("ぱぴぷぺぽ", "パピプペポ", "はひふへほ", "ﾊﾋﾌﾍﾎ", "\u{309a}ﾟ"),
+  ] {
+    for i, c in hiragana.char_list() {
+      found.push([
+        "{c}",
+        "{katakana.char_list()[i]}",
+        "{base.char_list()[i]}{mark.char_list()[0]}",
+        "{half_width.char_list()[i]}{mark.char_list()[1]}",
+      ])
+    }
+  }
+
+  // These have no hiragana of one character.
+  found + [
+    ["ヷ", "わ\u{3099}", "ワ\u{3099}", "ﾜﾞ"],
+    ["ヸ", "ゐ\u{3099}"],
+    ["ヹ", "ゑ\u{3099}"],
+    ["ヺ", "を\u{3099}"],
+  ]
+}
+
+fn add_columns(edit found: List<List<Text>>, rows: [Str]) {
+  for i in 0..rows[0].char_count() { found.push(rows.map(row => "{row.char_list()[i]}")) }
+}
+
+test "two phonetic letters match exactly when they spell one sound" {
+  set_time_limit(120s)
+
+  sounds = spellings()
+  for i, these in sounds {
+    for j, those in sounds {
+      for written in these {
+        for spoken in those {
+          expect (written, spoken, is_shared(written, spoken)) == (written, spoken, i == j)
+        }
+      }
+    }
+  }
+}
+
+test "other characters aren't phonetic letters, so they join the kanji under a guide" {
+  other = each("ゝ", "ゞ", "ヽ", "ヾ", "々", "ヶ", "ヵ", "・", "。", " ", "a", "1", "я", "㌔", "㋐")
+  expect ruby.align("木{other}", "き{other}") == [annotated("木{other}", "き{other}")]
+}
