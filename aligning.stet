@@ -2,7 +2,7 @@
 part of ruby
 
 import ./placement
-import ./sounds
+import ./sounds { Letters }
 
 pub type AlignError = no_base | no_reading
 
@@ -27,10 +27,16 @@ pub fn align(word: Str, reading: Str) -> List<Segment> fails AlignError {
   }
 
   claim if succeeds {
-    if has_one_alignment(sounds.pattern(word), sounds.spell(reading)) {
+    spec written = sounds.divide(word)
+    spec runs = sounds.phonetic_runs(written)
+
+    if has_one_alignment(
+      runs.map(run => sounds.anchor(written, run)),
+      sounds.spell(sounds.divide(reading)),
+    ) {
       every segment in result {
         segment.kind == :plain
-          or any gap in sounds.pattern(word).gaps { is_text_at(segment, word, gap) }
+          or any i in 1..runs.size { is_text_at(segment, word, gap_before(written, runs, i)) }
       }
     } else {
       result == [annotated(word, reading)]
@@ -40,40 +46,46 @@ pub fn align(word: Str, reading: Str) -> List<Segment> fails AlignError {
   if word.is_blank() { fail :no_base }
   if reading.is_blank() { fail :no_reading }
 
-  pattern = sounds.pattern(word)
-  spoken = sounds.spell(reading)
-  starts = placement.only_fit(pattern.anchors, spoken.code) else return [annotated(word, reading)]
-  segments_around(guides(word, reading, pattern, spoken, starts), word, reading)
+  written = sounds.divide(word)
+  spoken = sounds.divide(reading)
+  runs = sounds.phonetic_runs(written)
+  spelling = sounds.spell(spoken)
+  anchors = runs.map(run => sounds.anchor(written, run))
+  places = placement.only_fit(anchors, spelling.code) else return [annotated(word, reading)]
+  starts = places.map(place => spelling.index(place))
+  segments_around(guides(written, spoken, runs, starts), word, reading)
 }
 
-spec fn has_one_alignment(pattern: sounds.Pattern, spoken: sounds.Spelling) -> Bool {
-  any starts: List<Size> { placement.is_only_fit(pattern.anchors, spoken.code, starts) }
+spec fn has_one_alignment(anchors: [List<u8>], spoken: sounds.Spelling) -> Bool {
+  any starts: List<Size> { placement.is_only_fit(anchors, spoken.code, starts) }
 }
 
 spec fn is_text_at(segment: Segment, word: [u8], span: Span) -> Bool {
   span.start <= span.end <= word.size and segment.text == word[span.start..span.end]
 }
 
+// The bytes of the word that are between run i and the one before it.
+fn gap_before(word: Letters, runs: [Span], i: Int) -> Span {
+  Span { start: word.bounds[runs[i - 1].end], end: word.bounds[runs[i].start] }
+}
+
 // A range of the word, and the range of the reading that goes above it.
 type Guide { base: Span, reading: Span }
 
-// Gives each gap the part of the reading that's between its two anchors.
-fn guides(
-  word: Str,
-  reading: Str,
-  pattern: sounds.Pattern,
-  spoken: sounds.Spelling,
-  starts: [Size],
-) -> List<Guide> {
-  claim every guide in result { pattern.gaps.has(guide.base) }
+// Gives each gap the part of the reading that's between its two runs.
+fn guides(word: Letters, reading: Letters, runs: [Span], starts: [Size]) -> List<Guide> {
+  claim every guide in result {
+    any i in 1..runs.size { guide.base == gap_before(word, runs, i) }
+  }
 
   var found = List<Guide>()
-  for i, base in pattern.gaps {
-    start = spoken.offset(starts[i] + pattern.anchors[i].size)
-    end = spoken.offset(starts[i + 1])
+  for i in 1..runs.size {
+    base = gap_before(word, runs, i)
+    start = reading.bounds[starts[i - 1] + runs[i - 1].end - runs[i - 1].start]
+    end = reading.bounds[starts[i]]
 
     // A gap that the reading repeats needs no guide, like the T of Tシャツ.
-    if word[base.start..base.end] != reading[start..end] {
+    if word.text[base.start..base.end] != reading.text[start..end] {
       found.push(Guide { base, reading: Span { start, end } })
     }
   }

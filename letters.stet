@@ -1,7 +1,7 @@
 // What the package knows about characters: which of them make up one word, and which spell sounds.
 import unicode { Script }
 
-// A range of bytes in a text.
+// A range of the bytes or the letters of a text.
 pub data Span { start: Size, end: Size }
 
 // The part that a character plays in a word.
@@ -178,6 +178,9 @@ spec fn may_be_in_reading(found: Char?) -> Bool {
 // Whether a character, with any marks on it, is read as itself wherever it's written. The ゞ of
 // いすゞ isn't, since it repeats the letter before it, and nor is a symbol such as ㌔.
 pub fn has_own_sound(letter: Str) -> Bool {
+  claim never panics
+  claim terminates
+
   c = letter.chars.first() else return false
   match role(c) {
     :letter(script) => is_phonetic_script(script) and unicode.category(c) is :other_letter
