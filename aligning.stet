@@ -1,7 +1,6 @@
 // Narrowing a word's reading to the parts of the word that need a guide.
 part of ruby
 
-import ./placement
 import ./sounds { Letters }
 
 pub type AlignError = no_base | no_reading
@@ -30,10 +29,9 @@ pub fn align(word: Str, reading: Str) -> List<Segment> fails AlignError {
     spec written = sounds.divide(word)
     spec runs = sounds.phonetic_runs(written)
 
-    if has_one_alignment(
-      runs.map(run => sounds.anchor(written, run)),
-      sounds.spell(sounds.divide(reading)),
-    ) {
+    if any starts: List<Size> {
+      sounds.is_only_alignment(written, runs, sounds.divide(reading), starts)
+    } {
       every segment in result {
         segment.kind == :plain
           or any i in 1..runs.size { is_text_at(segment, word, gap_before(written, runs, i)) }
@@ -49,15 +47,8 @@ pub fn align(word: Str, reading: Str) -> List<Segment> fails AlignError {
   written = sounds.divide(word)
   spoken = sounds.divide(reading)
   runs = sounds.phonetic_runs(written)
-  spelling = sounds.spell(spoken)
-  anchors = runs.map(run => sounds.anchor(written, run))
-  places = placement.only_fit(anchors, spelling.code) else return [annotated(word, reading)]
-  starts = places.map(place => spelling.index(place))
+  starts = sounds.only_alignment(written, runs, spoken) else return [annotated(word, reading)]
   segments_around(guides(written, spoken, runs, starts), word, reading)
-}
-
-spec fn has_one_alignment(anchors: [List<u8>], spoken: sounds.Spelling) -> Bool {
-  any starts: List<Size> { placement.is_only_fit(anchors, spoken.code, starts) }
 }
 
 spec fn is_text_at(segment: Segment, word: [u8], span: Span) -> Bool {

@@ -1,7 +1,10 @@
 // Spells text in a code that has the same bytes for letters that sound the same, such as ご and ゴ,
 // so that a search for bytes can find a word's phonetic letters in its reading.
+part proofs/sounds
+
 import unicode
 import ./letters { Span }
+import ./placement
 
 // Each character that a person sees is written between these. UTF-8 has neither, so a match can't
 // start or end inside a character, and か isn't found in a が that's written as か and a mark.
@@ -54,25 +57,6 @@ pub fn Letters.between(self, start: Int, end: Int) -> Str {
   @text[@bounds[start]..@bounds[end]]
 }
 
-// `indexes` gives the number of letters before each place in the code that's between two of them.
-pub type Spelling { pub readonly code: List<u8>, indexes: Map<Int, Size> }
-
-pub fn spell(reading: Letters) -> Spelling {
-  var code = List<u8>(), indexes = Map<Int, Size>()
-  indexes[0] = 0
-  for k in 0..reading.count() {
-    add_letter(edit code, reading.between(k, k + 1))
-    indexes[code.size] = k + 1
-  }
-
-  Spelling { code, indexes }
-}
-
-// Returns the number of letters before the start or the end of a match in the code.
-pub fn Spelling.index(self, position: Int) -> Size {
-  @indexes.get(position) else panic("a match starts and ends between characters")
-}
-
 // Returns the word's runs of phonetic letters, as ranges of letters. The list begins and ends with
 // the word, so its first and last runs may be empty, and there's a gap between each two.
 pub fn phonetic_runs(word: Letters) -> List<Span> {
@@ -121,23 +105,142 @@ spec fn is_phonetic_at(word: Letters, k: Int) -> Bool {
   0 <= k < word.count() and letters.has_own_sound(word.between(k, k + 1))
 }
 
+// Whether the word's runs can start at these letters of the reading. Each has to sound like the
+// letters that it's matched with, and each gap has to get one letter or more.
+pub spec fn is_alignment(word: Letters, runs: [Span], reading: Letters, starts: [Size]) -> Bool {
+  starts.size == runs.size
+    and every i in 0..runs.size { is_matched(word.sounds(), runs, reading.sounds(), starts, i) }
+}
+
+spec fn is_matched(word: [[u8]], runs: [Span], reading: [[u8]], starts: [Size], i: Int) -> Bool {
+  0 <= i < runs.size
+    and i < starts.size
+    and runs[i].start <= runs[i].end <= word.size
+    and end_of(runs[i], starts[i]) <= reading.size
+    and reading[starts[i]..end_of(runs[i], starts[i])] == word[runs[i].start..runs[i].end]
+    and (if i == 0 { starts[i] == 0 } else { end_of(runs[i - 1], starts[i - 1]) < starts[i] })
+    and (i < runs.size - 1 or end_of(runs[i], starts[i]) == reading.size)
+}
+
+// Where a run ends in the reading.
+pub spec fn end_of(run: Span, start: Int) -> Int { start + run.end - run.start }
+
+pub spec fn is_only_alignment(
+  word: Letters,
+  runs: [Span],
+  reading: Letters,
+  starts: [Size],
+) -> Bool {
+  is_alignment(word, runs, reading, starts) and every other: List<Size> {
+    if is_alignment(word, runs, reading, other) { other == starts }
+  }
+}
+
+// The sound of each letter.
+pub spec fn Letters.sounds(self) -> List<[u8]> {
+  opaque
+
+  claim result.size == @count()
+  claim every k in 0..@count() { result[k] == sound(@between(k, k + 1)) }
+  claim are_unframed(result)
+
+  range_list(0, @count()).map(k => sound(@between(k, k + 1)))
+}
+
+// A letter that isn't phonetic only sounds like itself.
+pub spec fn sound(letter: Str) -> [u8] {
+  opaque
+
+  claim is_unframed(result) by { utf8_is_unframed(result) }
+
+  if sound_of(letter) is some(usual) { usual.bytes } else { letter.bytes }
+}
+
+// Returns the letter of the reading at which each run starts, if there's exactly one alignment.
+pub fn only_alignment(word: Letters, runs: [Span], reading: Letters) -> List<Size>? {
+  proved require are_in_order(runs, word.count())
+
+  claim never panics
+  claim terminates
+  claim if result is some(starts) { is_only_alignment(word, runs, reading, starts) }
+  claim if result is none {
+    every starts: List<Size> { not is_only_alignment(word, runs, reading, starts) }
+  }
+
+  anchors = runs.map(run => anchor(word, run))
+  spelling = spell(reading)
+  prove are_anchors(anchors, word, runs)
+  places = placement.only_fit(anchors, spelling.code) else {
+    prove every starts: List<Size> { not is_only_alignment(word, runs, reading, starts) } by {
+      only_alignment_is_only_fit(word, runs, reading, anchors, starts)
+    }
+
+    return none
+  }
+
+  proof only_fit_is_only_alignment(word, runs, reading, anchors, places)
+  starts =
+    places.map(place => spelling.indexes.get(place) else panic("a match starts between letters"))
+  prove starts == letters_at(reading.sounds(), places)
+  starts
+}
+
+// `indexes` gives the number of letters before each place in the code that's between two of them.
+type Spelling { code: List<u8>, indexes: Map<Int, Size> }
+
+fn spell(reading: Letters) -> Spelling {
+  claim result.code == encoded(reading.sounds())
+  claim every k in 0..=reading.count() { result.indexes.get(place_of(reading.sounds(), k)) == k }
+
+  var code = List<u8>(), indexes = Map<Int, Size>()
+  indexes[0] = 0
+  for k in 0..reading.count() {
+    invariant code == encoded(reading.sounds()[..k])
+    invariant every j in 0..=k { indexes.get(place_of(reading.sounds(), j)) == j }
+
+    add_letter(edit code, reading.between(k, k + 1))
+    prove code.size == place_of(reading.sounds(), k + 1)
+    prove every j in 0..=k { place_of(reading.sounds(), j) < code.size } by {
+      places_rise(reading.sounds(), j, k + 1)
+    }
+
+    indexes[code.size] = k + 1
+  }
+
+  Spelling { code, indexes }
+}
+
 // Returns the code for a run of the word's letters.
-pub fn anchor(word: Letters, run: Span) -> List<u8> {
+fn anchor(word: Letters, run: Span) -> List<u8> {
+  proved require run.start <= run.end <= word.count()
+
+  claim result == encoded(word.sounds()[run.start..run.end])
+
   var code = List<u8>()
-  for k in run.start..run.end { add_letter(edit code, word.between(k, k + 1)) }
+  for k in run.start..run.end {
+    invariant code == encoded(word.sounds()[run.start..k])
+
+    add_letter(edit code, word.between(k, k + 1))
+  }
+
   code
 }
 
 fn add_letter(edit code: List<u8>, letter: Str) {
+  claim code == old code + framed(sound(letter))
+
   code.push(letter_start)
-  if letters.has_own_sound(letter) { code.extend(sound_of(letter)) } else { code.extend(letter) }
+  if sound_of(letter) is some(usual) { code.extend(usual) } else { code.extend(letter) }
   code.push(letter_end)
 }
 
 // Returns one spelling for all the ways to write a phonetic letter. バ, ば, half-width ﾊﾞ, and は
 // with a combining mark all give は and the mark. Letters are taken apart because ヷ has no
 // hiragana of one character.
-fn sound_of(letter: Str) -> Text { Text.from_chars(unicode.nfkd(letter).chars.map(to_hiragana)) }
+fn sound_of(letter: Str) -> Text? {
+  if not letters.has_own_sound(letter) { return none }
+  Text.from_chars(unicode.nfkd(letter).chars.map(to_hiragana))
+}
 
 fn to_hiragana(c: Char) -> Char {
   if c is not 'ァ'..='ヴ' { return c }
