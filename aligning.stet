@@ -19,26 +19,23 @@ AlignError is Shown {
 //
 // If the letters line up in several ways, or in none, the reading stays over the whole word.
 pub fn align(word: Str, reading: Str) -> List<Segment> fails AlignError {
+  claim never panics
+  claim terminates
   claim fails == (word.is_blank() or reading.is_blank())
   claim if word.is_blank() { fails :no_base }
+  claim if not word.is_blank() and reading.is_blank() { fails :no_reading }
   claim if succeeds {
     joined_texts(result) == word and joined_readings(result) == reading
   }
 
+  claim if succeeds { is_tidy(result) }
   claim if succeeds {
-    spec written = sounds.divide(word)
-    spec runs = sounds.phonetic_runs(written)
-
-    if any starts: List<Size> {
-      sounds.is_only_alignment(written, runs, sounds.divide(reading), starts)
-    } {
-      every segment in result {
-        segment.kind == :plain
-          or any i in 1..runs.size { is_text_at(segment, word, gap_before(written, runs, i)) }
-      }
-    } else {
-      result == [annotated(word, reading)]
-    }
+    is_aligned(
+      result,
+      sounds.divide(word),
+      sounds.phonetic_runs(sounds.divide(word)),
+      sounds.divide(reading),
+    )
   }
 
   if word.is_blank() { fail :no_base }
@@ -48,75 +45,122 @@ pub fn align(word: Str, reading: Str) -> List<Segment> fails AlignError {
   spoken = sounds.divide(reading)
   runs = sounds.phonetic_runs(written)
   starts = sounds.only_alignment(written, runs, spoken) else return [annotated(word, reading)]
-  segments_around(guides(written, spoken, runs, starts), word, reading)
+  split_at_gaps(written, runs, spoken, starts)
 }
 
-spec fn is_text_at(segment: Segment, word: [u8], span: Span) -> Bool {
-  span.start <= span.end <= word.size and segment.text == word[span.start..span.end]
-}
+// Gives each gap the part of the reading that's between its two runs, and makes plain segments of
+// what's left.
+fn split_at_gaps(word: Letters, runs: [Span], reading: Letters, starts: [Size]) -> List<Segment> {
+  proved require sounds.are_in_order(runs, word.count())
+    and sounds.is_alignment(word, runs, reading, starts)
 
-// The bytes of the word that are between run i and the one before it.
-fn gap_before(word: Letters, runs: [Span], i: Int) -> Span {
-  Span { start: word.bounds[runs[i - 1].end], end: word.bounds[runs[i].start] }
-}
-
-// A range of the word, and the range of the reading that goes above it.
-type Guide { base: Span, reading: Span }
-
-// Gives each gap the part of the reading that's between its two runs.
-fn guides(word: Letters, reading: Letters, runs: [Span], starts: [Size]) -> List<Guide> {
-  claim every guide in result {
-    any i in 1..runs.size { guide.base == gap_before(word, runs, i) }
-  }
-
-  var found = List<Guide>()
-  for i in 1..runs.size {
-    base = gap_before(word, runs, i)
-    start = reading.bounds[starts[i - 1] + runs[i - 1].end - runs[i - 1].start]
-    end = reading.bounds[starts[i]]
-
-    // A gap that the reading repeats needs no guide, like the T of Tシャツ.
-    if word.text[base.start..base.end] != reading.text[start..end] {
-      found.push(Guide { base, reading: Span { start, end } })
-    }
-  }
-
-  found
-}
-
-// Makes an annotated segment of each guide, and plain ones of what's left between them.
-fn segments_around(guides: [Guide], word: Str, reading: Str) -> List<Segment> {
-  claim joined_texts(result) == word and joined_readings(result) == reading
-  claim every segment in result {
-    segment.kind == :plain or any guide in guides { is_text_at(segment, word, guide.base) }
-  }
+  claim never panics
+  claim joined_texts(result) == word.text and joined_readings(result) == reading.text
+  claim is_tidy(result)
+  claim guides_in(result) == needed_guides(word, runs, reading, starts, runs.size)
 
   var segments = List<Segment>(), word_done: Size = 0, reading_done: Size = 0
-  for guide in guides {
-    invariant word_done <= word.size and joined_texts(segments) == word.bytes[..word_done]
-    invariant reading_done <= reading.size
-      and joined_readings(segments) == reading.bytes[..reading_done]
+  for i in 1..runs.size {
+    invariant word_done <= runs[i - 1].start and reading_done <= starts[i - 1]
+    invariant (word_done == runs[i - 1].start) == (reading_done == starts[i - 1])
+    invariant joined_texts(segments) == word.text.bytes[..word.bounds[word_done]]
+    invariant joined_readings(segments) == reading.text.bytes[..reading.bounds[reading_done]]
+    invariant is_tidy(segments) and segments.last()?.kind != :plain
+    invariant guides_in(segments) == needed_guides(word, runs, reading, starts, i)
+
+    gap_start = runs[i - 1].end
+    guide_start = starts[i - 1] + (gap_start - runs[i - 1].start)
+    base = word.between(gap_start, runs[i].start)
+    guide = reading.between(guide_start, starts[i])
+
+    // A gap that the reading repeats needs no guide, like the T of Tシャツ.
+    if base == guide { continue }
 
     add_shared(
       edit segments,
-      word[word_done..guide.base.start],
-      reading[reading_done..guide.reading.start],
+      word.between(word_done, gap_start),
+      reading.between(reading_done, guide_start),
     )
-    segments.push(
-      annotated(
-        word[guide.base.start..guide.base.end],
-        reading[guide.reading.start..guide.reading.end],
-      )
-    )
-    word_done = guide.base.end
-    reading_done = guide.reading.end
+    prove joined_texts(segments) == word.text.bytes[..word.bounds[gap_start]]
+    prove joined_readings(segments) == reading.text.bytes[..reading.bounds[guide_start]]
+    segments.push(annotated(base, guide))
+    word_done = runs[i].start
+    reading_done = starts[i]
   }
 
-  add_shared(edit segments, word[word_done..], reading[reading_done..])
+  add_shared(
+    edit segments,
+    word.between(word_done, word.count()),
+    reading.between(reading_done, reading.count()),
+  )
   segments
 }
 
 fn add_shared(edit segments: List<Segment>, text: Str, reading: Str) {
   if text.is_empty() and reading.is_empty() { return }
   segments.push(Segment { kind: :plain, text, reading })
+}
+
+// What it means to be aligned. Only claims use the rest of this file.
+
+// If just one alignment fits, the segments have exactly the guides that it needs. Otherwise the
+// reading is over the whole word.
+spec fn is_aligned(segments: [Segment], word: Letters, runs: [Span], reading: Letters) -> Bool {
+  if not sounds.are_runs(runs, word, word.count()) { return false }
+
+  if any starts: List<Size> { sounds.is_only_alignment(word, runs, reading, starts) } {
+    every starts: List<Size> {
+      if sounds.is_alignment(word, runs, reading, starts) {
+        guides_in(segments) == needed_guides(word, runs, reading, starts, runs.size)
+      }
+    }
+  } else {
+    pieces_of(segments)
+      == [Piece { kind: :annotated, text: word.text.bytes, reading: reading.text.bytes }]
+  }
+}
+
+// A base and its reading, and the byte at which each starts in the word and in the full reading.
+spec data Guide { base: [u8], base_at: Int, reading: [u8], reading_at: Int }
+
+spec fn guides_in(segments: [Segment]) -> List<Guide> {
+  last = segments.last() else return []
+  before = segments[..segments.size - 1]
+  if last.kind == :plain { return guides_in(before) }
+
+  guides_in(before) + [
+    Guide {
+      base: last.text.bytes,
+      base_at: joined_texts(before).size,
+      reading: last.reading.bytes,
+      reading_at: joined_readings(before).size,
+    },
+  ]
+}
+
+// A guide for each gap between the first `count` runs, unless the reading just repeats it.
+spec fn needed_guides(
+  word: Letters,
+  runs: [Span],
+  reading: Letters,
+  starts: [Size],
+  count: Int,
+) -> List<Guide> {
+  require sounds.are_in_order(runs, word.count()),
+    sounds.is_alignment(word, runs, reading, starts),
+    count <= runs.size
+
+  if count <= 1 { return [] }
+
+  i = count - 1
+  base_at = word.bounds[runs[i - 1].end]
+  reading_at = reading.bounds[sounds.end_of(runs[i - 1], starts[i - 1])]
+  gap = Guide {
+    base: word.text.bytes[base_at..word.bounds[runs[i].start]],
+    base_at,
+    reading: reading.text.bytes[reading_at..reading.bounds[starts[i]]],
+    reading_at,
+  }
+
+  needed_guides(word, runs, reading, starts, i) + if gap.base == gap.reading { [] } else { [gap] }
 }
