@@ -38,6 +38,9 @@ pub fn align(word: Str, reading: Str) -> List<Segment> fails AlignError {
     )
   }
 
+  // A reader who says a plain segment as it's written never says the wrong thing.
+  claim if succeeds { is_plain_read_as_written(result) }
+
   if word.is_blank() { fail :no_base }
   if reading.is_blank() { fail :no_reading }
 
@@ -56,7 +59,7 @@ fn split_at_gaps(word: Letters, runs: [Span], reading: Letters, starts: [Size]) 
 
   claim never panics
   claim joined_texts(result) == word.text and joined_readings(result) == reading.text
-  claim is_tidy(result)
+  claim is_tidy(result) and is_plain_read_as_written(result)
   claim guides_in(result) == needed_guides(word, runs, reading, starts, runs.size)
 
   var segments = List<Segment>(), word_done: Size = 0, reading_done: Size = 0
@@ -67,14 +70,40 @@ fn split_at_gaps(word: Letters, runs: [Span], reading: Letters, starts: [Size]) 
     invariant joined_readings(segments) == reading.text.bytes[..reading.bounds[reading_done]]
     invariant is_tidy(segments) and segments.last()?.kind != :plain
     invariant guides_in(segments) == needed_guides(word, runs, reading, starts, i)
+    invariant is_plain_read_as_written(segments)
+    invariant sounds.sound_alike(
+      word.between(word_done, runs[i - 1].start),
+      reading.between(reading_done, starts[i - 1]),
+    )
 
     gap_start = runs[i - 1].end
     guide_start = starts[i - 1] + (gap_start - runs[i - 1].start)
     base = word.between(gap_start, runs[i].start)
     guide = reading.between(guide_start, starts[i])
 
+    proof sounds.run_sounds_alike(
+      word,
+      word_done,
+      runs[i - 1],
+      reading,
+      reading_done,
+      starts[i - 1],
+    )
+
     // A gap that the reading repeats needs no guide, like the T of Tシャツ.
-    if base == guide { continue }
+    if base == guide {
+      proof sounds.one_more_sounds_alike(
+        word,
+        word_done,
+        gap_start,
+        runs[i].start,
+        reading,
+        reading_done,
+        guide_start,
+        starts[i],
+      )
+      continue
+    }
 
     add_shared(
       edit segments,
@@ -88,6 +117,14 @@ fn split_at_gaps(word: Letters, runs: [Span], reading: Letters, starts: [Size]) 
     reading_done = starts[i]
   }
 
+  proof sounds.run_sounds_alike(
+    word,
+    word_done,
+    runs[runs.size - 1],
+    reading,
+    reading_done,
+    starts[runs.size - 1],
+  )
   add_shared(
     edit segments,
     word.between(word_done, word.count()),
@@ -117,6 +154,12 @@ spec fn is_aligned(segments: [Segment], word: Letters, runs: [Span], reading: Le
   } else {
     pieces_of(segments)
       == [Piece { kind: :annotated, text: word.text.bytes, reading: reading.text.bytes }]
+  }
+}
+
+spec fn is_plain_read_as_written(segments: [Segment]) -> Bool {
+  every segment in segments {
+    segment.kind != :plain or sounds.sound_alike(segment.text, segment.reading)
   }
 }
 

@@ -47,12 +47,18 @@ pub fn divide(text: Str) -> Letters {
   Letters { text, bounds }
 }
 
-pub fn Letters.count(self) -> Size { @bounds.size - 1 }
+pub fn Letters.count(self) -> Size {
+  claim @bounds[result] == @text.size
+
+  @bounds.size - 1
+}
 
 // The text of the letters from `start` up to `end`.
 pub fn Letters.between(self, start: Int, end: Int) -> Str {
   from self
   require 0 <= start <= end < @bounds.size
+
+  claim result == @text.bytes[@bounds[start]..@bounds[end]]
 
   @text[@bounds[start]..@bounds[end]]
 }
@@ -156,6 +162,28 @@ pub spec fn sound(letter: Str) -> [u8] {
   if sound_of(letter) is some(usual) { usual.bytes } else { letter.bytes }
 }
 
+// Whether two texts can be cut into parts that pair off, where the two of each pair are the same or
+// have the same sound.
+pub spec fn sound_alike(text: [u8], reading: [u8]) -> Bool {
+  opaque
+
+  decreases text.size
+
+  text == reading or any i in 0..text.size {
+    any j in 0..reading.size {
+      sound_alike(text[..i], reading[..j]) and are_one_sound(text[i..], reading[j..])
+    }
+  }
+}
+
+spec fn are_one_sound(a: [u8], b: [u8]) -> Bool {
+  a == b
+    or (is_utf8(a)
+      and is_utf8(b)
+      and max(a.size, b.size) <= Size.max_items()
+      and sound(a) == sound(b))
+}
+
 // Returns the letter of the reading at which each run starts, if there's exactly one alignment.
 pub fn only_alignment(word: Letters, runs: [Span], reading: Letters) -> List<Size>? {
   proved require are_in_order(runs, word.count())
@@ -238,6 +266,9 @@ fn add_letter(edit code: List<u8>, letter: Str) {
 // with a combining mark all give は and the mark. Letters are taken apart because ヷ has no
 // hiragana of one character.
 fn sound_of(letter: Str) -> Text? {
+  claim never panics
+  claim terminates
+
   if not letters.has_own_sound(letter) { return none }
   Text.from_chars(unicode.nfkd(letter).chars.map(to_hiragana))
 }

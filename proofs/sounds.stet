@@ -265,3 +265,82 @@ proof fn only_alignment_is_only_fit(
     }
   }
 }
+
+// Texts that sound alike still do after one more part.
+pub proof fn one_more_sounds_alike(
+  word: Letters,
+  a: Int,
+  b: Int,
+  c: Int,
+  reading: Letters,
+  x: Int,
+  y: Int,
+  z: Int,
+) {
+  require 0 <= a <= b < c <= word.count(), 0 <= x <= y < z <= reading.count()
+  require sound_alike(word.between(a, b), reading.between(x, y))
+  require are_one_sound(word.between(b, c), reading.between(y, z))
+  claim sound_alike(word.between(a, c), reading.between(x, z))
+
+  prove word.between(a, c).bytes == word.between(a, b).bytes + word.between(b, c).bytes
+  prove reading.between(x, z).bytes == reading.between(x, y).bytes + reading.between(y, z).bytes
+
+  joined_sound_alike(
+    word.between(a, b),
+    word.between(b, c),
+    reading.between(x, y),
+    reading.between(y, z),
+  )
+}
+
+proof fn joined_sound_alike(text: [u8], part: [u8], reading: [u8], spoken: [u8]) {
+  require sound_alike(text, reading), are_one_sound(part, spoken), part.size > 0, spoken.size > 0
+  claim sound_alike(text + part, reading + spoken)
+
+  prove (text + part)[..text.size] == text and (text + part)[text.size..] == part
+  prove (reading + spoken)[..reading.size] == reading
+    and (reading + spoken)[reading.size..] == spoken
+}
+
+// They also do after a run that's matched from letter `start` of the reading.
+pub proof fn run_sounds_alike(
+  word: Letters,
+  word_from: Int,
+  run: Span,
+  reading: Letters,
+  reading_from: Int,
+  start: Int,
+) {
+  spec end = end_of(run, start)
+
+  require 0 <= word_from <= run.start <= run.end <= word.count(),
+    0 <= reading_from <= start,
+    end <= reading.count()
+  require reading.sounds()[start..end] == word.sounds()[run.start..run.end]
+  require sound_alike(word.between(word_from, run.start), reading.between(reading_from, start))
+  decreases run.end
+
+  claim sound_alike(word.between(word_from, run.end), reading.between(reading_from, end))
+
+  if run.start < run.end {
+    run_sounds_alike(
+      word,
+      word_from,
+      Span { ..run, end: run.end - 1 },
+      reading,
+      reading_from,
+      start,
+    )
+    prove reading.sounds()[end - 1] == word.sounds()[run.end - 1]
+    one_more_sounds_alike(
+      word,
+      word_from,
+      run.end - 1,
+      run.end,
+      reading,
+      reading_from,
+      end - 1,
+      end,
+    )
+  }
+}
