@@ -89,6 +89,27 @@ pub fn last_word(text: Str) -> Word? {
   word
 }
 
+// This stops at the last letter. Finding the whole word would take too long if a caller's brackets
+// were letters too, since each aside would then look back over all those before it.
+pub fn is_last_word_kanji(text: Str) -> Bool {
+  claim never panics
+  claim terminates
+  claim result == any start in 0..text.size { is_word_from(text, start, :han) }
+
+  var rest = text
+  while rest.next_back() is some(c) {
+    invariant rest.size <= text.size
+      and rest == text.bytes[..rest.size]
+      and text.is_boundary(rest.size)
+    invariant every at in rest.size..text.size { role_at(text, at) is none | some(:mark) }
+
+    prove role_at(text, rest.size) == role(c)
+    if role(c) is not :mark { return role(c) is :letter(:han) }
+  }
+
+  false
+}
+
 // Whether text[start..] is one word: a letter of the script, and then only such letters and the
 // marks that go with them.
 pub spec fn is_word_from(text: [u8], start: Int, script: Script) -> Bool {

@@ -199,7 +199,7 @@ fn opens_note(source: Str, done: Size, marker: Span?, at: Size, pair: Brackets) 
 
   content = enclosed(source[at + pair.open.size..], pair) else return false
   letters.is_phonetic_text(content)
-    and (marker is not none or letters.last_word(source[done..at])?.script == :han)
+    and (marker is not none or letters.is_last_word_kanji(source[done..at]))
 }
 
 // Reads the note whose opening bracket is at `at`.

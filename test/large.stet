@@ -13,7 +13,9 @@ fn check(name: Str, passes: fn() -> Bool fails ruby.ParseError | ruby.AlignError
   if elapsed > 30s { panic("{name}: too slow") }
 }
 
-fn is_all_plain(text: Str) -> Bool { ruby.parse(text, ruby.web_novel) == [ruby.plain(text)] }
+fn is_all_plain(text: Str, notation: ruby.Notation = ruby.web_novel) -> Bool {
+  ruby.parse(text, notation) == [ruby.plain(text)]
+}
 
 fn stays_whole(word: Str, reading: Str) -> Bool {
   ruby.align(word, reading) == [ruby.annotated(word, reading)]
@@ -30,6 +32,33 @@ fn main() {
   check("parentheses that never close", () => is_all_plain("猫(（".repeat(count)))
   check("asides on one line", () => is_all_plain("ねこ(ねこ)".repeat(count)))
   check("markers with no note", () => is_all_plain("｜猫(x)".repeat(count)))
+
+  check("long symbols that overlap", () => {
+    notation = ruby.Notation {
+      brackets: [ruby.Brackets { open: "((", close: "))", is_also_prose: true }],
+      markers: ["<|>", "|"],
+    }
+
+    is_all_plain("<|>猫(((".repeat(count), notation)
+  })
+
+  check("asides whose brackets are letters", () => {
+    letters = ruby.Brackets { open: "カ", close: "キ", is_also_prose: true }
+    is_all_plain("カネキ".repeat(count), ruby.Notation { brackets: [letters] })
+  })
+
+  check("a fault on the last line", () => {
+    _ = ruby.parse("猫《ねこ》\r\n".repeat(count) + "。《ねこ》") catch e {
+      return e.problem == :no_base and e.line == count + 1 and e.column == 2
+    }
+
+    false
+  })
+
+  check("one letter with many marks", () => {
+    letter = "か" + "\u{301}\u{3099}".repeat(count)
+    ruby.align("木{letter}", "き{letter}") == [ruby.annotated("木", "き"), ruby.plain(letter)]
+  })
 
   check(
     "many anchors",
