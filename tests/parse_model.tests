@@ -250,3 +250,26 @@ test "any text that has no opening bracket comes back unchanged" (text: Text) {
   source = text.replace("《", "")
   expect ruby.base_text(ruby.parse(source)) == source
 }
+
+// This doesn't use the model, and its text can have any characters but the notation's own.
+test "notes that are written with a marker read back" (notes: List<(Text, Text, Text)>) {
+  notation = each(ruby.aozora, ruby.square_brackets, ruby.braces)
+  pair = notation.brackets[0]
+
+  var source = "", expected = List<Segment>()
+  for (before, base, reading) in notes {
+    text = without(before, "《[［\{\u{ff5b}")
+    note = ruby.annotated(one_line("{base}☆"), one_line("☆{reading}"))
+    source.add("{text}｜{note.text}{pair.open}{note.reading}{pair.close}")
+    if text != "" { expected.push(ruby.plain(text)) }
+    expected.push(note)
+  }
+
+  expect ruby.parse(source, notation) == expected
+}
+
+fn one_line(text: Str) -> Text { without(text, "《》[]［\{}\u{ff5b}｜|\r\n") }
+
+fn without(text: Str, banned: Str) -> Text {
+  Text.from_chars(text.chars.filter(c => not banned.chars.has(c)))
+}
