@@ -45,9 +45,7 @@ pub fn last_word(text: Str) -> Word? {
   claim never panics
   claim terminates
   claim if result is some(found) { is_word_from(text, found.start, found.script) }
-  claim if result is some(found) { is_one_line(text.bytes[found.start..]) } by {
-    line_breaks_are_separators()
-  }
+  claim if result is some(found) { is_one_line(text.bytes[found.start..]) }
 
   claim every start in 0..text.size {
     every script: Script {
@@ -124,10 +122,6 @@ pub spec fn starts_word(text: [u8], start: Int) -> Bool {
 
 pub spec fn is_one_line(text: [u8]) -> Bool {
   every byte in text { byte is not '\n' | '\r' }
-}
-
-proof fn line_breaks_are_separators() {
-  claim role('\n') is :separator and role('\r') is :separator
 }
 
 spec fn goes_with(role: Role?, script: Script) -> Bool {

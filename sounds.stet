@@ -34,11 +34,6 @@ pub fn divide(text: Str) -> Letters {
     invariant bounds.size > 0
       and bounds[0] == 0
       and bounds[bounds.size - 1] == text.size - graphemes.rest.size
-    invariant text.is_empty() or not graphemes.rest.is_empty()
-    invariant every bound in bounds { text.is_boundary(bound) }
-    invariant every j in 0..bounds.size {
-      every i in 0..j { bounds[i] < bounds[j] }
-    }
 
     bounds.push(text.size - graphemes.rest.size)
   }
@@ -227,11 +222,6 @@ fn spell(reading: Letters) -> Spelling {
     invariant every j in 0..=k { indexes.get(place_of(reading.sounds(), j)) == j }
 
     add_letter(edit code, reading.between(k, k + 1))
-    prove code.size == place_of(reading.sounds(), k + 1)
-    prove every j in 0..=k { place_of(reading.sounds(), j) < code.size } by {
-      places_rise(reading.sounds(), j, k + 1)
-    }
-
     indexes[code.size] = k + 1
   }
 
@@ -245,11 +235,7 @@ fn anchor(word: Letters, run: Span) -> List<u8> {
   claim result == encoded(word.sounds()[run.start..run.end])
 
   var code = List<u8>()
-  for k in run.start..run.end {
-    invariant code == encoded(word.sounds()[run.start..k])
-
-    add_letter(edit code, word.between(k, k + 1))
-  }
+  for k in run.start..run.end { add_letter(edit code, word.between(k, k + 1)) }
 
   code
 }

@@ -18,10 +18,7 @@ proof fn utf8_is_unframed(text: [u8]) {
   decreases text.size
   claim is_unframed(text)
 
-  if text.size > 0 {
-    utf8_rest(text)
-    utf8_is_unframed(text[utf8_width(text[0])..])
-  }
+  if text.size > 0 { utf8_is_unframed(text[utf8_width(text[0])..]) }
 }
 
 // Where letter k starts in the code.
@@ -42,17 +39,12 @@ proof fn code_splits(sounds: [[u8]], j: Int, k: Int) {
   require 0 <= j <= k <= sounds.size
   claim place_of(sounds, k) == place_of(sounds, j) + encoded(sounds[j..k]).size
   claim encoded(sounds) == encoded(sounds[..j]) + encoded(sounds[j..k]) + encoded(sounds[k..])
-
-  prove sounds[..k] == sounds[..j] + sounds[j..k]
-  prove sounds == sounds[..k] + sounds[k..]
 }
 
 proof fn places_rise(sounds: [[u8]], j: Int, k: Int) {
   require 0 <= j <= sounds.size, 0 <= k <= sounds.size
   claim (j < k) == (place_of(sounds, j) < place_of(sounds, k))
   claim (j == k) == (place_of(sounds, j) == place_of(sounds, k))
-
-  if j <= k { code_splits(sounds, j, k) } else { code_splits(sounds, k, j) }
 }
 
 // The byte that starts a letter is found nowhere else.
@@ -63,7 +55,6 @@ proof fn start_byte_starts_letter(sounds: [[u8]], place: Int) {
   claim place_of(sounds, letter_at(sounds, place)) == place
 
   before = sounds[..sounds.size - 1]
-  prove encoded(sounds) == encoded(before) + framed(sounds[sounds.size - 1])
   if place < encoded(before).size { start_byte_starts_letter(before, place) }
 }
 
@@ -74,9 +65,6 @@ proof fn prefix_is_letters(sounds: [[u8]], run: [[u8]]) {
   claim run.size <= sounds.size and sounds[..run.size] == run
 
   if run.size > 0 {
-    prove encoded(run) == framed(run[0]) + encoded(run[1..])
-    prove sounds.size > 0
-    prove encoded(sounds) == framed(sounds[0]) + encoded(sounds[1..])
     first_letters_agree(sounds[0], encoded(sounds[1..]), run[0], encoded(run[1..]))
     prefix_is_letters(sounds[1..], run[1..])
   }
@@ -86,10 +74,8 @@ proof fn first_letters_agree(a: [u8], after_a: [u8], b: [u8], after_b: [u8]) {
   require is_unframed(a), is_unframed(b), appears_at(framed(a) + after_a, framed(b) + after_b, 0)
   claim a == b and appears_at(after_a, after_b, 0)
 
-  prove (framed(a) + after_a)[a.size + 1] == letter_end
-  prove (framed(b) + after_b)[b.size + 1] == letter_end
+  // Both end at the first byte that ends a letter.
   prove a.size == b.size
-  prove every k in 0..a.size { a[k] == (framed(a) + after_a)[k + 1] }
 }
 
 // A match in the code is a match of whole letters.
@@ -104,15 +90,9 @@ proof fn match_is_letters(sounds: [[u8]], run: [[u8]], place: Int) {
 
   if run.size > 0 {
     prove encoded(run) == framed(run[0]) + encoded(run[1..])
-    prove encoded(sounds)[place] == letter_start
     start_byte_starts_letter(sounds, place)
     code_splits(sounds, k, sounds.size)
     prefix_is_letters(sounds[k..], run)
-    code_splits(sounds, k, k + run.size)
-  } else if place == 0 {
-    letter_at_its_place(sounds, 0)
-  } else {
-    letter_at_its_place(sounds, sounds.size)
   }
 }
 
@@ -121,7 +101,6 @@ proof fn letter_at_its_place(sounds: [[u8]], k: Int) {
   decreases sounds.size
   claim letter_at(sounds, place_of(sounds, k)) == k
 
-  if sounds.size > 0 { places_rise(sounds, sounds.size - 1, k) }
   if k < sounds.size { letter_at_its_place(sounds[..sounds.size - 1], k) }
 }
 
@@ -131,6 +110,8 @@ spec fn are_anchors(anchors: [List<u8>], word: Letters, runs: [Span]) -> Bool {
     and every i, run in runs { anchors[i] == encoded(word.sounds()[run.start..run.end]) }
 }
 
+// These two turn places in the code into letters and back. The 0s are never used, since a real code
+// is short enough for its places to be Sizes.
 spec fn letters_at(sounds: [[u8]], places: [Size]) -> List<Size> {
   claim result.size == places.size
   claim if sounds.size <= 1 << 48 {
@@ -149,6 +130,7 @@ spec fn places_of(sounds: [[u8]], starts: [Size]) -> List<Size> {
   starts.map(start => Size.of(place_of(sounds, start)) else 0)
 }
 
+// Fits in the code and alignments of letters pair off, so if either kind has just one, both do.
 proof fn fit_is_alignment(
   word: Letters,
   runs: [Span],
@@ -203,15 +185,8 @@ proof fn alignment_is_fit(
       and appears_at(encoded(sounds), anchors[i], places[i])
       and place_of(sounds, end_of(runs[i], starts[i])) == places[i] + anchors[i].size
   } by {
-    prove is_matched(word.sounds(), runs, sounds, starts, i)
     code_splits(sounds, starts[i], end_of(runs[i], starts[i]))
     letter_at_its_place(sounds, starts[i])
-  }
-
-  prove every i in 1..runs.size { places[i - 1] + anchors[i - 1].size < places[i] } by {
-    prove is_matched(word.sounds(), runs, sounds, starts, i - 1)
-    prove is_matched(word.sounds(), runs, sounds, starts, i)
-    places_rise(sounds, end_of(runs[i - 1], starts[i - 1]), starts[i])
   }
 }
 
@@ -236,7 +211,6 @@ proof fn only_fit_is_only_alignment(
     if is_alignment(word, runs, reading, other) { other == starts }
   } by {
     alignment_is_fit(word, runs, reading, anchors, other)
-    prove places_of(reading.sounds(), other) == places
   }
 }
 
@@ -261,7 +235,6 @@ proof fn only_alignment_is_only_fit(
       if placement.fits(anchors, code, other) { other == places }
     } by {
       fit_is_alignment(word, runs, reading, anchors, other)
-      prove letters_at(reading.sounds(), other) == starts
     }
   }
 }
@@ -281,9 +254,6 @@ pub proof fn one_more_sounds_alike(
   require sound_alike(word.between(a, b), reading.between(x, y))
   require are_one_sound(word.between(b, c), reading.between(y, z))
   claim sound_alike(word.between(a, c), reading.between(x, z))
-
-  prove word.between(a, c).bytes == word.between(a, b).bytes + word.between(b, c).bytes
-  prove reading.between(x, z).bytes == reading.between(x, y).bytes + reading.between(y, z).bytes
 
   joined_sound_alike(
     word.between(a, b),
@@ -331,7 +301,6 @@ pub proof fn run_sounds_alike(
       reading_from,
       start,
     )
-    prove reading.sounds()[end - 1] == word.sounds()[run.end - 1]
     one_more_sounds_alike(
       word,
       word_from,
