@@ -55,16 +55,31 @@ The reading has to be the word with each run of phonetic letters kept, and each 
 Hiragana and katakana match each other. A plain segment then keeps the reading's own spelling, so 消しゴム and けしごむ give a plain しゴム whose `reading` is しごむ.
 
 ## What's proved
-For every text and notation:
-- The segments that `parse` returns spell its source byte for byte, once each note's brackets, reading and marker are put back. No reading runs past its closing bracket. `base_text` joins their texts, so removing the notes leaves the rest exactly as written.
+Both calls always end, and never panic, unless memory runs out. No segment that they return is empty, and two plain ones are never neighbors.
+
+**Parsing,** for every text and notation:
+- The segments spell their source byte for byte, once each note's brackets, reading and marker are put back. No reading runs past its closing bracket. `base_text` joins their texts, so removing the notes leaves the rest exactly as written.
+- A base starts after the last marker on its line, if there's one since the note before. Otherwise it's the longest run of one script, with its marks, that ends at the bracket. No base or reading holds a line break.
+- Parentheses are a note exactly when they hold phonetic letters and follow kanji or a marker.
+- A text is refused exactly when a note has no base, has no reading or isn't closed. The error has the first such note's problem, and the offset, line and column of its opening bracket.
 - If `parse` succeeds, no base or reading is blank, and no opening bracket is left in a segment's text, apart from those that prose uses too. So a note with no base can't get through.
-- `parse` always ends, and never panics.
-- The pieces that `align` returns join back into the word, and into the full reading. It fails exactly when one of those is blank.
-- If the word's runs of phonetic letters fit the reading in exactly one way, guides sit only over the runs between them. If they fit in several ways or none, the reading stays over the whole word. Finding those runs, and which letters sound the same, is only tested.
+
+grammar.stet has the rules in full, and `parse` is proved to give exactly their answer.
+
+**Aligning,** for every word and reading:
+- The pieces join back into the word, and into the full reading. `align` fails exactly when one of those is blank, and says which.
+- If exactly one alignment fits, each run between the word's phonetic letters has its own part of the reading over it, unless that part just repeats it. Everything else is plain.
+- If several alignments fit, or none, the reading stays over the whole word.
+- A plain piece sounds like its reading: part by part, the two are the same, or are spellings of one sound.
 
 ## What's only tested
-- Where a base starts, which parentheses are notes, that sound notes are accepted, and what an error says.
-- Which part of the reading each guide gets, and that every run that needs a guide has one. `align` has bounds checks at run time, and isn't proved never to panic.
-- Time grows in proportion to the input, which test/large.stet tries on long and hostile text. Parsing 36 MB with a million notes takes about a quarter of a second.
+The proofs take these facts about characters as given, so a slip in one wouldn't break a proof:
+- Which script a character belongs to, which are marks, and which signs parentheses may hold (`role` and `is_reading_separator` in letters.stet).
+- Which letters are phonetic, and which spell one sound (`has_own_sound`, and `sound_of` in sounds.stet).
+- That `align` keeps a letter together with its marks (`divide` in sounds.stet).
 
-The tests compare both calls with slow models, on every short input from a small alphabet and on longer generated ones.
+tests/characters.tests tries the first two on whole blocks of characters, and aligning.tests has examples of the third. These aren't proved either:
+- Which brackets and markers the five notations have, and the wording of the errors.
+- Time grows in proportion to the input, for any one notation, which test/large.stet tries on long and hostile text. Parsing 36 MB with a million notes takes about a quarter of a second or less.
+
+The tests also compare both calls with slow models, on every short input from a small alphabet and on longer generated ones. For `parse`, that includes generated notations, whose brackets and markers may be long or overlap.

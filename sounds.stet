@@ -38,6 +38,7 @@ pub fn divide(text: Str) -> Letters {
     bounds.push(text.size - graphemes.rest.size)
   }
 
+  // The last bound is added here, since unicode doesn't claim that the graphemes reach the end.
   if not text.is_empty() { bounds.push(text.size) }
   Letters { text, bounds }
 }
@@ -73,6 +74,7 @@ pub fn phonetic_runs(word: Letters) -> List<Span> {
     if letters.has_own_sound(word.between(k, k + 1)) {
       runs[runs.size - 1].end = k + 1
     } else if last.start == k and k > 0 {
+      // The letter before wasn't phonetic either, so the gap grows.
       runs[runs.size - 1] = Span { start: k + 1, end: k + 1 }
     } else {
       runs.push(Span { start: k + 1, end: k + 1 })
