@@ -68,7 +68,7 @@ grammar.stet has the rules in full, and `parse` is proved to give exactly their 
 
 **Aligning,** for every word and reading:
 - The pieces join back into the word, and into the full reading. `align` fails exactly when one of those is blank, and says which.
-- If exactly one alignment fits, each run between the word's phonetic letters has its own part of the reading over it, unless that part just repeats it. Everything else is plain.
+- If exactly one alignment fits, each run of characters that aren't phonetic letters has its own part of the reading over it, unless that part just repeats it. Everything else is plain.
 - If several alignments fit, or none, the reading stays over the whole word.
 - A plain piece sounds like its reading: part by part, the two are the same, or are spellings of one sound.
 
