@@ -139,6 +139,12 @@ test "other parentheses are ordinary text" {
   expect parse(text, parentheses) == [plain(text)]
 }
 
+test "a symbol that's made of phonetic letters is neither a reading nor part of a base" {
+  text = each("距離（㌔）", "選択肢（㋐）", "三星(㈜)")
+  expect parse(text, parentheses) == [plain(text)]
+  expect parse("㋐カメラ《写真機》") == [plain("㋐"), annotated("カメラ", "写真機")]
+}
+
 test "a marker with nothing after it leaves parentheses with no base" {
   expect parse("猫｜(ねこ)", parentheses) fails ParseError { problem: :no_base, .. }
 }
