@@ -1,9 +1,18 @@
 // The proofs take it as given which script a character has, and which letters sound the same. These
 // tests try whole blocks of characters, from the code charts, through the package's own calls.
 import ruby { annotated, plain }
+import unicode
 
-fn block(first: Char, last: Char) -> List<Char> {
-  List.filled_by(Int(last) - Int(first) + 1, i => u32(Int(first) + i)).filter_map(n => Char.of(n))
+fn block(first: Char, last: Char) -> List<Char> { numbered(Int(first), Int(last)) }
+
+fn numbered(first: Int, last: Int) -> List<Char> {
+  List.filled_by(last - first + 1, i => u32(first + i)).filter_map(n => Char.of(n))
+}
+
+// The characters that \p{name} matches in a regular expression.
+fn having(name: Str) -> List<Char> {
+  ranges = unicode.property_ranges(name) else panic("Unicode has no {name}")
+  List.filled_by(ranges.size / 2, i => numbered(ranges[2 * i], ranges[2 * i + 1])).join([])
 }
 
 // Each row has a letter of one script, and then the characters that make one word with it.
@@ -14,15 +23,20 @@ fn scripts() -> List<(Char, List<Char>)> {
   latin = block('a', 'z') + block('A', 'Z') + block('ａ', 'ｚ') + block('Ā', 'ž')
 
   [
-    ('木', kanji + rare_kanji + private_use + "々〆〇ヶヵ".char_list()),
+    ('木', kanji + rare_kanji + radicals() + private_use + "々〆〇ヶヵ".char_list()),
     ('の', block('ぁ', 'ゖ') + block('ゝ', 'ゟ')),
     ('ノ', block('ァ', 'ヴ') + block('ヷ', 'ヺ') + block('ヽ', 'ヿ') + block('ｱ', 'ﾝ')),
     ('한', block('가', '힣')),
     ('ㄅ', block('ㄅ', 'ㄯ')),
     ('x', latin + block('0', '9') + block('０', '９')),
     ('я', block('А', 'я')),
+    ('⠁', braille()),
   ]
 }
+
+// Unicode calls these symbols, but words are written with them.
+fn radicals() -> List<Char> { block('⺀', '⺙') + block('⺛', '⻳') + block('⼀', '⿕') }
+fn braille() -> List<Char> { block('\u{2800}', '\u{28ff}') }
 
 test "a letter makes one base with its own script, and with no other" {
   set_time_limit(120s)
@@ -49,6 +63,16 @@ test "spaces, punctuation and symbols end a base" {
   }
 }
 
+test "no other space, punctuation or symbol in Unicode is a base or a reading" {
+  in_words = Set.of(radicals() + braille() + "゛゜".char_list())
+  notation = ruby.Notation { ..ruby.web_novel, markers: [] }
+  for c in having("Z") + having("P") + having("S") {
+    if in_words.has(c) or c == '《' { continue }
+    expect ruby.parse("{c}《よみ》", notation) fails ruby.ParseError { problem: :no_base, .. }
+    expect ruby.parse("木({c})", notation) == [plain("木({c})")]
+  }
+}
+
 test "each kind of mark goes with the letter before it" {
   mark = each(
     "\u{301}",
@@ -72,7 +96,7 @@ test "a long-vowel or voicing sign goes only with kana" {
 }
 
 test "parentheses may have spaces, dots and tone marks among their letters" {
-  sign = each(" ", "\u{3000}", "・", "･", "ˉ", "ˊ", "ˇ", "\u{2cb}", "˙")
+  sign = each(" ", "\u{3000}", "・", "･", "ˉ", "ˊ", "ˇ", "\u{2cb}", "˙", "˪", "˫")
   expect ruby.parse("木(ㄇ{sign}ㄨ)", ruby.parentheses) == [annotated("木", "ㄇ{sign}ㄨ")]
   expect ruby.parse("木({sign})", ruby.parentheses) == [plain("木({sign})")]
 }
