@@ -21,8 +21,8 @@
 - There's no escape character. A text that uses `《` for something else needs another notation.
 - An opening bracket inside a reading, of the same pair, means that the first note isn't closed.
 - Spaces inside a marked base or a reading are kept, but one that's all spaces counts as missing.
-- Without a marker, spaces, punctuation and symbols end a base, including an apostrophe, a hyphen and `・`.
-- 々, 〆, 〇, ヶ, ヵ and private-use characters count as kanji. ASCII and full-width digits count as Latin letters.
+- Without a marker, spaces, punctuation and symbols end a base, including an apostrophe, a hyphen, `・`, and symbols that are made of letters, such as ㌔ and ㋐. Those don't make parentheses a note either.
+- 々, 〆, 〇, ヶ, ヵ, radicals and private-use characters count as kanji. ASCII and full-width digits count as Latin letters, and Braille is a script.
 - An accent or a variation selector goes with the letter before it. So does ー, but only after kana.
 - Parentheses may have spaces, `・` and Bopomofo's tone marks among their phonetic letters.
 - In aligning, half-width and decomposed letters match their usual forms. Small and voiced kana don't match their plain forms, and ー matches only a long-vowel sign.

@@ -28,13 +28,15 @@ fn role(c: Char) -> Role {
     :common => if category is :decimal_number { :letter(:latin) } else { :separator }
     // Publishers keep the kanji that Unicode lacks in its private-use area.
     :unknown => if category is :private_use { :letter(:han) } else { :separator }
-    script => if is_punctuation(category) { :separator } else { :letter(script) }
+    script => if is_written_in_words(category, script) { :letter(script) } else { :separator }
   }
 }
 
-// Some punctuation has a script, such as the dot between Tibetan syllables.
-fn is_punctuation(category: unicode.Category) -> Bool {
-  category.label.starts_with("P") or category.label.starts_with("Z") or category is :format
+// Some punctuation and symbols have a script, such as ㌔ and the dot between Tibetan syllables. The
+// only symbols that spell words are Braille, and the radicals that some texts have for kanji.
+fn is_written_in_words(category: unicode.Category, script: Script) -> Bool {
+  if category.label.starts_with("S") { return script is :han | :braille }
+  not (category.label.starts_with("P") or category.label.starts_with("Z") or category is :format)
 }
 
 // A run of letters of one script. `start` is a byte offset.
@@ -171,7 +173,7 @@ pub fn is_phonetic_text(text: Str) -> Bool {
 
 // These part the words of a name, or are Bopomofo's tones.
 fn is_reading_separator(c: Char) -> Bool {
-  c is ' ' | '\u{3000}' | '・' | '･' | 'ˉ' | 'ˊ' | 'ˇ' | '\u{02cb}' | '˙'
+  c is ' ' | '\u{3000}' | '・' | '･' | 'ˉ' | 'ˊ' | 'ˇ' | '\u{02cb}' | '˙' | '˪' | '˫'
 }
 
 pub spec fn is_phonetic(text: [u8]) -> Bool {
@@ -191,7 +193,7 @@ spec fn may_be_in_reading(found: Char?) -> Bool {
 }
 
 // Whether a character, with any marks on it, is read as itself wherever it's written. The ゞ of
-// いすゞ isn't, since it repeats the letter before it, and nor is a symbol such as ㌔.
+// いすゞ isn't, since it repeats the letter before it.
 pub fn has_own_sound(letter: Str) -> Bool {
   claim never panics
   claim terminates
