@@ -108,7 +108,8 @@ test "a caller can choose the markers, or have none" {
 
 test "a marker inside a longer one doesn't break it up" {
   long = each("<|>", "||", "<|", "|>")
-  nested = Notation { ..square_brackets, markers: [long, "|"] }
+  markers = each<List<Symbol>>([long, "|"], ["|", long])
+  nested = Notation { ..square_brackets, markers }
   expect parse("あの{long}お茶[おちゃ]", nested) == [plain("あの"), annotated("お茶", "おちゃ")]
   expect parse("{long}あの|お茶[おちゃ]", nested)
     == [plain("{long}あの"), annotated("お茶", "おちゃ")]
