@@ -118,6 +118,15 @@ spec fn last_marker(source: [u8], done: Int, at: Int, notation: Notation) -> Ran
     done <= marker.start < at and marker.start < marker.end <= source.size
   }
 
+  // No marker is cut short, which would leave the rest of it in the base.
+  claim if result is some(marker) {
+    every start in marker.start..at {
+      every symbol in notation.markers {
+        if appears_at(source, symbol, start) { start + symbol.size <= marker.end }
+      }
+    }
+  }
+
   if at <= done or source[at - 1] is '\n' | '\r' { return none }
 
   earlier = last_marker(source, done, at - 1, notation)

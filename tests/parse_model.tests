@@ -75,8 +75,9 @@ fn last_marker(tokens: [Token], at: Int, style: Style) -> (Int, Int)? {
   var found = List<(Int, Int)>()
   for i in 0..at {
     if tokens[i..at].any(is_line_break) { continue }
-    marker = style.markers.first_where(marker => is_at(tokens, marker, i)) else continue
-    found.push((i, i + marker.size))
+    for marker in style.markers {
+      if is_at(tokens, marker, i) { found.push((i, i + marker.size)) }
+    }
   }
 
   found.last_where(inner => {
@@ -188,6 +189,7 @@ const overlapping: List<Style> = [
     markers: [[:close, :close]],
   },
   Style { pairs: [Pair { open: [:open], close: [:open] }], markers: [[:close, :close], [:close]] },
+  Style { pairs: [Pair { open: [:open], close: [:open] }], markers: [[:close], [:close, :kana]] },
   Style {
     pairs: [Pair { open: [:open], close: [:open, :close], is_also_prose: true }],
     markers: [[:close, :kana, :close], [:kana]],
