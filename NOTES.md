@@ -17,7 +17,7 @@
 ## Other rules
 - A base never reaches back past the note before it, or past the start of its line. A line ends at LF, CR or CR LF.
 - Only the last marker before a note counts. Any other marker is ordinary text, and so is a closing bracket with no opening one.
-- A marker that's only a part of a longer one, like the `|` of `<|>`, doesn't count as another.
+- A marker that's only a part of a longer one, like the `|` of `<|>`, doesn't count as another, whichever is listed first.
 - There's no escape character. A text that uses `《` for something else needs another notation.
 - An opening bracket inside a reading, of the same pair, means that the first note isn't closed.
 - Spaces inside a marked base or a reading are kept, but one that's all spaces counts as missing.

@@ -130,9 +130,9 @@ spec fn last_marker(source: [u8], done: Int, at: Int, notation: Notation) -> Ran
   if at <= done or source[at - 1] is '\n' | '\r' { return none }
 
   earlier = last_marker(source, done, at - 1, notation)
-  symbol =
-    notation.markers.first_where(each => appears_at(source, each, at - 1)) else return earlier
-  latest = Range { start: at - 1, end: at - 1 + symbol.size }
+  found = notation.markers.filter(each => appears_at(source, each, at - 1))
+  longest = found.max_by(each => each.size) else return earlier
+  latest = Range { start: at - 1, end: at - 1 + longest.size }
   if earlier is some(outer) and latest.end <= outer.end { outer } else { latest }
 }
 

@@ -166,9 +166,9 @@ fn next_note(source: Str, done: Size, notation: Notation) -> Note? fails ParseEr
 
     if is_line_break(source[at]) {
       marker = none
-    } else if notation.markers.first_where(each => is_at(source, each, at)) is some(symbol) {
+    } else if longest_size_at(source, notation.markers, at) is some(size) {
       // The | inside a marker such as <|> isn't another one.
-      end = at + symbol.size
+      end = at + size
       if marker is some(outer) and end <= outer.end { continue }
       marker = Span { start: at, end }
     }
@@ -282,6 +282,26 @@ fn enclosed(text: Str, pair: Brackets) -> Str? {
   }
 
   none
+}
+
+// The size of the longest of these symbols that's at `at`.
+fn longest_size_at(text: Str, symbols: [Symbol], at: Size) -> Size? {
+  require at <= text.size
+
+  claim if result is some(size) {
+    any symbol in symbols { appears_at(text, symbol, at) and symbol.size == size }
+  }
+
+  claim every symbol in symbols {
+    if appears_at(text, symbol, at) { result is some(size) and symbol.size <= size }
+  }
+
+  var longest: Size? = none
+  for symbol in symbols {
+    if is_at(text, symbol, at) { longest = max(longest else 0, symbol.size) }
+  }
+
+  longest
 }
 
 fn is_at(text: Str, symbol: Symbol, at: Size) -> Bool {
