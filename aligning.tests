@@ -59,6 +59,12 @@ test "a letter is never parted from its marks" {
   expect aligned("葛\u{e0100}の", "くずの") == "[葛\u{e0100}/くず]の"
 }
 
+test "a full-width voicing sign is a mark too" {
+  expect aligned("食へ物", "たへ゛もの") == "[食へ物/たへ゛もの]"
+  expect aligned("食べ物", "たへ゛もの") == "[食/た]べ[物/もの]"
+  expect aligned("食ハ゜ン", "しょくぱん") == "[食/しょく]ハ゜ン"
+}
+
 test "a blank word or reading is an error" {
   blank = each("", " \u{3000}")
   expect align(blank, "ねこ") fails :no_base
