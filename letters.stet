@@ -205,3 +205,13 @@ pub fn has_own_sound(letter: Str) -> Bool {
     :mark | :separator => false
   }
 }
+
+// Whether the text starts with a mark or a voicing sign, which means nothing without the letter
+// before it.
+pub fn starts_with_mark(text: Str) -> Bool {
+  claim never panics
+  claim terminates
+
+  c = text.chars.first() else return false
+  role(c) is :mark or c is '゛' | '゜' | 'ﾞ' | 'ﾟ'
+}

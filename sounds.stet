@@ -20,6 +20,9 @@ pub type Letters { pub readonly text: Str, pub readonly bounds: List<Size> }
     every i in 0..j { @bounds[i] < @bounds[j] }
   }
 
+  // No letter is parted from its marks.
+  claim every bound in @bounds { bound == 0 or not letters.starts_with_mark(@text[bound..]) }
+
 pub fn divide(text: Str) -> Letters {
   from text
 

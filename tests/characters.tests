@@ -125,9 +125,9 @@ fn spellings() -> List<List<Text>> {
       "ガギグゲゴザジズゼゾダヂヅデドバビブベボヴ",
       "かきくけこさしすせそたちつてとはひふへほう",
       "ｶｷｸｹｺｻｼｽｾｿﾀﾁﾂﾃﾄﾊﾋﾌﾍﾎｳ",
-      "\u{3099}ﾞ",
+      "\u{3099}ﾞ゛",
     ),
-    ("ぱぴぷぺぽ", "パピプペポ", "はひふへほ", "ﾊﾋﾌﾍﾎ", "\u{309a}ﾟ"),
+    ("ぱぴぷぺぽ", "パピプペポ", "はひふへほ", "ﾊﾋﾌﾍﾎ", "\u{309a}ﾟ゜"),
   ] {
     for i, c in hiragana.char_list() {
       found.push([
@@ -135,6 +135,7 @@ fn spellings() -> List<List<Text>> {
         "{katakana.char_list()[i]}",
         "{base.char_list()[i]}{mark.char_list()[0]}",
         "{half_width.char_list()[i]}{mark.char_list()[1]}",
+        "{base.char_list()[i]}{mark.char_list()[2]}",
       ])
     }
   }
@@ -164,6 +165,13 @@ test "two phonetic letters match exactly when they spell one sound" {
         }
       }
     }
+  }
+}
+
+test "no mark in Unicode is parted from its letter" {
+  for mark in having("M") + "゛゜ﾞﾟ\u{200c}\u{200d}".char_list() {
+    expect ruby.align("木か木", "きか{mark}き") == [annotated("木か木", "きか{mark}き")]
+    expect ruby.align("か{mark}", "かき") == [annotated("か{mark}", "かき")]
   }
 }
 
