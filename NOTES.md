@@ -25,6 +25,6 @@
 - 々, 〆, 〇, ヶ, ヵ, radicals and private-use characters count as kanji. ASCII and full-width digits count as Latin letters, and Braille is a script.
 - An accent or a variation selector goes with the letter before it. So does ー, but only after kana.
 - Parentheses may have spaces, `・` and Bopomofo's tone marks among their phonetic letters.
-- In aligning, half-width and decomposed letters match their usual forms. Small and voiced kana don't match their plain forms, and ー matches only a long-vowel sign.
+- In aligning, half-width and decomposed letters match their usual forms, and は゛ is the one letter ば. Small and voiced kana don't match their plain forms, and ー matches only a long-vowel sign.
 - In aligning, ゝ, ゞ, punctuation and spaces aren't phonetic letters. A run of other characters gets no guide if its part of the reading is exactly the same, like the T of Tシャツ.
 - No segment that `parse` or `align` returns is empty, and two plain ones are never neighbors.

@@ -76,9 +76,9 @@ grammar.stet has the rules in full, and `parse` is proved to give exactly their 
 The proofs take these facts about characters as given, so a slip in one wouldn't break a proof:
 - Which script a character belongs to, which are marks, and which signs parentheses may hold (`role` and `is_reading_separator` in letters.stet).
 - Which letters are phonetic, and which spell one sound (`has_own_sound`, and `sound_of` in sounds.stet).
-- That `align` keeps a letter together with its marks (`divide` in sounds.stet).
+- Where one letter ends and the next begins (`divide` in sounds.stet). It's only proved that no letter but the first starts with a mark or a voicing sign.
 
-tests/characters.tests tries the first two on whole blocks of characters, and aligning.tests has examples of the third. These aren't proved either:
+tests/characters.tests tries these on whole blocks of characters, and on every mark, symbol and punctuation character in Unicode. These aren't proved either:
 - Which brackets and markers the five notations have, and the wording of the errors.
 - Time grows in proportion to the input, for any one notation, which test/large.stet tries on long and hostile text. Parsing 36 MB with a million notes takes about a quarter of a second or less.
 

@@ -36,9 +36,11 @@ pub fn divide(text: Str) -> Letters {
       and graphemes.rest == text.bytes[text.size - graphemes.rest.size..]
     invariant bounds.size > 0
       and bounds[0] == 0
-      and bounds[bounds.size - 1] == text.size - graphemes.rest.size
+      and bounds[bounds.size - 1] <= text.size - graphemes.rest.size
 
-    bounds.push(text.size - graphemes.rest.size)
+    // Unicode makes a grapheme of a few marks, such as the ゛ of は゛.
+    start = text.size - graphemes.rest.size
+    if not letters.starts_with_mark(text[start..]) { bounds.push(start) }
   }
 
   // The last bound is added here, since unicode doesn't claim that the graphemes reach the end.
@@ -261,7 +263,9 @@ fn sound_of(letter: Str) -> Text? {
   claim terminates
 
   if not letters.has_own_sound(letter) { return none }
-  Text.from_chars(unicode.nfkd(letter).chars.map(to_hiragana))
+
+  // Taking ゛ or ゜ apart gives a space and a combining mark.
+  Text.from_chars(unicode.nfkd(letter).chars.filter(c => c != ' ').map(to_hiragana))
 }
 
 fn to_hiragana(c: Char) -> Char {
