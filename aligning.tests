@@ -65,6 +65,13 @@ test "a full-width voicing sign is a mark too" {
   expect aligned("食ハ゜ン", "しょくぱん") == "[食/しょく]ハ゜ン"
 }
 
+test "a guide is never blank, and never sits over nothing but spaces" {
+  expect aligned("ねこ ", "ねこちゃん") == "[ねこ /ねこちゃん]"
+  expect aligned("食べる", " べる") == "[食べる/ べる]"
+  expect aligned("ニュー ヨーク", "ニュー・ヨーク") == "[ニュー ヨーク/ニュー・ヨーク]"
+  expect aligned("あの ねこ達", "あの\u{3000}ねこたち") == "あの ねこ[達/たち]"
+}
+
 test "a blank word or reading is an error" {
   blank = each("", " \u{3000}")
   expect align(blank, "ねこ") fails :no_base
