@@ -29,6 +29,7 @@ pub fn align(word: Str, reading: Str) -> List<Segment> fails AlignError {
   }
 
   claim if succeeds { is_tidy(result) }
+  claim if succeeds { are_notes_complete(result) }
   claim if succeeds {
     is_aligned(
       result,

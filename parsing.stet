@@ -42,11 +42,7 @@ pub fn parse(source: Str, notation: Notation = aozora) -> List<Segment> fails Pa
     every segment in result { has_no_note(segment.text, notation) }
   }
 
-  claim if succeeds {
-    every segment in result {
-      segment.kind == :plain or not (segment.text.is_blank() or segment.reading.is_blank())
-    }
-  }
+  claim if succeeds { are_notes_complete(result) }
 
   claim if succeeds { is_tidy(result) }
 

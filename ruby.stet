@@ -51,3 +51,10 @@ pub spec fn is_tidy(segments: [Segment]) -> Bool {
   every segment in segments { segment.text.size > 0 and segment.reading.size > 0 }
     and every i in 1..segments.size { segments[i - 1].kind != :plain or segments[i].kind != :plain }
 }
+
+// Whether each guide has a base and a reading that aren't blank.
+pub spec fn are_notes_complete(segments: [Segment]) -> Bool {
+  every segment in segments {
+    segment.kind == :plain or not (segment.text.is_blank() or segment.reading.is_blank())
+  }
+}

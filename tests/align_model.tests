@@ -9,22 +9,29 @@ table Letter   | text: Str    | sound: Str {
   katakana_ka  | "カ"         | "ka"
   ga           | "が"         | "ga"
   ga_with_mark | "か\u{3099}" | "ga"
+  space        | " "          | ""
+  wide_space   | "\u{3000}"   | ""
 }
+
+fn is_blank(letters: [Letter]) -> Bool { letters.all(letter => letter is :space | :wide_space) }
 
 fn written(letters: [Letter]) -> Text { letters.map(letter => letter.text).join("") }
 
-// Every way to give each phonetic letter its own sound, and each run of kanji one letter or more.
+// Every way to give each phonetic letter its own sound, and each run of others one letter or more.
 fn alignments(word: [Letter], reading: [Letter]) -> List<List<Segment>> {
   if word.is_empty() {
     return if reading.is_empty() { [[]] } else { [] }
   }
 
-  size = max(1, word.find_where(letter => letter != :kanji) else word.size)
+  size = max(1, word.find_where(letter => letter.sound != "") else word.size)
+  is_phonetic = word[0].sound != ""
   var found = List<List<Segment>>()
   for taken in 1..=reading.size {
-    if word[0] != :kanji and (taken > 1 or reading[0].sound != word[0].sound) { break }
+    if is_phonetic and (taken > 1 or reading[0].sound != word[0].sound) { break }
 
-    is_plain = word[0] != :kanji or word[..size] == reading[..taken]
+    is_plain = is_phonetic
+      or word[..size] == reading[..taken]
+      or (is_blank(word[..size]) and is_blank(reading[..taken]))
     first = Segment {
       kind: if is_plain { :plain } else { :annotated },
       text: written(word[..size]),
@@ -52,8 +59,14 @@ fn with_plain_joined(segments: [Segment]) -> List<Segment> {
 }
 
 fn expect_same_as_model(word: [Letter], reading: [Letter]) {
+  if is_blank(word) or is_blank(reading) {
+    expect ruby.align(written(word), written(reading)) fails _
+    return
+  }
+
   expected: List<Segment> = match alignments(word, reading) {
-    [only] => with_plain_joined(only)
+    [only] if only.all(each => each.text.is_blank() == each.reading.is_blank()) =>
+      with_plain_joined(only)
     else => [Segment { kind: :annotated, text: written(word), reading: written(reading) }]
   }
 
@@ -76,6 +89,15 @@ test "every short word aligns as the model does" {
 
   readings = all_words([:ka, :no], 6)
   for word in all_words([:kanji, :ka, :no], 5) {
+    for reading in readings { expect_same_as_model(word, reading) }
+  }
+}
+
+test "every short word with spaces aligns as the model does" {
+  set_time_limit(120s)
+
+  readings = all_words([:ka, :no, :space, :wide_space], 4)
+  for word in all_words([:kanji, :no, :space], 4) {
     for reading in readings { expect_same_as_model(word, reading) }
   }
 }
