@@ -9,9 +9,9 @@
 ## Rules that must always hold
 1. Removing the notes leaves the base text exactly as written.
 2. A note belongs to the run of one script just before it, unless a marker says where its base starts.
-3. A note with no base is an error.
+3. A note with no base is an error, and neither call returns one.
 4. The pieces of an aligned reading join back into the full reading, and the pieces of the word into the word.
-5. If exactly one alignment fits, guides sit only over what the word and its reading don't share.
+5. If exactly one alignment fits, the phonetic letters that the word and its reading share have no guide, unless that would leave a guide with a blank base or reading.
 6. If more than one alignment fits, the reading stays over the whole word.
 
 ## Other rules
@@ -26,5 +26,5 @@
 - An accent or a variation selector goes with the letter before it. So does ー, but only after kana.
 - Parentheses may have spaces, `・` and Bopomofo's tone marks among their phonetic letters.
 - In aligning, half-width and decomposed letters match their usual forms, and は゛ is the one letter ば. Small and voiced kana don't match their plain forms, and ー matches only a long-vowel sign.
-- In aligning, ゝ, ゞ, punctuation and spaces aren't phonetic letters. A run of other characters gets no guide if its part of the reading is exactly the same, like the T of Tシャツ.
+- In aligning, ゝ, ゞ, punctuation and spaces aren't phonetic letters. A run of other characters gets no guide if its part of the reading is exactly the same, like the T of Tシャツ, or if both are only spaces.
 - No segment that `parse` or `align` returns is empty, and two plain ones are never neighbors.

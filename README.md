@@ -50,12 +50,12 @@ For another, write `ruby.Notation { brackets: [ruby.Brackets { open: "((", close
 Only ruby is read. Aozora Bunko's other markup, such as `［＃…］`, is ordinary text, so deal with it first, and with the legend at the top of a book.
 
 ## Aligning
-The reading has to be the word with each run of phonetic letters kept, and each run of other characters replaced by one character or more. If it can be divided like that in exactly one way, the word is split. Otherwise the reading stays over the whole word, as it does for 物の怪 and もののけ, where either の could be the shared one. A blank word or reading fails with an `AlignError`.
+The reading has to be the word with each run of phonetic letters kept, and each run of other characters replaced by one character or more. If it can be divided like that in exactly one way, the word is split. Otherwise the reading stays over the whole word, as it does for 物の怪 and もののけ, where either の could be the shared one. It also stays there if the split would leave a guide with only spaces for its base or its reading. A blank word or reading fails with an `AlignError`.
 
 Hiragana and katakana match each other. A plain segment then keeps the reading's own spelling, so 消しゴム and けしごむ give a plain しゴム whose `reading` is しごむ.
 
 ## What's proved
-Both calls always end, and never panic, unless memory runs out. No segment that they return is empty, and two plain ones are never neighbors.
+Both calls always end, and never panic, unless memory runs out. No segment that they return is empty, no guide has a blank base or reading, and two plain segments are never neighbors.
 
 **Parsing,** for every text and notation:
 - The segments spell their source byte for byte, once each note's brackets, reading and marker are put back. No reading runs past its closing bracket. `base_text` joins their texts, so removing the notes leaves the rest exactly as written.
@@ -68,9 +68,9 @@ grammar.stet has the rules in full, and `parse` is proved to give exactly their 
 
 **Aligning,** for every word and reading:
 - The pieces join back into the word, and into the full reading. `align` fails exactly when one of those is blank, and says which.
-- If exactly one alignment fits, each run of characters that aren't phonetic letters has its own part of the reading over it, unless that part just repeats it. Everything else is plain.
-- If several alignments fit, or none, the reading stays over the whole word.
-- A plain piece sounds like its reading: part by part, the two are the same, or are spellings of one sound.
+- If exactly one alignment fits, each run of characters that aren't phonetic letters has its own part of the reading over it, unless that part just repeats it or both are blank. Everything else is plain.
+- If several alignments fit, or none, or the only one pairs a blank with something else, the reading stays over the whole word.
+- A plain piece sounds like its reading: part by part, the two are the same, are both blank, or are spellings of one sound.
 
 ## What's only tested
 The proofs take these facts about characters as given, so a slip in one wouldn't break a proof:

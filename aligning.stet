@@ -17,7 +17,8 @@ AlignError is Shown {
 // Splits a word so that the phonetic letters that it shares with its reading are plain, and guides
 // sit only over the rest. 食べ物 and たべもの give 食 (た), べ and 物 (もの).
 //
-// If the letters line up in several ways, or in none, the reading stays over the whole word.
+// If the letters line up in several ways, or in none, the reading stays over the whole word. It
+// also does if a guide would be left with only spaces for its base or its reading.
 pub fn align(word: Str, reading: Str) -> List<Segment> fails AlignError {
   claim never panics
   claim terminates
@@ -49,19 +50,25 @@ pub fn align(word: Str, reading: Str) -> List<Segment> fails AlignError {
   spoken = sounds.divide(reading)
   runs = sounds.phonetic_runs(written)
   starts = sounds.only_alignment(written, runs, spoken) else return [annotated(word, reading)]
-  split_at_gaps(written, runs, spoken, starts)
+  split_at_gaps(written, runs, spoken, starts) else [annotated(word, reading)]
 }
 
 // Gives each gap the part of the reading that's between its two runs, and makes plain segments of
-// what's left.
-fn split_at_gaps(word: Letters, runs: [Span], reading: Letters, starts: [Size]) -> List<Segment> {
+// what's left. Returns none if a gap is blank and its part isn't, or the other way around.
+fn split_at_gaps(word: Letters, runs: [Span], reading: Letters, starts: [Size]) -> List<Segment>? {
   proved require sounds.are_in_order(runs, word.count())
     and sounds.is_alignment(word, runs, reading, starts)
 
   claim never panics
-  claim joined_texts(result) == word.text and joined_readings(result) == reading.text
-  claim is_tidy(result) and is_plain_read_as_written(result)
-  claim guides_in(result) == needed_guides(word, runs, reading, starts, runs.size)
+  claim (result is none) == has_half_blank_gap(word, runs, reading, starts)
+  claim if result is some(pieces) {
+    joined_texts(pieces) == word.text
+      and joined_readings(pieces) == reading.text
+      and is_tidy(pieces)
+      and are_notes_complete(pieces)
+      and is_plain_read_as_written(pieces)
+      and guides_in(pieces) == needed_guides(word, runs, reading, starts, runs.size)
+  }
 
   var segments = List<Segment>(), word_done: Size = 0, reading_done: Size = 0
   for i in 1..runs.size {
@@ -71,7 +78,11 @@ fn split_at_gaps(word: Letters, runs: [Span], reading: Letters, starts: [Size]) 
     invariant joined_readings(segments) == reading.text.bytes[..reading.bounds[reading_done]]
     invariant is_tidy(segments) and segments.last()?.kind != :plain
     invariant guides_in(segments) == needed_guides(word, runs, reading, starts, i)
-    invariant is_plain_read_as_written(segments)
+    invariant every j in 1..i {
+      not is_half_blank(gap_before(word, runs, reading, starts, j))
+    }
+
+    invariant are_notes_complete(segments) and is_plain_read_as_written(segments)
     invariant sounds.sound_alike(
       word.between(word_done, runs[i - 1].start),
       reading.between(reading_done, starts[i - 1]),
@@ -81,6 +92,7 @@ fn split_at_gaps(word: Letters, runs: [Span], reading: Letters, starts: [Size]) 
     guide_start = starts[i - 1] + (gap_start - runs[i - 1].start)
     base = word.between(gap_start, runs[i].start)
     guide = reading.between(guide_start, starts[i])
+    if base.is_blank() != guide.is_blank() { return none }
 
     proof sounds.run_sounds_alike(
       word,
@@ -91,8 +103,8 @@ fn split_at_gaps(word: Letters, runs: [Span], reading: Letters, starts: [Size]) 
       starts[i - 1],
     )
 
-    // A gap that the reading repeats needs no guide, like the T of Tシャツ.
-    if base == guide {
+    // A gap that the reading repeats needs no guide, like the T of Tシャツ, and nor does a space.
+    if base == guide or base.is_blank() {
       proof sounds.one_more_sounds_alike(
         word,
         word_done,
@@ -141,12 +153,17 @@ fn add_shared(edit segments: List<Segment>, text: Str, reading: Str) {
 
 // What it means to be aligned. Only claims use the rest of this file.
 
-// If just one alignment fits, the segments have exactly the guides that it needs. Otherwise the
-// reading is over the whole word.
+// If just one alignment fits, and it pairs blanks only with blanks, the segments have exactly the
+// guides that it needs. Otherwise the reading is over the whole word.
 spec fn is_aligned(segments: [Segment], word: Letters, runs: [Span], reading: Letters) -> Bool {
   if not sounds.are_runs(runs, word, word.count()) { return false }
 
-  if any starts: List<Size> { sounds.is_only_alignment(word, runs, reading, starts) } {
+  is_split = any starts: List<Size> {
+    sounds.is_only_alignment(word, runs, reading, starts)
+      and not has_half_blank_gap(word, runs, reading, starts)
+  }
+
+  if is_split {
     every starts: List<Size> {
       if sounds.is_alignment(word, runs, reading, starts) {
         guides_in(segments) == needed_guides(word, runs, reading, starts, runs.size)
@@ -182,7 +199,8 @@ spec fn guides_in(segments: [Segment]) -> List<Guide> {
   ]
 }
 
-// A guide for each gap between the first `count` runs, unless the reading just repeats it.
+// A guide for each gap between the first `count` runs, unless the reading just repeats it or
+// it's blank.
 spec fn needed_guides(
   word: Letters,
   runs: [Span],
@@ -196,15 +214,31 @@ spec fn needed_guides(
 
   if count <= 1 { return [] }
 
-  i = count - 1
+  gap = gap_before(word, runs, reading, starts, count - 1)
+  needed_guides(word, runs, reading, starts, count - 1)
+    + if gap.base == gap.reading or is_all_blank(gap.base) { [] } else { [gap] }
+}
+
+spec fn has_half_blank_gap(word: Letters, runs: [Span], reading: Letters, starts: [Size]) -> Bool {
+  require sounds.are_in_order(runs, word.count()), sounds.is_alignment(word, runs, reading, starts)
+
+  any i in 1..runs.size { is_half_blank(gap_before(word, runs, reading, starts, i)) }
+}
+
+spec fn is_half_blank(gap: Guide) -> Bool { is_all_blank(gap.base) != is_all_blank(gap.reading) }
+
+// The gap before run `i`, with its part of the reading.
+spec fn gap_before(word: Letters, runs: [Span], reading: Letters, starts: [Size], i: Int) -> Guide {
+  require sounds.are_in_order(runs, word.count()),
+    sounds.is_alignment(word, runs, reading, starts),
+    1 <= i < runs.size
+
   base_at = word.bounds[runs[i - 1].end]
   reading_at = reading.bounds[sounds.end_of(runs[i - 1], starts[i - 1])]
-  gap = Guide {
+  Guide {
     base: word.text.bytes[base_at..word.bounds[runs[i].start]],
     base_at,
     reading: reading.text.bytes[reading_at..reading.bounds[starts[i]]],
     reading_at,
   }
-
-  needed_guides(word, runs, reading, starts, i) + if gap.base == gap.reading { [] } else { [gap] }
 }

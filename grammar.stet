@@ -145,10 +145,6 @@ spec fn contents(text: [u8], pair: Brackets) -> [u8]? {
   if is_cut_off { none } else { text[..size] }
 }
 
-spec fn is_all_blank(text: [u8]) -> Bool {
-  every c in utf8_chars(text) { is_blank_char(c) }
-}
-
 pub spec fn is_report_of(error: ParseError, fault: Fault, source: Str) -> Bool {
   error.problem == fault.problem and error.offset == fault.offset and is_placed_right(error, source)
 }

@@ -126,6 +126,10 @@ pub spec fn is_one_line(text: [u8]) -> Bool {
   every byte in text { byte is not '\n' | '\r' }
 }
 
+pub spec fn is_all_blank(text: [u8]) -> Bool {
+  every c in utf8_chars(text) { is_blank_char(c) }
+}
+
 spec fn goes_with(role: Role?, script: Script) -> Bool {
   match role {
     some(:letter(own)) => own == script

@@ -1,7 +1,7 @@
 // Reading the notes in a text.
 part of ruby
 
-import ./letters { Span, is_one_line }
+import ./letters { Span, is_all_blank, is_one_line }
 
 pub type Problem = no_base | no_reading | unclosed
 

@@ -164,8 +164,8 @@ pub spec fn sound(letter: Str) -> [u8] {
   if sound_of(letter) is some(usual) { usual.bytes } else { letter.bytes }
 }
 
-// Whether two texts can be cut into parts that pair off, where the two of each pair are the same or
-// have the same sound.
+// Whether two texts can be cut into parts that pair off, where the two of each pair are the same,
+// are both blank or have the same sound.
 pub spec fn sound_alike(text: [u8], reading: [u8]) -> Bool {
   opaque
 
@@ -180,6 +180,7 @@ pub spec fn sound_alike(text: [u8], reading: [u8]) -> Bool {
 
 spec fn are_one_sound(a: [u8], b: [u8]) -> Bool {
   a == b
+    or (letters.is_all_blank(a) and letters.is_all_blank(b))
     or (is_utf8(a)
       and is_utf8(b)
       and max(a.size, b.size) <= Size.max_items()
