@@ -127,6 +127,11 @@ test "parentheses are a note if they hold phonetic letters and follow kanji or a
   expect parse("漢字(한자)로", parentheses) == [annotated("漢字", "한자"), plain("로")]
 }
 
+test "the long repeat mark is written among kana, as ゝ is" {
+  expect parse("時々(とき〴〵)", parentheses) == [annotated("時々", "とき〴〵")]
+  expect parse("皆いろ〳〵な《種々》") == [plain("皆"), annotated("いろ〳〵な", "種々")]
+}
+
 test "other parentheses are ordinary text" {
   text = each(
     "東京(1964年)",
