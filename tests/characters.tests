@@ -95,6 +95,22 @@ test "a long-vowel or voicing sign goes only with kana" {
   expect ruby.parse("木{sign}《よみ》") fails ruby.ParseError { problem: :no_base, .. }
 }
 
+test "every letter that Unicode gives to both kinds of kana goes with either" {
+  kana = each("は", "ハ")
+  letters = Set.of(having("L"))
+  katakana = Set.of(having("scx=Katakana"))
+  kanji = Set.of(having("scx=Han"))
+  shared =
+    having("scx=Hiragana").filter(c => letters.has(c) and katakana.has(c) and not kanji.has(c))
+  expect shared.has('ー')
+
+  for c in shared {
+    word = "{kana}{c}{kana}"
+    expect ruby.parse("木{word}《よみ》") == [plain("木"), annotated(word, "よみ")]
+    expect ruby.parse("木({word})", ruby.parentheses) == [annotated("木", word)]
+  }
+}
+
 test "parentheses may have spaces, dots and tone marks among their letters" {
   sign = each(" ", "\u{3000}", "・", "･", "ˉ", "ˊ", "ˇ", "\u{2cb}", "˙", "˪", "˫")
   expect ruby.parse("木(ㄇ{sign}ㄨ)", ruby.parentheses) == [annotated("木", "ㄇ{sign}ㄨ")]
@@ -176,6 +192,24 @@ test "no mark in Unicode is parted from its letter" {
 }
 
 test "other characters aren't phonetic letters, so they join the kanji under a guide" {
-  other = each("ゝ", "ゞ", "ヽ", "ヾ", "々", "ヶ", "ヵ", "・", "。", " ", "a", "1", "я", "㌔", "㋐")
+  other = each(
+    "ゝ",
+    "ゞ",
+    "ヽ",
+    "ヾ",
+    "〱",
+    "〴〵",
+    "々",
+    "ヶ",
+    "ヵ",
+    "・",
+    "。",
+    " ",
+    "a",
+    "1",
+    "я",
+    "㌔",
+    "㋐",
+  )
   expect ruby.align("木{other}", "き{other}") == [annotated("木{other}", "き{other}")]
 }
