@@ -23,8 +23,8 @@
 - Spaces inside a marked base or a reading are kept, but one that's all spaces counts as missing.
 - Without a marker, spaces, punctuation and symbols end a base, including an apostrophe, a hyphen, `・`, and symbols that are made of letters, such as ㌔ and ㋐. Those don't make parentheses a note either.
 - 々, 〆, 〇, ヶ, ヵ, radicals and private-use characters count as kanji. ASCII and full-width digits count as Latin letters, and Braille is a script.
-- An accent or a variation selector goes with the letter before it. So does ー, but only after kana.
+- An accent or a variation selector goes with the letter before it. So do ー, ゛, ゜ and the repeat marks 〱 to 〵, but only after kana.
 - Parentheses may have spaces, `・` and Bopomofo's tone marks among their phonetic letters.
 - In aligning, half-width and decomposed letters match their usual forms, and は゛ is the one letter ば. Small and voiced kana don't match their plain forms, and ー matches only a long-vowel sign.
-- In aligning, ゝ, ゞ, punctuation and spaces aren't phonetic letters. A run of other characters gets no guide if its part of the reading is exactly the same, like the T of Tシャツ, or if both are only spaces.
+- In aligning, repeat marks such as ゝ and 〳〵, punctuation and spaces aren't phonetic letters. A run of other characters gets no guide if its part of the reading is exactly the same, like the T of Tシャツ, or if both are only spaces.
 - No segment that `parse` or `align` returns is empty, and two plain ones are never neighbors.

@@ -8,14 +8,14 @@ pub data Span { start: Size, end: Size }
 type Role =
   | letter(Script)
   | mark       // An accent, a variation selector or a joiner belongs to the letter before it.
-  | kana_mark  // A long-vowel or voicing sign belongs to the kana before it.
+  | kana_mark  // A long-vowel, voicing or repeat sign belongs to the kana before it.
   | separator
 
 fn role(c: Char) -> Role {
   match c {
     // These are written as kanji are, as in 〆切 and 一ヶ月, whatever script Unicode gives them.
     '〆' | 'ヶ' | 'ヵ' => return :letter(:han)
-    'ー' | 'ｰ' | '゛' | '゜' | 'ﾞ' | 'ﾟ' => return :kana_mark
+    'ー' | 'ｰ' | '゛' | '゜' | 'ﾞ' | 'ﾟ' | '〱'..='〵' => return :kana_mark
     else => {}
   }
 
@@ -197,7 +197,7 @@ spec fn may_be_in_reading(found: Char?) -> Bool {
 }
 
 // Whether a character, with any marks on it, is read as itself wherever it's written. The ゞ of
-// いすゞ isn't, since it repeats the letter before it.
+// いすゞ isn't, since it repeats the letter before it, and nor is the 〳〵 of いろ〳〵.
 pub fn has_own_sound(letter: Str) -> Bool {
   claim never panics
   claim terminates
@@ -205,7 +205,7 @@ pub fn has_own_sound(letter: Str) -> Bool {
   c = letter.chars.first() else return false
   match role(c) {
     :letter(script) => is_phonetic_script(script) and unicode.category(c) is :other_letter
-    :kana_mark => true
+    :kana_mark => c is not '〱'..='〵'
     :mark | :separator => false
   }
 }
