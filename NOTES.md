@@ -5,6 +5,12 @@
 - **Is `（どうしよう）` at the start of a line a note with no base?** We say no. Prose uses parentheses too, so they're a note only if they hold phonetic letters and follow kanji or a marker. All other parentheses stay in the text.
 - **Are ゴ and ご a letter that a word and its reading share?** We say yes, since dictionaries give readings in one kind of kana. The segment is plain, and keeps the reading's own spelling, so that the pieces still join back exactly.
 - **What if no alignment fits?** The spec only covers several. The reading stays over the whole word then too, and it isn't an error.
+- **Should a marker reach to the end of its line?** We say yes, so a stray `|` is taken for one. `a|b そうだ（たぶん）` becomes a note, and so the aside leaves the text, and a table's row `| 猫《ねこ》 |` loses its first bar. The alternative is to make only `｜` a marker, or to limit the length of a marked base.
+- **May a reading hold another pair's brackets?** We say yes, so two slips can hide text: `猫[ねこ］と犬［いぬ]` is one note. The alternative is to call that note unclosed, which would refuse a reading that really has such a bracket.
+- **Should `漢字(かんじ）`, with one bracket of each width, be a note?** We say no, and it stays in the text. Nor do we read the forms that novel sites add: `｜（` and `｜《` as escapes are errors if a reading follows, and so is `《《…》》` for emphasis.
+- **May a guide start with a small kana?** We say yes, so 出し所 and だししょ have a second alignment, with ょ over 所, and the reading stays over the whole word. The alternative is to count しょ as one letter.
+- **Should shared punctuation be plain?** The spec names only phonetic letters, so お茶。 and おちゃ。 put ちゃ。 over 茶。. The alternative is to trim what both ends of a guide repeat.
+- **Do signs inside a word of another script end it?** We say yes for the ʻ of Hawaiʻi, Arabic's tatweel and a soft hyphen, so such a word needs a marker. The alternative is to look past them.
 
 ## Rules that must always hold
 1. Removing the notes leaves the base text exactly as written.

@@ -60,9 +60,9 @@ Both calls always end, and never panic, unless memory runs out. No segment that 
 **Parsing,** for every text and notation:
 - The segments spell their source byte for byte, once each note's brackets, reading and marker are put back. No reading runs past its closing bracket. `base_text` joins their texts, so removing the notes leaves the rest exactly as written.
 - A base starts after the last marker on its line, if there's one since the note before. Otherwise it's the longest run of one script, with its marks, that ends at the bracket. No base or reading holds a line break.
-- Parentheses are a note exactly when they hold phonetic letters and follow kanji or a marker.
+- Parentheses are a note exactly when they hold phonetic letters, with only marks, spaces and a few signs among them, and come just after kanji or anywhere after an unused marker on their line.
 - A text is refused exactly when a note has no base, has no reading or isn't closed. The error has the first such note's problem, and the offset, line and column of its opening bracket.
-- If `parse` succeeds, no base or reading is blank, and no opening bracket is left in a segment's text, apart from those that prose uses too. So a note with no base can't get through.
+- If `parse` succeeds, no base or reading is blank, and no opening bracket is left in a segment's text, apart from those that prose uses too. So a note with no base can't get into the text. A reading isn't searched for other pairs of brackets, so `猫[［ねこ］]` has the reading `［ねこ］`.
 
 grammar.stet has the rules in full, and `parse` is proved to give exactly their answer.
 
@@ -74,12 +74,12 @@ grammar.stet has the rules in full, and `parse` is proved to give exactly their 
 
 ## What's only tested
 The proofs take these facts about characters as given, so a slip in one wouldn't break a proof:
-- Which script a character belongs to, which are marks, and which signs parentheses may hold (`role` and `is_reading_separator` in letters.stet).
+- Which script a character belongs to, which are marks, and which signs parentheses may hold (`role`, `starts_with_mark` and `is_reading_separator` in letters.stet).
 - Which letters are phonetic, and which spell one sound (`has_own_sound`, and `sound_of` in sounds.stet).
 - Where one letter ends and the next begins (`divide` in sounds.stet). It's only proved that no letter but the first starts with a mark or a voicing sign.
 
 tests/characters.tests tries these on whole blocks of characters, and on every mark, symbol and punctuation character in Unicode. These aren't proved either:
 - Which brackets and markers the five notations have, and the wording of the errors.
-- Time grows in proportion to the input, for any one notation, which test/large.stet tries on long and hostile text. Parsing 36 MB with a million notes takes about a quarter of a second or less.
+- Time grows in proportion to the input, for any one notation, which test/large.stet tries on long and hostile text. Parsing 36 MB with a million notes takes well under a second.
 
 The tests also compare both calls with slow models, on every short input from a small alphabet and on longer generated ones. For `parse`, that includes generated notations, whose brackets and markers may be long or overlap.
