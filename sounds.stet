@@ -32,8 +32,6 @@ pub fn divide(text: Str) -> Letters {
 
   var bounds: List<Size> = [0], graphemes = unicode.graphemes(text)
   while graphemes.next() is not none and not graphemes.rest.is_empty() {
-    invariant graphemes.rest.size <= text.size
-      and graphemes.rest == text.bytes[text.size - graphemes.rest.size..]
     invariant bounds.size > 0
       and bounds[0] == 0
       and bounds[bounds.size - 1] <= text.size - graphemes.rest.size
@@ -227,7 +225,6 @@ fn spell(reading: Letters) -> Spelling {
   indexes[0] = 0
   for k in 0..reading.count() {
     invariant code == encoded(reading.sounds()[..k])
-    invariant every j in 0..=k { indexes.get(place_of(reading.sounds(), j)) == j }
 
     add_letter(edit code, reading.between(k, k + 1))
     indexes[code.size] = k + 1

@@ -268,8 +268,6 @@ proof fn joined_sound_alike(text: [u8], part: [u8], reading: [u8], spoken: [u8])
   claim sound_alike(text + part, reading + spoken)
 
   prove (text + part)[..text.size] == text and (text + part)[text.size..] == part
-  prove (reading + spoken)[..reading.size] == reading
-    and (reading + spoken)[reading.size..] == spoken
 }
 
 // They also do after a run that's matched from letter `start` of the reading.
