@@ -1,16 +1,10 @@
 # Notes
 
 ## Open questions
-- **Which notations?** The spec names none. The package has Aozora Bunko's `《》`, square brackets, braces and parentheses, and a caller can describe others.
-- **Is `（どうしよう）` at the start of a line a note with no base?** We say no. Prose uses parentheses too, so they're a note only if they hold phonetic letters and follow kanji or a marker. All other parentheses stay in the text.
-- **Are ゴ and ご a letter that a word and its reading share?** We say yes, since dictionaries give readings in one kind of kana. The segment is plain, and keeps the reading's own spelling, so that the pieces still join back exactly.
-- **What if no alignment fits?** The spec only covers several. The reading stays over the whole word then too, and it isn't an error.
 - **Should a marker reach to the end of its line?** We say yes, so a stray `|` is taken for one. `a|b そうだ（たぶん）` becomes a note, and so the aside leaves the text, and a table's row `| 猫《ねこ》 |` loses its first bar. The alternative is to make only `｜` a marker, or to limit the length of a marked base.
 - **May a reading hold another pair's brackets?** We say yes, so two slips can hide text: `猫[ねこ］と犬［いぬ]` is one note. The alternative is to call that note unclosed, which would refuse a reading that really has such a bracket.
-- **Should `漢字(かんじ）`, with one bracket of each width, be a note?** We say no, and it stays in the text. Nor do we read the forms that novel sites add: `｜（` and `｜《` as escapes are errors if a reading follows, and so is `《《…》》` for emphasis.
-- **May a guide start with a small kana?** We say yes, so 出し所 and だししょ have a second alignment, with ょ over 所, and the reading stays over the whole word. The alternative is to count しょ as one letter.
+- **Should `漢字(かんじ）`, with one bracket of each width, be a note?** We say no, and it stays in the text.
 - **Should shared punctuation be plain?** The spec names only phonetic letters, so お茶。 and おちゃ。 put ちゃ。 over 茶。. The alternative is to trim what both ends of a guide repeat.
-- **Do signs inside a word of another script end it?** We say yes for the ʻ of Hawaiʻi, Arabic's tatweel and a soft hyphen, so such a word needs a marker. The alternative is to look past them.
 
 ## Rules that must always hold
 1. Removing the notes leaves the base text exactly as written.
@@ -21,16 +15,23 @@
 6. If more than one alignment fits, the reading stays over the whole word.
 
 ## Other rules
+- The package has five notations: `aozora`, `square_brackets`, `braces`, `parentheses` and `web_novel`. A caller can describe others.
+- Parentheses in prose, such as `（どうしよう）` at the start of a line, stay in the text and aren't an error.
 - A base never reaches back past the note before it, or past the start of its line. A line ends at LF, CR or CR LF.
 - Only the last marker before a note counts. Any other marker is ordinary text, and so is a closing bracket with no opening one.
-- A marker that's only a part of a longer one, like the `|` of `<|>`, doesn't count as another, whichever is listed first.
+- The longest marker wins. One that's only a part of a longer one, like the `|` of `<|>`, doesn't count as another, whichever is listed first.
 - There's no escape character. A text that uses `《` for something else needs another notation.
+- The escapes and emphasis of novel sites aren't read. `｜（` and `｜《` are errors if a reading follows, and so is `《《…》》`.
 - An opening bracket inside a reading, of the same pair, means that the first note isn't closed.
 - Spaces inside a marked base or a reading are kept, but one that's all spaces counts as missing.
 - Without a marker, spaces, punctuation and symbols end a base, including an apostrophe, a hyphen, `・`, and symbols that are made of letters, such as ㌔ and ㋐. Those don't make parentheses a note either.
+- The ʻ of Hawaiʻi, Arabic's tatweel and a soft hyphen end a base too, so such a word needs a marker.
 - 々, 〆, 〇, ヶ, ヵ, radicals and private-use characters count as kanji. ASCII and full-width digits count as Latin letters, and Braille is a script.
 - An accent or a variation selector goes with the letter before it. So do ー, ゛, ゜ and the repeat marks 〱 to 〵, but only after kana.
 - Parentheses may have spaces, `・` and Bopomofo's tone marks among their phonetic letters.
+- If no alignment fits, the reading stays over the whole word, and that isn't an error.
+- In aligning, hiragana and katakana match. The segment is plain, and keeps the reading's own spelling.
+- A guide may start with a small kana. So 出し所 and だししょ have a second alignment, with ょ over 所, and the reading stays over the whole word.
 - In aligning, half-width and decomposed letters match their usual forms, and は゛ is the one letter ば. Small and voiced kana don't match their plain forms, and ー matches only a long-vowel sign.
 - In aligning, repeat marks such as ゝ and 〳〵, punctuation and spaces aren't phonetic letters. A run of other characters gets no guide if its part of the reading is exactly the same, like the T of Tシャツ, or if both are only spaces.
 - No segment that `parse` or `align` returns is empty, and two plain ones are never neighbors.
