@@ -87,6 +87,25 @@ test "a marker that starts no base is ordinary text" {
     == [annotated("猫", "ね｜こ"), plain("と"), annotated("犬", "いぬ")]
 }
 
+test "a marker with a blank straight after it is ordinary text" {
+  expect parse("第一話 | 吾輩《わがはい》は猫")
+    == [plain("第一話 | "), annotated("吾輩", "わがはい"), plain("は猫")]
+  expect parse("| 猫《ねこ》 | 犬《いぬ》 |")
+    == [plain("| "), annotated("猫", "ねこ"), plain(" | "), annotated("犬", "いぬ"), plain(" |")]
+  expect parse("第一話 | はじまり（つづき）", web_novel) == [plain("第一話 | はじまり（つづき）")]
+  expect parse("｜ 《ねこ》", web_novel) fails ParseError {
+    problem: :no_base,
+    line: 1,
+    column: 3,
+    ..,
+  }
+}
+
+test "a marked base keeps its later spaces, and the bars before them" {
+  expect parse("｜黒い| 猫《くろいねこ》") == [annotated("黒い| 猫", "くろいねこ")]
+  expect parse("｜New York《ニューヨーク》") == [annotated("New York", "ニューヨーク")]
+}
+
 test "a marker serves one note" {
   expect parse("｜お茶《おちゃ》とお湯《ゆ》")
     == [annotated("お茶", "おちゃ"), plain("とお"), annotated("湯", "ゆ")]
