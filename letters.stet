@@ -130,6 +130,11 @@ pub spec fn is_all_blank(text: [u8]) -> Bool {
   every c in utf8_chars(text) { is_blank_char(c) }
 }
 
+// Whether a blank character starts at a byte.
+pub spec fn is_blank_at(text: [u8], at: Int) -> Bool {
+  0 <= at < text.size and utf8_whole(text, at) and is_blank_char(utf8_point(text, at))
+}
+
 spec fn goes_with(role: Role?, script: Script) -> Bool {
   match role {
     some(:letter(own)) => own == script

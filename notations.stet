@@ -65,8 +65,12 @@ pub spec fn spells_note(
   markers: [Symbol],
 ) -> Bool {
   note = base + pair.open.bytes + reading + pair.close.bytes
-  lacks(reading, pair.close)
-    and (written == note or any marker in markers { written == marker.bytes + note })
+
+  // A bar with a space after it separates things, so it's never removed with a note.
+  is_marked = not letters.is_blank_at(base, 0)
+    and any marker in markers { written == marker.bytes + note }
+
+  lacks(reading, pair.close) and (written == note or is_marked)
 }
 
 // Whether the text has no opening bracket, apart from those that prose uses too.

@@ -73,6 +73,15 @@ test "no other space, punctuation or symbol in Unicode is a base or a reading" {
   }
 }
 
+test "a bar is ordinary text before every blank character, and a marker before any other" {
+  bar = each("|", "｜")
+  for c in block('\u{0}', '\u{ffff}') {
+    if c is '|' | '｜' | '《' { continue }
+    kept = if "{c}".is_blank() { bar } else { "" }
+    expect ruby.base_text(ruby.parse("{bar}{c}木《よみ》")) == "{kept}{c}木"
+  }
+}
+
 test "each kind of mark goes with the letter before it" {
   mark = each(
     "\u{301}",

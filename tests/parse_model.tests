@@ -70,7 +70,7 @@ fn content(tokens: [Token], at: Int, pair: Pair) -> [Token]? {
 }
 
 // Where the last marker that starts on the line before `at` begins and ends. One that's only a part
-// of another doesn't count.
+// of another doesn't count, and nor does one with a blank after it.
 fn last_marker(tokens: [Token], at: Int, style: Style) -> (Int, Int)? {
   var found = List<(Int, Int)>()
   for i in 0..at {
@@ -82,6 +82,7 @@ fn last_marker(tokens: [Token], at: Int, style: Style) -> (Int, Int)? {
 
   found.last_where(inner => {
     not found.any(outer => outer != inner and outer.0 <= inner.0 and inner.1 <= outer.1)
+      and not (inner.1 < tokens.size and is_blank([tokens[inner.1]]))
   })
 }
 
@@ -202,6 +203,22 @@ test "every short text parses as the model does, when symbols overlap" {
   style = overlapping[each(0..overlapping.size)]
   notation = notation_of(style)
   each_text([:kanji, :kana, :open, :close], 7, text => expect_same_as_model(text, style, notation))
+}
+
+test "every short run of markers and spaces gives a note the model's base" {
+  set_time_limit(120s)
+
+  markers = each<List<List<Token>>>(
+    [[:bar], [:marker, :bar, :marker]],
+    [[:bar, :bar], [:bar]],
+    [[:bar, :marker], [:marker, :bar], [:bar]],
+    [[:bar], [:bar, :space], [:space]],
+  )
+  style = Style { ..web_novel, markers }
+  notation = notation_of(style)
+  each_text([:kanji, :marker, :bar, :space], 6, text => {
+    expect_same_as_model(text + [:open, :kana, :close], style, notation)
+  })
 }
 
 // Random tokens would seldom make a note, so whole ones are mixed in. A number picks one of the
