@@ -1,13 +1,12 @@
 # Notes
 
 ## Open questions
-- **Should a marker reach to the end of its line?** We say yes, so a stray `|` is taken for one. `a|b そうだ（たぶん）` becomes a note, and so the aside leaves the text, and a table's row `| 猫《ねこ》 |` loses its first bar. The alternative is to make only `｜` a marker, or to limit the length of a marked base.
 - **May a reading hold another pair's brackets?** We say yes, so two slips can hide text: `猫[ねこ］と犬［いぬ]` is one note. The alternative is to call that note unclosed, which would refuse a reading that really has such a bracket.
 - **Should `漢字(かんじ）`, with one bracket of each width, be a note?** We say no, and it stays in the text.
 - **Should shared punctuation be plain?** The spec names only phonetic letters, so お茶。 and おちゃ。 put ちゃ。 over 茶。. The alternative is to trim what both ends of a guide repeat.
 
 ## Rules that must always hold
-1. Removing the notes leaves the base text exactly as written.
+1. Removing the notes leaves the base text exactly as written, and a bar with a space after it is never removed as a marker.
 2. A note belongs to the run of one script just before it, unless a marker says where its base starts.
 3. A note with no base is an error, and neither call returns one.
 4. The pieces of an aligned reading join back into the full reading, and the pieces of the word into the word.
@@ -18,7 +17,8 @@
 - The package has five notations: `aozora`, `square_brackets`, `braces`, `parentheses` and `web_novel`. A caller can describe others.
 - Parentheses in prose, such as `（どうしよう）` at the start of a line, stay in the text and aren't an error.
 - A base never reaches back past the note before it, or past the start of its line. A line ends at LF, CR or CR LF.
-- Only the last marker before a note counts. Any other marker is ordinary text, and so is a closing bracket with no opening one.
+- A marker with a blank character straight after it is ordinary text, and so is any shorter marker inside it.
+- Of the rest, only the last marker before a note counts, however far back on the line it is. Any other marker is ordinary text, and so is a closing bracket with no opening one.
 - The longest marker wins. One that's only a part of a longer one, like the `|` of `<|>`, doesn't count as another, whichever is listed first.
 - There's no escape character. A text that uses `《` for something else needs another notation.
 - The escapes and emphasis of novel sites aren't read. `｜（` and `｜《` are errors if a reading follows, and so is `《《…》》`.

@@ -44,8 +44,11 @@ For another, write `ruby.Notation { brackets: [ruby.Brackets { open: "((", close
 
 - A note's base is the run of one script just before it, so `お茶《ちゃ》` puts ちゃ over 茶. Kanji, hiragana and katakana are three scripts.
 - A marker, `｜` or `|`, says where the base starts instead, as in `｜お茶《おちゃ》` or `｜☆《ほし》`. It's removed with its note.
+- A marker with a blank straight after it is ordinary text, so `第一話 | 吾輩《わがはい》` and the row `| 猫《ねこ》 |` keep their bars.
 - Parentheses are a note only if they hold phonetic letters (kana, Hangul or Bopomofo) and follow kanji or a marker. So `東京(1964年)` stays as it is.
 - A note that has no base, has no reading or isn't closed on its line fails with a `ParseError`, which has the `problem` and its `line`, `column` and byte `offset`.
+
+Nothing shows that the bar in `a|b そうだ（たぶん）` is stray, so it's taken for a marker, and the aside becomes a reading. For text like that, use a notation whose only marker is `｜`: `ruby.Notation { ..ruby.web_novel, markers: ["｜"] }`.
 
 Only ruby is read. Aozora Bunko's other markup, such as `［＃…］`, is ordinary text, so deal with it first, and with the legend at the top of a book.
 
@@ -59,7 +62,7 @@ Both calls always end, and never panic, unless memory runs out. No segment that 
 
 **Parsing,** for every text and notation:
 - The segments spell their source byte for byte, once each note's brackets, reading and marker are put back. No reading runs past its closing bracket. `base_text` joins their texts, so removing the notes leaves the rest exactly as written.
-- A base starts after the last marker on its line, if there's one since the note before. Otherwise it's the longest run of one script, with its marks, that ends at the bracket. No base or reading holds a line break.
+- A marker with a blank straight after it is never removed. A base starts after the last other marker on its line, if there's one since the note before. Otherwise it's the longest run of one script, with its marks, that ends at the bracket. No base or reading holds a line break.
 - Parentheses are a note exactly when they hold phonetic letters, with only marks, spaces and a few signs among them, and come just after kanji or anywhere after an unused marker on their line.
 - A text is refused exactly when a note has no base, has no reading or isn't closed. The error has the first such note's problem, and the offset, line and column of its opening bracket.
 - If `parse` succeeds, no base or reading is blank, and no opening bracket is left in a segment's text, apart from those that prose uses too. So a note with no base can't get into the text. A reading isn't searched for other pairs of brackets, so `猫[［ねこ］]` has the reading `［ねこ］`.

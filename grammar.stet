@@ -38,7 +38,7 @@ spec fn first_note(source: [u8], done: Int, notation: Notation) -> WrittenNote? 
 
   at = try note_start(source, done, notation)
   pair = try note_pair(source, done, at, notation)
-  note_at(source, done, last_marker(source, done, at, notation), at, pair)
+  note_at(source, done, base_marker(source, done, at, notation), at, pair)
 }
 
 // Where the first note in source[done..] has its opening bracket.
@@ -59,7 +59,7 @@ spec fn note_start(source: [u8], done: Int, notation: Notation) -> Int? {
 // The first pair of brackets that opens a note at `at`.
 spec fn note_pair(source: [u8], done: Int, at: Int, notation: Notation) -> Brackets? {
   if not (0 <= done <= at <= source.size) { return none }
-  marker = last_marker(source, done, at, notation)
+  marker = base_marker(source, done, at, notation)
   notation.brackets.first_where(pair => is_note_at(source, done, marker, at, pair))
 }
 
@@ -109,6 +109,22 @@ spec fn longest_word(text: [u8]) -> Int? {
   }
 
   range_list(0, text.size).find_where(start => letters.starts_word(text, start))
+}
+
+// The marker that a note at `at` would use, which is the last that has no blank straight after it.
+spec fn base_marker(source: [u8], done: Int, at: Int, notation: Notation) -> Range? {
+  require 0 <= done, at <= source.size
+  decreases max(at, 0)
+  claim if result is some(marker) {
+    done <= marker.start < at and marker.start < marker.end <= source.size
+  }
+
+  last = try last_marker(source, done, at, notation)
+  if letters.is_blank_at(source, last.end) {
+    base_marker(source, done, last.start, notation)
+  } else {
+    last
+  }
 }
 
 // The last marker that starts in source[done..at], on the line of `at`, and isn't inside another.

@@ -215,6 +215,15 @@ pub fn has_own_sound(letter: Str) -> Bool {
   }
 }
 
+pub fn starts_with_blank(text: Str) -> Bool {
+  claim never panics
+  claim terminates
+  claim result == is_blank_at(text, 0)
+
+  c = text.chars.first() else return false
+  text[..c.utf8_size()].is_blank()
+}
+
 // Whether the text starts with a mark or a voicing sign, which means nothing without the letter
 // before it.
 pub fn starts_with_mark(text: Str) -> Bool {

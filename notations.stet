@@ -9,8 +9,9 @@ pub type Symbol = Text where it.size > 0
 pub data Brackets { open: Symbol, close: Symbol, is_also_prose: Bool = false }
 
 // A marker says where a base starts, as in お｜食べ物《たべもの》. Only the last one before a note
-// on the same line does that, and any other is ordinary text. If several symbols match at one
-// place, the first brackets that are listed win, and after them the longest marker.
+// on the same line does that, and any other is ordinary text. One with a blank straight after it
+// doesn't count, and nor does a shorter one inside it. If several symbols match at one place, the
+// first brackets that are listed win, and after them the longest marker.
 pub data Notation { brackets: List<Brackets>, markers: List<Symbol> = ["｜", "|"] }
 
 // 漢字《かんじ》, as in the books of Aozora Bunko.

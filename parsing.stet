@@ -123,19 +123,22 @@ fn next_note(source: Str, done: Size, notation: Notation) -> Note? fails ParseEr
 
   claim if succeeds and result is none { has_no_note(source.bytes[done..], notation) }
 
-  var marker: Span? = none
+  // `marker` is the one that a note would use. `latest` may be one that's ordinary text.
+  var marker: Span? = none, latest: Span? = none
   for at in done..source.size {
     invariant every pair in notation.brackets {
       pair.is_also_prose or every passed in done..at { not appears_at(source, pair.open, passed) }
     }
 
-    invariant as_range(marker) == last_marker(source, done, at, notation)
+    invariant as_range(marker) == base_marker(source, done, at, notation)
+    invariant as_range(latest) == last_marker(source, done, at, notation)
     invariant every passed in done..at { note_pair(source, done, passed, notation) is none }
     invariant if marker is some(span) {
       done <= span.start < span.end
         and source.is_boundary(span.start)
         and source.is_boundary(span.end)
         and is_one_line(source.bytes[span.start..at])
+        and not letters.is_blank_at(source, span.end)
         and any symbol in notation.markers { symbol == source.bytes[span.start..span.end] }
     }
 
@@ -162,11 +165,15 @@ fn next_note(source: Str, done: Size, notation: Notation) -> Note? fails ParseEr
 
     if is_line_break(source[at]) {
       marker = none
+      latest = none
     } else if longest_size_at(source, notation.markers, at) is some(size) {
       // The | inside a marker such as <|> isn't another one.
       end = at + size
-      if marker is some(outer) and end <= outer.end { continue }
-      marker = Span { start: at, end }
+      if latest is some(outer) and end <= outer.end { continue }
+      latest = Span { start: at, end }
+
+      // A bar with a blank after it separates things, as in a title or a table.
+      if not letters.starts_with_blank(source[end..]) { marker = latest }
     }
   }
 

@@ -76,7 +76,8 @@ test "a marker says where a base starts" {
     == [plain("霧の"), annotated("ロンドン警視庁", "ヤード"), plain("へ")]
   expect parse("一番{bar}獰悪《どうあく》") == [plain("一番"), annotated("獰悪", "どうあく")]
   expect parse("{bar}☆《ほし》") == [annotated("☆", "ほし")]
-  expect parse("{bar} New York 《 ニュー ヨーク》") == [annotated(" New York ", " ニュー ヨーク")]
+  expect parse("{bar}New York 《 ニュー ヨーク》") == [annotated("New York ", " ニュー ヨーク")]
+  expect parse("{bar} New York 《 ニュー ヨーク》") fails ParseError { problem: :no_base, .. }
 }
 
 test "a marker that starts no base is ordinary text" {
@@ -132,6 +133,13 @@ test "a marker inside a longer one doesn't break it up" {
   expect parse("あの{long}お茶[おちゃ]", nested) == [plain("あの"), annotated("お茶", "おちゃ")]
   expect parse("{long}あの|お茶[おちゃ]", nested)
     == [plain("{long}あの"), annotated("お茶", "おちゃ")]
+  expect parse("{long} お茶[ちゃ]", nested) == [plain("{long} お"), annotated("茶", "ちゃ")]
+}
+
+test "a bar that looks like a marker is one, unless the notation leaves it out" {
+  text = "a|b そうだ（たぶん）"
+  expect parse(text, web_novel) == [plain("a"), annotated("b そうだ", "たぶん")]
+  expect parse(text, Notation { ..web_novel, markers: ["｜"] }) == [plain(text)]
 }
 
 test "a long marker that overlaps the bracket leaves no base" {

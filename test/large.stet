@@ -33,6 +33,10 @@ fn main() {
   check("asides on one line", () => is_all_plain("ねこ(ねこ)".repeat(count)))
   check("markers with no note", () => is_all_plain("｜猫(x)".repeat(count)))
 
+  check("a table on one line", () => {
+    ruby.base_text(ruby.parse("| | 猫《ねこ》 ".repeat(count))) == "| | 猫 ".repeat(count)
+  })
+
   check("long symbols that overlap", () => {
     notation = ruby.Notation {
       brackets: [ruby.Brackets { open: "((", close: "))", is_also_prose: true }],

@@ -278,7 +278,9 @@ test "notes that are written with a marker read back" (notes: List<(Text, Text, 
   var source = "", expected = List<Segment>()
   for (before, base, reading) in notes {
     text = without(before, "《[［\{\u{ff5b}")
-    note = ruby.annotated(one_line("{base}☆"), one_line("☆{reading}"))
+    marked = one_line("{base}☆")
+    lead = if "{marked.char_list()[0]}".is_blank() { "☆" } else { "" }
+    note = ruby.annotated("{lead}{marked}", one_line("☆{reading}"))
     source.add("{text}｜{note.text}{pair.open}{note.reading}{pair.close}")
     if text != "" { expected.push(ruby.plain(text)) }
     expected.push(note)
