@@ -22,6 +22,33 @@ test "each notation reads its own brackets" {
   expect parse(each(`お茶{ちゃ}`, "お茶\u{ff5b}ちゃ\u{ff5d}"), braces) == expected
 }
 
+test "a note may have one bracket of each width" {
+  expect parse("猫[ねこ］と犬［いぬ]", square_brackets)
+    == [annotated("猫", "ねこ"), plain("と"), annotated("犬", "いぬ")]
+  expect parse("猫\u{ff5b}ねこ}", braces) == [annotated("猫", "ねこ")]
+  expect parse("漢字(かんじ）と東京（1964年)", each(parentheses, web_novel))
+    == [annotated("漢字", "かんじ"), plain("と東京（1964年)")]
+}
+
+test "a reading may hold brackets of another shape, but not its own in the other width" {
+  expect parse("漢字《かん(じ)》", web_novel) == [annotated("漢字", "かん(じ)")]
+  expect parse("猫[［ねこ］]", square_brackets) fails ParseError {
+    problem: :unclosed,
+    line: 1,
+    column: 2,
+    ..,
+  }
+}
+
+test "only its own closing bracket closes a pair that a caller describes" {
+  own = Notation {
+    brackets: [Brackets { open: "[", close: "]" }, Brackets { open: "［", close: "］" }],
+  }
+
+  expect parse("猫[ねこ］", own) fails ParseError { problem: :unclosed, .. }
+  expect parse("猫[［ねこ］]", own) == [annotated("猫", "［ねこ］")]
+}
+
 test "a caller's own brackets may be long, or the same at both ends" {
   own = Notation {
     brackets: [Brackets { open: "((", close: "))" }, Brackets { open: "/", close: "/" }],
@@ -56,7 +83,6 @@ test "a note with no reading is an error" {
 test "a note has to be closed on its line, before the next one opens" {
   text = each("猫《", "猫《ねこ", "猫《ね\nこ》", "猫《ね\rこ》", "猫《ねこと犬《いぬ》")
   expect parse(text) fails ParseError { problem: :unclosed, offset: 3, .. }
-  expect parse("猫[ねこ］", square_brackets) fails ParseError { problem: :unclosed, .. }
 }
 
 test "an error says where its note is" {
