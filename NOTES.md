@@ -1,8 +1,6 @@
 # Notes
 
 ## Open questions
-- **May a reading hold another pair's brackets?** We say yes, so two slips can hide text: `猫[ねこ］と犬［いぬ]` is one note. The alternative is to call that note unclosed, which would refuse a reading that really has such a bracket.
-- **Should `漢字(かんじ）`, with one bracket of each width, be a note?** We say no, and it stays in the text.
 - **Should shared punctuation be plain?** The spec names only phonetic letters, so お茶。 and おちゃ。 put ちゃ。 over 茶。. The alternative is to trim what both ends of a guide repeat.
 
 ## Rules that must always hold
@@ -12,6 +10,7 @@
 4. The pieces of an aligned reading join back into the full reading, and the pieces of the word into the word.
 5. If exactly one alignment fits, the phonetic letters that the word and its reading share have no guide, unless that would leave a guide with a blank base or reading.
 6. If more than one alignment fits, the reading stays over the whole word.
+7. In the package's own notations, changing the width of a note's bracket changes no segment.
 
 ## Other rules
 - The package has five notations: `aozora`, `square_brackets`, `braces`, `parentheses` and `web_novel`. A caller can describe others.
@@ -22,7 +21,7 @@
 - The longest marker wins. One that's only a part of a longer one, like the `|` of `<|>`, doesn't count as another, whichever is listed first.
 - There's no escape character. A text that uses `《` for something else needs another notation.
 - The escapes and emphasis of novel sites aren't read. `｜（` and `｜《` are errors if a reading follows, and so is `《《…》》`.
-- An opening bracket inside a reading, of the same pair, means that the first note isn't closed.
+- An opening bracket inside a reading, of the same pair, means that the first note isn't closed. In the package's own pairs, one of either width does. A reading may hold brackets of another shape.
 - Spaces inside a marked base or a reading are kept, but one that's all spaces counts as missing.
 - Without a marker, spaces, punctuation and symbols end a base, including an apostrophe, a hyphen, `・`, and symbols that are made of letters, such as ㌔ and ㋐. Those don't make parentheses a note either.
 - The ʻ of Hawaiʻi, Arabic's tatweel and a soft hyphen end a base too, so such a word needs a marker.

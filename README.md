@@ -40,7 +40,9 @@ demo/main.stet parses a text, aligns each of its notes and prints HTML.
 | `ruby.parentheses` | `漢字(かんじ)`, ASCII or full-width |
 | `ruby.web_novel` | `漢字《かんじ》` or `漢字(かんじ)` |
 
-For another, write `ruby.Notation { brackets: [ruby.Brackets { open: "((", close: "))" }], markers: ["^"] }`.
+The ASCII and full-width forms are one bracket in these, so `猫[ねこ］` and `漢字(かんじ）` are notes, and `猫[［ねこ］]` isn't closed.
+
+For another notation, write `ruby.Notation { brackets: [ruby.Brackets { open: "((", close: "))" }], markers: ["^"] }`. Only its own closing bracket closes such a pair, unless you give it an `other_form`.
 
 - A note's base is the run of one script just before it, so `お茶《ちゃ》` puts ちゃ over 茶. Kanji, hiragana and katakana are three scripts.
 - A marker, `｜` or `|`, says where the base starts instead, as in `｜お茶《おちゃ》` or `｜☆《ほし》`. It's removed with its note.
@@ -61,11 +63,11 @@ Hiragana and katakana match each other. A plain segment then keeps the reading's
 Both calls always end, and never panic, unless memory runs out. No segment that they return is empty, no guide has a blank base or reading, and two plain segments are never neighbors.
 
 **Parsing,** for every text and notation:
-- The segments spell their source byte for byte, once each note's brackets, reading and marker are put back. No reading runs past its closing bracket. `base_text` joins their texts, so removing the notes leaves the rest exactly as written.
+- The segments spell their source byte for byte, once each note's brackets, reading and marker are put back. No reading runs past its closing bracket, in either of the pair's forms. `base_text` joins their texts, so removing the notes leaves the rest exactly as written.
 - A marker with a blank straight after it is never removed. A base starts after the last other marker on its line, if there's one since the note before. Otherwise it's the longest run of one script, with its marks, that ends at the bracket. No base or reading holds a line break.
 - Parentheses are a note exactly when they hold phonetic letters, with only marks, spaces and a few signs among them, and come just after kanji or anywhere after an unused marker on their line.
 - A text is refused exactly when a note has no base, has no reading or isn't closed. The error has the first such note's problem, and the offset, line and column of its opening bracket.
-- If `parse` succeeds, no base or reading is blank, and no opening bracket is left in a segment's text, apart from those that prose uses too. So a note with no base can't get into the text. A reading isn't searched for other pairs of brackets, so `猫[［ねこ］]` has the reading `［ねこ］`.
+- If `parse` succeeds, no base or reading is blank, and no opening bracket is left in a segment's text, apart from those that prose uses too. So a note with no base can't get into the text. A reading isn't searched for other pairs of brackets, so `漢字《かん(じ)》` has the reading `かん(じ)`.
 
 grammar.stet has the rules in full, and `parse` is proved to give exactly their answer.
 
@@ -83,6 +85,7 @@ The proofs take these facts about characters as given, so a slip in one wouldn't
 
 tests/characters.tests tries these on whole blocks of characters, and on every mark, symbol and punctuation character in Unicode. These aren't proved either:
 - Which brackets and markers the five notations have, and the wording of the errors.
+- That the width of a bracket changes no segment in those notations, which tests/widths.tests tries on every short text and on longer generated ones.
 - Time grows in proportion to the input, for any one notation, which test/large.stet tries on long and hostile text. Parsing 36 MB with a million notes takes well under a second.
 
 The tests also compare both calls with slow models, on every short input from a small alphabet and on longer generated ones. For `parse`, that includes generated notations, whose brackets and markers may be long or overlap.

@@ -67,8 +67,10 @@ spec fn is_note_at(source: [u8], done: Int, marker: Range?, at: Int, pair: Brack
   if not (0 <= done <= at and appears_at(source, pair.open, at)) { return false }
   if not pair.is_also_prose { return true }
 
-  reading = contents(source[at + pair.open.size..], pair) else return false
-  letters.is_phonetic(reading) and (marker is not none or ends_in_kanji(source[done..at]))
+  after = source[at + pair.open.size..]
+  close = closing_bracket(after, pair) else return false
+  letters.is_phonetic(after[..close.start])
+    and (marker is not none or ends_in_kanji(source[done..at]))
 }
 
 spec fn ends_in_kanji(text: [u8]) -> Bool {
@@ -81,8 +83,9 @@ spec fn note_at(source: [u8], done: Int, marker: Range?, at: Int, pair: Brackets
   require if marker is some(range) { done <= range.start < at and range.start < range.end }
   claim if succeeds { done <= result.start < result.end <= source.size }
 
-  reading = contents(source[at + pair.open.size..], pair)
-    else fail Fault { problem: :unclosed, offset: at }
+  after = source[at + pair.open.size..]
+  close = closing_bracket(after, pair) else fail Fault { problem: :unclosed, offset: at }
+  reading = after[..close.start]
 
   // Without a marker, the base is the longest word that ends at the bracket.
   lead = marker else {
@@ -97,7 +100,7 @@ spec fn note_at(source: [u8], done: Int, marker: Range?, at: Int, pair: Brackets
 
   if is_all_blank(reading) { fail Fault { problem: :no_reading, offset: at } }
 
-  end = at + pair.open.size + reading.size + pair.close.size
+  end = at + pair.open.size + close.end
   WrittenNote { start: lead.start, end, base: source[lead.end..at], reading }
 }
 
@@ -152,13 +155,25 @@ spec fn last_marker(source: [u8], done: Int, at: Int, notation: Notation) -> Ran
   if earlier is some(outer) and latest.end <= outer.end { outer } else { latest }
 }
 
-// What's before the first closing bracket, unless a line break or an opening bracket comes first.
-spec fn contents(text: [u8], pair: Brackets) -> [u8]? {
-  claim if result is some(inside) { inside.size + pair.close.size <= text.size }
+// The first closing bracket of either form, unless a line break or an opening bracket comes first.
+spec fn closing_bracket(text: [u8], pair: Brackets) -> Range? {
+  claim if result is some(close) { 0 <= close.start < close.end <= text.size }
 
-  size = try range_list(0, text.size).find_where(at => appears_at(text, pair.close, at))
-  is_cut_off = any at in 0..size { appears_at(text, pair.open, at) or text[at] is '\n' | '\r' }
-  if is_cut_off { none } else { text[..size] }
+  start = try range_list(0, text.size).find_where(at => closes_at(text, pair, at))
+  if any at in 0..start { cuts_off_at(text, pair, at) } { return none }
+
+  close = if appears_at(text, pair.close, start) { pair.close.bytes } else { other_close(pair) }
+  Range { start, end: start + close.size }
+}
+
+spec fn closes_at(text: [u8], pair: Brackets, at: Int) -> Bool {
+  appears_at(text, pair.close, at) or appears_at(text, other_close(pair), at)
+}
+
+spec fn cuts_off_at(text: [u8], pair: Brackets, at: Int) -> Bool {
+  appears_at(text, pair.open, at)
+    or appears_at(text, other_open(pair), at)
+    or text.get(at) is some('\n' | '\r')
 }
 
 pub spec fn is_report_of(error: ParseError, fault: Fault, source: Str) -> Bool {

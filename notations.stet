@@ -6,7 +6,17 @@ pub type Symbol = Text where it.size > 0
 
 // Set `is_also_prose` for brackets that the text uses for other things too. They then make a note
 // only if they hold phonetic letters and follow kanji or a marker. Otherwise they're ordinary text.
-pub data Brackets { open: Symbol, close: Symbol, is_also_prose: Bool = false }
+//
+// `other_form` is the same pair in another width. Its closing bracket also ends a note that `open`
+// began, and its opening bracket inside the reading means that the note isn't closed.
+pub data Brackets {
+  open: Symbol,
+  close: Symbol,
+  is_also_prose: Bool = false,
+  other_form: Form? = none,
+}
+
+pub data Form { open: Symbol, close: Symbol }
 
 // A marker says where a base starts, as in お｜食べ物《たべもの》. Only the last one before a note
 // on the same line does that, and any other is ordinary text. One with a blank straight after it
@@ -19,24 +29,36 @@ pub const aozora: Notation = Notation { brackets: [Brackets { open: "《", close
 
 // 漢字[かんじ], with ASCII or full-width brackets.
 pub const square_brackets: Notation = Notation {
-  brackets: [Brackets { open: "[", close: "]" }, Brackets { open: "［", close: "］" }],
+  brackets: in_either_width(Form { open: "[", close: "]" }, Form { open: "［", close: "］" }),
 }
 
 // 漢字{かんじ}, with ASCII or full-width braces.
 pub const braces: Notation = Notation {
-  brackets: [Brackets { open: `{`, close: `}` }, Brackets { open: "\u{ff5b}", close: "\u{ff5d}" }],
+  brackets: in_either_width(
+    Form { open: `{`, close: `}` },
+    Form { open: "\u{ff5b}", close: "\u{ff5d}" },
+  ),
 }
 
 // 漢字(かんじ), with ASCII or full-width parentheses.
 pub const parentheses: Notation = Notation {
-  brackets: [
-    Brackets { open: "(", close: ")", is_also_prose: true },
-    Brackets { open: "（", close: "）", is_also_prose: true },
-  ],
+  brackets: in_either_width(
+    Form { open: "(", close: ")" },
+    Form { open: "（", close: "）" },
+    is_also_prose: true,
+  ),
 }
 
 // Both 漢字《かんじ》 and 漢字(かんじ), as web novels are written.
 pub const web_novel: Notation = Notation { brackets: aozora.brackets + parentheses.brackets }
+
+// A Japanese keyboard makes it easy to open a note in one width and close it in the other.
+fn in_either_width(ascii: Form, wide: Form, is_also_prose: Bool = false) -> List<Brackets> {
+  [
+    Brackets { open: ascii.open, close: ascii.close, is_also_prose, other_form: wide },
+    Brackets { open: wide.open, close: wide.close, is_also_prose, other_form: ascii },
+  ]
+}
 
 // What it means to write segments in a notation. Only claims use the rest of this file.
 
@@ -65,13 +87,29 @@ pub spec fn spells_note(
   pair: Brackets,
   markers: [Symbol],
 ) -> Bool {
-  note = base + pair.open.bytes + reading + pair.close.bytes
+  unclosed = base + pair.open.bytes + reading
+  lacks(reading, pair.close)
+    and lacks(reading, other_close(pair))
+    and (is_written_as(written, unclosed + pair.close.bytes, base, markers)
+      or is_written_as(written, unclosed + other_close(pair), base, markers))
+}
 
+// A pair with just one form has the same brackets in its other one.
+pub spec fn other_open(pair: Brackets) -> [u8] {
+  if pair.other_form is some(other) { other.open.bytes } else { pair.open.bytes }
+}
+
+pub spec fn other_close(pair: Brackets) -> [u8] {
+  if pair.other_form is some(other) { other.close.bytes } else { pair.close.bytes }
+}
+
+// Whether `written` is the note, alone or after a marker.
+pub spec fn is_written_as(written: [u8], note: [u8], base: [u8], markers: [Symbol]) -> Bool {
   // A bar with a space after it separates things, so it's never removed with a note.
   is_marked = not letters.is_blank_at(base, 0)
     and any marker in markers { written == marker.bytes + note }
 
-  lacks(reading, pair.close) and (written == note or is_marked)
+  written == note or is_marked
 }
 
 // Whether the text has no opening bracket, apart from those that prose uses too.

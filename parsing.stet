@@ -200,8 +200,9 @@ fn opens_note(source: Str, done: Size, marker: Span?, at: Size, pair: Brackets) 
 
   if not pair.is_also_prose { return true }
 
-  content = enclosed(source[at + pair.open.size..], pair) else return false
-  letters.is_phonetic_text(content)
+  after = source[at + pair.open.size..]
+  close = find_close(after, pair) else return false
+  letters.is_phonetic_text(after[..close.start])
     and (marker is not none or letters.is_last_word_kanji(source[done..at]))
 }
 
@@ -233,14 +234,16 @@ fn read_note(source: Str, done: Size, marker: Span?, at: Size, pair: Brackets) -
     note_at(source, done, as_range(marker), at, pair) fails fault and is_report_of(e, fault, source)
   }
 
-  reading = enclosed(source[at + pair.open.size..], pair) else fail error(source, at, :unclosed)
+  after = source[at + pair.open.size..]
+  close = find_close(after, pair) else fail error(source, at, :unclosed)
+  reading = after[..close.start]
   lead = marker else unmarked(source, done, at) else fail error(source, at, :no_base)
 
   // A caller's long marker can overlap the bracket.
   if lead.end > at or source[lead.end..at].is_blank() { fail error(source, at, :no_base) }
   if reading.is_blank() { fail error(source, at, :no_reading) }
 
-  end = at + pair.open.size + reading.size + pair.close.size
+  end = at + pair.open.size + close.end
   Note { start: lead.start, end, base: source[lead.end..at], reading }
 }
 
@@ -259,28 +262,31 @@ fn unmarked(source: Str, done: Size, at: Size) -> Span? {
   Span { start, end: start }
 }
 
-// Returns what comes before the closing bracket, given the text after an opening one. The search
-// stops at the end of the line or another opening bracket, or one slip would hide pages of text.
-fn enclosed(text: Str, pair: Brackets) -> Str? {
-  from text
-
-  claim (result is none) == (contents(text, pair) is none)
-  claim if result is some(content) { contents(text, pair) == content.bytes }
-  claim if result is some(content) {
-    appears_at(text, content, 0)
-      and appears_at(text, pair.close, content.size)
-      and lacks(content, pair.close)
-      and is_one_line(content)
+// Finds the closing bracket, in either form, given the text after an opening one. The search stops
+// at the end of the line or another opening bracket, or one slip would hide pages of text.
+fn find_close(text: Str, pair: Brackets) -> Span? {
+  claim as_range(result) == closing_bracket(text, pair)
+  claim if result is some(close) {
+    text.is_boundary(close.start)
+      and text.is_boundary(close.end)
+      and (text.bytes[close.start..close.end] == pair.close.bytes
+        or text.bytes[close.start..close.end] == other_close(pair))
+      and lacks(text.bytes[..close.start], pair.close)
+      and lacks(text.bytes[..close.start], other_close(pair))
+      and is_one_line(text.bytes[..close.start])
   }
 
   for at in 0..text.size {
     invariant every passed in 0..at {
-      not (appears_at(text, pair.close, passed)
-        or appears_at(text, pair.open, passed)
-        or text[passed] is '\n' | '\r')
+      not (closes_at(text, pair, passed) or cuts_off_at(text, pair, passed))
     }
 
-    if is_at(text, pair.close, at) { return text[..at] }
+    if is_at(text, pair.close, at) { return Span { start: at, end: at + pair.close.size } }
+    if pair.other_form is some(other) {
+      if is_at(text, other.close, at) { return Span { start: at, end: at + other.close.size } }
+      if is_at(text, other.open, at) { break }
+    }
+
     if is_at(text, pair.open, at) or is_line_break(text[at]) { break }
   }
 

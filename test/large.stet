@@ -30,6 +30,10 @@ fn main() {
 
   check("one long base", () => ruby.parse("辻\u{e0100}".repeat(count) + "《つじ》").size == 1)
   check("parentheses that never close", () => is_all_plain("猫(（".repeat(count)))
+  check("brackets of mixed width", () => {
+    ruby.parse("猫(ねこ）犬（いぬ)".repeat(count), ruby.web_novel).size == 2 * count
+  })
+
   check("asides on one line", () => is_all_plain("ねこ(ねこ)".repeat(count)))
   check("markers with no note", () => is_all_plain("｜猫(x)".repeat(count)))
 

@@ -18,15 +18,36 @@ table Token   | text: Str {
   close       | "》"
   open_round  | "("
   close_round | ")"
+  open_wide   | "（"
+  close_wide  | "）"
 }
 
-data Pair { open: List<Token>, close: List<Token>, is_also_prose: Bool = false }
+data Form { open: List<Token>, close: List<Token> }
+
+data Pair {
+  open: List<Token>,
+  close: List<Token>,
+  is_also_prose: Bool = false,
+  other: Form? = none,
+}
+
 data Style { pairs: List<Pair>, markers: List<List<Token>> }
 
 const web_novel: Style = Style {
   pairs: [
     Pair { open: [:open], close: [:close] },
-    Pair { open: [:open_round], close: [:close_round], is_also_prose: true },
+    Pair {
+      open: [:open_round],
+      close: [:close_round],
+      is_also_prose: true,
+      other: Form { open: [:open_wide], close: [:close_wide] },
+    },
+    Pair {
+      open: [:open_wide],
+      close: [:close_wide],
+      is_also_prose: true,
+      other: Form { open: [:open_round], close: [:close_round] },
+    },
   ],
   markers: [[:marker], [:bar]],
 }
@@ -39,6 +60,10 @@ fn notation_of(style: Style) -> ruby.Notation {
       open: written(pair.open),
       close: written(pair.close),
       is_also_prose: pair.is_also_prose,
+      other_form: pair.other.map(form => ruby.Form {
+        open: written(form.open),
+        close: written(form.close),
+      }),
     }),
     markers: style.markers.map(marker => written(marker)),
   }
@@ -61,12 +86,25 @@ fn plain(tokens: [Token]) -> List<Segment> {
   [Segment { kind: :plain, text: written(tokens), reading: written(tokens) }]
 }
 
-// What's between the bracket at `at` and its partner, if that comes first on the line.
-fn content(tokens: [Token], at: Int, pair: Pair) -> [Token]? {
+fn forms(pair: Pair) -> List<Form> {
+  own = Form { open: pair.open, close: pair.close }
+  if pair.other is some(other) { [own, other] } else { [own] }
+}
+
+// What's between the bracket at `at` and its partner, if that comes first on the line, and the
+// partner's size.
+fn content(tokens: [Token], at: Int, pair: Pair) -> (List<Token>, Int)? {
   after = tokens[at + pair.open.size..]
-  size = try places(after.size).find_where(i => is_at(after, pair.close, i))
-  is_cut_off = places(size).any(i => is_at(after, pair.open, i) or is_line_break(after[i]))
-  if is_cut_off { none } else { after[..size] }
+  both = forms(pair)
+  for i in 0..after.size {
+    if both.first_where(form => is_at(after, form.close, i)) is some(form) {
+      return (after[..i], form.close.size)
+    }
+
+    if both.any(form => is_at(after, form.open, i)) or is_line_break(after[i]) { break }
+  }
+
+  none
 }
 
 // Where the last marker that starts on the line before `at` begins and ends. One that's only a part
@@ -100,7 +138,7 @@ fn is_note(tokens: [Token], at: Int, pair: Pair, style: Style) -> Bool {
   if not is_at(tokens, pair.open, at) { return false }
   if not pair.is_also_prose { return true }
 
-  inside = content(tokens, at, pair) else return false
+  (inside, _) = content(tokens, at, pair) else return false
   follows_kanji = word_start(tokens[..at]) is some(start) and tokens[start] == :kanji
   inside.any(token => token is :kana | :katakana)
     and inside.all(token => token is :kana | :katakana | :accent | :long_vowel | :space)
@@ -119,7 +157,7 @@ fn model(whole: [Token], done: Int, style: Style) -> List<Segment> fails ParseEr
   for at in 0..tokens.size {
     pair = style.pairs.first_where(pair => is_note(tokens, at, pair, style)) else continue
     before = whole[..done + at]
-    reading = content(tokens, at, pair) else fail error_after(before, :unclosed)
+    (reading, close_size) = content(tokens, at, pair) else fail error_after(before, :unclosed)
     (text_end, base_start) = last_marker(tokens, at, style)
       else word_start(tokens[..at]).map(start => (start, start))
       else fail error_after(before, :no_base)
@@ -129,7 +167,7 @@ fn model(whole: [Token], done: Int, style: Style) -> List<Segment> fails ParseEr
     if is_blank(reading) { fail error_after(before, :no_reading) }
 
     note = Segment { kind: :annotated, text: written(base), reading: written(reading) }
-    end = before.size + pair.open.size + reading.size + pair.close.size
+    end = before.size + pair.open.size + reading.size + close_size
     return plain(tokens[..text_end]) + [note] + model(whole, end, style)
   }
 
@@ -162,7 +200,7 @@ test "every short text parses as the model does" {
   set_time_limit(120s)
 
   tokens = Token.all.filter(token => {
-    token is not :katakana | :accent | :long_vowel | :line_return | :bar
+    token is not :katakana | :accent | :long_vowel | :line_return | :bar | :open_wide | :close_wide
   })
 
   each_text(tokens, 5, text => expect_same_as_model(text, web_novel, ruby.web_novel))
@@ -231,7 +269,9 @@ fn tokens_of(piece: Piece, style: Style) -> List<Token> {
     :one(token) => [token]
     :note(n, base, reading) => {
       pair = style.pairs[n % style.pairs.size]
-      [Token.kanji] + base + pair.open + [Token.kana] + reading + pair.close
+      both = forms(pair)
+      close = both[n / style.pairs.size % both.size].close
+      [Token.kanji] + base + pair.open + [Token.kana] + reading + close
     }
     :marker(n) => if style.markers.is_empty() { [] } else { style.markers[n % style.markers.size] }
     :open(n) => style.pairs[n % style.pairs.size].open
@@ -253,12 +293,17 @@ test "longer texts parse as the model does" (pieces: List<Piece>) {
 
 // Any token can be part of a caller's symbol, even a letter, a mark or a line break.
 type Symbol = List<Token> where 1 <= it.size <= 3
-type Pairs = List<(Symbol, Symbol, Bool)> where 1 <= it.size <= 3
+type Pairs = List<(Symbol, Symbol, Bool, (Symbol, Symbol)?)> where 1 <= it.size <= 3
 type Markers = List<Symbol> where it.size <= 3
 
 test "any notation parses as the model does" (pairs: Pairs, markers: Markers, pieces: List<Piece>) {
   style = Style {
-    pairs: pairs.map(((open, close, is_also_prose)) => Pair { open, close, is_also_prose }),
+    pairs: pairs.map(((open, close, is_also_prose, other)) => Pair {
+      open,
+      close,
+      is_also_prose,
+      other: other.map(form => Form { open: form.0, close: form.1 }),
+    }),
     markers: markers.map(marker => marker),
   }
 
@@ -289,7 +334,7 @@ test "notes that are written with a marker read back" (notes: List<(Text, Text, 
   expect ruby.parse(source, notation) == expected
 }
 
-fn one_line(text: Str) -> Text { without(text, "《》[]［\{}\u{ff5b}｜|\r\n") }
+fn one_line(text: Str) -> Text { without(text, "《》[]［］\{}\u{ff5b}\u{ff5d}｜|\r\n") }
 
 fn without(text: Str, banned: Str) -> Text {
   Text.from_chars(text.chars.filter(c => not banned.chars.has(c)))
