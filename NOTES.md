@@ -1,13 +1,13 @@
 # Notes
 
 ## Open questions
-- **Should shared punctuation be plain?** The spec names only phonetic letters, so お茶。 and おちゃ。 put ちゃ。 over 茶。. The alternative is to trim what both ends of a guide repeat.
+None.
 
 ## Rules that must always hold
 1. Removing the notes leaves the base text exactly as written, and a bar with a space after it is never removed as a marker.
 2. A note belongs to the run of one script just before it, unless a marker says where its base starts.
 3. A note with no base is an error, and neither call returns one.
-4. The pieces of an aligned reading join back into the full reading, and the pieces of the word into the word.
+4. The pieces of an aligned reading join back into the full reading, and the pieces of the word into the word. No guide has a blank base or reading.
 5. If exactly one alignment fits, the phonetic letters that the word and its reading share have no guide, unless that would leave a guide with a blank base or reading.
 6. If more than one alignment fits, the reading stays over the whole word.
 7. In the package's own notations, changing the width of a note's bracket changes no segment.
@@ -33,4 +33,8 @@
 - A guide may start with a small kana. So 出し所 and だししょ have a second alignment, with ょ over 所, and the reading stays over the whole word.
 - In aligning, half-width and decomposed letters match their usual forms, and は゛ is the one letter ば. Small and voiced kana don't match their plain forms, and ー matches only a long-vowel sign.
 - In aligning, repeat marks such as ゝ and 〳〵, punctuation and spaces aren't phonetic letters. A run of other characters gets no guide if its part of the reading is exactly the same, like the T of Tシャツ, or if both are only spaces.
+- Spaces, punctuation and symbols are *signs*. If exactly one alignment fits, each guide whose base and reading have the same signs in the same order is cut at them. The signs are plain, and so is a piece that its reading repeats exactly.
+- Any space matches any other, one for one, and other signs match only themselves. If a guide's signs differ, or a cut would pair an empty piece with one that isn't, that guide stays as it is and the others are still cut.
+- Every blank character counts as a space, including a tab, a line break and a zero-width space. CR LF is one space. A sign includes its marks, so ☆ with a variation selector doesn't match ☆ without one. Radicals, Braille, ゛ and ゜ aren't signs.
+- Signs play no part in deciding how many alignments fit. A word that keeps its whole reading because several fit, or none, or because of a blank, isn't cut.
 - No segment that `parse` or `align` returns is empty, and two plain ones are never neighbors.
