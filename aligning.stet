@@ -64,29 +64,25 @@ fn split_at_gaps(word: Letters, runs: [Span], reading: Letters, starts: [Size]) 
   claim if result is some(pieces) {
     joined_texts(pieces) == word.text
       and joined_readings(pieces) == reading.text
-      and is_tidy(pieces)
-      and are_notes_complete(pieces)
-      and is_plain_read_as_written(pieces)
+      and is_well_formed(pieces)
       and guides_in(pieces) == needed_guides(word, runs, reading, starts, runs.size)
   }
 
-  var segments = List<Segment>(), word_done: Size = 0, reading_done: Size = 0
+  var segments = List<Segment>()
+  add_run(edit segments, word, runs[0], reading, starts[0])
   for i in 1..runs.size {
-    invariant word_done <= runs[i - 1].start and reading_done <= starts[i - 1]
-    invariant (word_done == runs[i - 1].start) == (reading_done == starts[i - 1])
-    invariant joined_texts(segments) == word.text.bytes[..word.bounds[word_done]]
-    invariant joined_readings(segments) == reading.text.bytes[..reading.bounds[reading_done]]
-    invariant is_tidy(segments) and segments.last()?.kind != :plain
+    invariant reaches(
+      segments,
+      word,
+      runs[i - 1].end,
+      reading,
+      sounds.end_of(runs[i - 1], starts[i - 1]),
+    )
+    invariant is_well_formed(segments)
     invariant guides_in(segments) == needed_guides(word, runs, reading, starts, i)
     invariant every j in 1..i {
       not is_half_blank(gap_before(word, runs, reading, starts, j))
     }
-
-    invariant are_notes_complete(segments) and is_plain_read_as_written(segments)
-    invariant sounds.sound_alike(
-      word.between(word_done, runs[i - 1].start),
-      reading.between(reading_done, starts[i - 1]),
-    )
 
     gap_start = runs[i - 1].end
     guide_start = starts[i - 1] + (gap_start - runs[i - 1].start)
@@ -94,61 +90,57 @@ fn split_at_gaps(word: Letters, runs: [Span], reading: Letters, starts: [Size]) 
     guide = reading.between(guide_start, starts[i])
     if base.is_blank() != guide.is_blank() { return none }
 
-    proof sounds.run_sounds_alike(
-      word,
-      word_done,
-      runs[i - 1],
-      reading,
-      reading_done,
-      starts[i - 1],
-    )
-
     // A gap that the reading repeats needs no guide, like the T of Tシャツ, and nor does a space.
     if base == guide or base.is_blank() {
-      proof sounds.one_more_sounds_alike(
-        word,
-        word_done,
-        gap_start,
-        runs[i].start,
-        reading,
-        reading_done,
-        guide_start,
-        starts[i],
-      )
-      continue
+      proof sounds.one_part_sounds_alike(base, guide)
+      add_plain(edit segments, base, guide)
+    } else {
+      segments.push(annotated(base, guide))
     }
 
-    add_shared(
-      edit segments,
-      word.between(word_done, gap_start),
-      reading.between(reading_done, guide_start),
-    )
-    prove joined_texts(segments) == word.text.bytes[..word.bounds[gap_start]]
-    prove joined_readings(segments) == reading.text.bytes[..reading.bounds[guide_start]]
-    segments.push(annotated(base, guide))
-    word_done = runs[i].start
-    reading_done = starts[i]
+    add_run(edit segments, word, runs[i], reading, starts[i])
   }
 
-  proof sounds.run_sounds_alike(
-    word,
-    word_done,
-    runs[runs.size - 1],
-    reading,
-    reading_done,
-    starts[runs.size - 1],
-  )
-  add_shared(
-    edit segments,
-    word.between(word_done, word.count()),
-    reading.between(reading_done, reading.count()),
-  )
   segments
 }
 
-fn add_shared(edit segments: List<Segment>, text: Str, reading: Str) {
-  if text.is_empty() and reading.is_empty() { return }
-  segments.push(Segment { kind: :plain, text, reading })
+// Adds a run of phonetic letters, which the reading has from its letter `start`.
+fn add_run(edit segments: List<Segment>, word: Letters, run: Span, reading: Letters, start: Size) {
+  spec end = sounds.end_of(run, start)
+
+  proved require run.start <= run.end <= word.count(), end <= reading.count()
+  proved require reading.sounds()[start..end] == word.sounds()[run.start..run.end]
+  proved require is_well_formed(segments), reaches(segments, word, run.start, reading, start)
+
+  claim is_well_formed(segments) and reaches(segments, word, run.end, reading, end)
+  claim guides_in(segments) == guides_in(old segments)
+
+  proof sounds.run_sounds_alike(word, run, reading, start)
+  add_plain(
+    edit segments,
+    word.between(run.start, run.end),
+    reading.between(start, start + (run.end - run.start)),
+  )
+}
+
+// Adds text that has no guide, joining it to the last segment if that's plain too.
+fn add_plain(edit segments: List<Segment>, text: Str, reading: Str) {
+  proved require text.is_empty() == reading.is_empty(), sounds.sound_alike(text, reading)
+  proved require is_well_formed(segments)
+
+  claim is_well_formed(segments) and guides_in(segments) == guides_in(old segments)
+  claim joined_texts(segments) == joined_texts(old segments) + text.bytes
+  claim joined_readings(segments) == joined_readings(old segments) + reading.bytes
+
+  if text.is_empty() { return }
+
+  if edit segments.last() is some(last) and last.kind == :plain {
+    proof sounds.both_sound_alike(last.text, text, last.reading, reading)
+    last.text += text
+    last.reading += reading
+  } else {
+    segments.push(Segment { kind: :plain, text, reading })
+  }
 }
 
 // What it means to be aligned. Only claims use the rest of this file.
@@ -173,6 +165,24 @@ spec fn is_aligned(segments: [Segment], word: Letters, runs: [Span], reading: Le
     pieces_of(segments)
       == [Piece { kind: :annotated, text: word.text.bytes, reading: reading.text.bytes }]
   }
+}
+
+spec fn is_well_formed(segments: [Segment]) -> Bool {
+  is_tidy(segments) and are_notes_complete(segments) and is_plain_read_as_written(segments)
+}
+
+// Whether the segments hold just the first letters of the word and of the reading, up to these.
+spec fn reaches(
+  segments: [Segment],
+  word: Letters,
+  word_end: Int,
+  reading: Letters,
+  reading_end: Int,
+) -> Bool {
+  0 <= word_end <= word.count()
+    and 0 <= reading_end <= reading.count()
+    and joined_texts(segments) == word.text.bytes[..word.bounds[word_end]]
+    and joined_readings(segments) == reading.text.bytes[..reading.bounds[reading_end]]
 }
 
 spec fn is_plain_read_as_written(segments: [Segment]) -> Bool {

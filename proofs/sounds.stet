@@ -240,29 +240,6 @@ proof fn only_alignment_is_only_fit(
 }
 
 // Texts that sound alike still do after one more part.
-pub proof fn one_more_sounds_alike(
-  word: Letters,
-  a: Int,
-  b: Int,
-  c: Int,
-  reading: Letters,
-  x: Int,
-  y: Int,
-  z: Int,
-) {
-  require 0 <= a <= b < c <= word.count(), 0 <= x <= y < z <= reading.count()
-  require sound_alike(word.between(a, b), reading.between(x, y))
-  require are_one_sound(word.between(b, c), reading.between(y, z))
-  claim sound_alike(word.between(a, c), reading.between(x, z))
-
-  joined_sound_alike(
-    word.between(a, b),
-    word.between(b, c),
-    reading.between(x, y),
-    reading.between(y, z),
-  )
-}
-
 proof fn joined_sound_alike(text: [u8], part: [u8], reading: [u8], spoken: [u8]) {
   require sound_alike(text, reading), are_one_sound(part, spoken), part.size > 0, spoken.size > 0
   claim sound_alike(text + part, reading + spoken)
@@ -270,44 +247,52 @@ proof fn joined_sound_alike(text: [u8], part: [u8], reading: [u8], spoken: [u8])
   prove (text + part)[..text.size] == text and (text + part)[text.size..] == part
 }
 
-// They also do after a run that's matched from letter `start` of the reading.
-pub proof fn run_sounds_alike(
-  word: Letters,
-  word_from: Int,
-  run: Span,
-  reading: Letters,
-  reading_from: Int,
-  start: Int,
-) {
+pub proof fn one_part_sounds_alike(part: [u8], spoken: [u8]) {
+  require part == spoken or (are_one_sound(part, spoken) and part.size > 0 and spoken.size > 0)
+  claim sound_alike(part, spoken)
+
+  if part != spoken { joined_sound_alike([], part, [], spoken) }
+}
+
+// They also do after any other texts that sound alike.
+pub proof fn both_sound_alike(text: [u8], more: [u8], reading: [u8], spoken: [u8]) {
+  require sound_alike(text, reading), sound_alike(more, spoken)
+  decreases more.size
+  claim sound_alike(text + more, reading + spoken)
+
+  if more != spoken {
+    prove every i in 0..more.size {
+      every j in 0..spoken.size {
+        if sound_alike(more[..i], spoken[..j]) and are_one_sound(more[i..], spoken[j..]) {
+          sound_alike(text + more, reading + spoken)
+        }
+      }
+    } by {
+      both_sound_alike(text, more[..i], reading, spoken[..j])
+      joined_sound_alike(text + more[..i], more[i..], reading + spoken[..j], spoken[j..])
+    }
+  } else if more.size > 0 {
+    joined_sound_alike(text, more, reading, spoken)
+  }
+}
+
+// A run sounds like the letters that it's matched with, from letter `start` of the reading.
+pub proof fn run_sounds_alike(word: Letters, run: Span, reading: Letters, start: Int) {
   spec end = end_of(run, start)
 
-  require 0 <= word_from <= run.start <= run.end <= word.count(),
-    0 <= reading_from <= start,
-    end <= reading.count()
+  require run.start <= run.end <= word.count(), 0 <= start, end <= reading.count()
   require reading.sounds()[start..end] == word.sounds()[run.start..run.end]
-  require sound_alike(word.between(word_from, run.start), reading.between(reading_from, start))
   decreases run.end
 
-  claim sound_alike(word.between(word_from, run.end), reading.between(reading_from, end))
+  claim sound_alike(word.between(run.start, run.end), reading.between(start, end))
 
   if run.start < run.end {
-    run_sounds_alike(
-      word,
-      word_from,
-      Span { ..run, end: run.end - 1 },
-      reading,
-      reading_from,
-      start,
-    )
-    one_more_sounds_alike(
-      word,
-      word_from,
-      run.end - 1,
-      run.end,
-      reading,
-      reading_from,
-      end - 1,
-      end,
+    run_sounds_alike(word, Span { ..run, end: run.end - 1 }, reading, start)
+    joined_sound_alike(
+      word.between(run.start, run.end - 1),
+      word.between(run.end - 1, run.end),
+      reading.between(start, end - 1),
+      reading.between(end - 1, end),
     )
   }
 }
