@@ -57,7 +57,9 @@ Only ruby is read. Aozora Bunko's other markup, such as `［＃…］`, is ordin
 ## Aligning
 The reading has to be the word with each run of phonetic letters kept, and each run of other characters replaced by one character or more. If it can be divided like that in exactly one way, the word is split. Otherwise the reading stays over the whole word, as it does for 物の怪 and もののけ, where either の could be the shared one. It also stays there if the split would leave a guide with only spaces for its base or its reading. A blank word or reading fails with an `AlignError`.
 
-Hiragana and katakana match each other. A plain segment then keeps the reading's own spelling, so 消しゴム and けしごむ give a plain しゴム whose `reading` is しごむ.
+Once a word is split, each guide is cut at its *signs*, which are spaces, punctuation and symbols, if its base and its reading have the same ones in the same order. So はい、先生！ and はい、せんせい！ put せんせい over 先生 alone, and 山田　太郎 is split at its space. Any space matches any other, one for one. A guide stays as it is if its signs differ, as in 東京・大阪 and とうきょうおおさか, or if a cut would leave just one side of a piece empty. Signs don't help to choose between alignments, so 「物の怪」 keeps its whole reading, brackets and all.
+
+Hiragana and katakana match each other. A plain segment then keeps the reading's own spelling, so 消しゴム and けしごむ give a plain しゴム whose `reading` is しごむ. It keeps the reading's own spaces too.
 
 ## What's proved
 Both calls always end, and never panic, unless memory runs out. No segment that they return is empty, no guide has a blank base or reading, and two plain segments are never neighbors.
@@ -65,7 +67,7 @@ Both calls always end, and never panic, unless memory runs out. No segment that 
 **Parsing,** for every text and notation:
 - The segments spell their source byte for byte, once each note's brackets, reading and marker are put back. No reading runs past its closing bracket, in either of the pair's forms. `base_text` joins their texts, so removing the notes leaves the rest exactly as written.
 - A marker with a blank straight after it is never removed. A base starts after the last other marker on its line, if there's one since the note before. Otherwise it's the longest run of one script, with its marks, that ends at the bracket. No base or reading holds a line break.
-- Parentheses are a note exactly when they hold phonetic letters, with only marks, spaces and a few signs among them, and come just after kanji or anywhere after an unused marker on their line.
+- Parentheses are a note exactly when they hold phonetic letters, with only marks, spaces and a few signs among them, and come just after kanji or anywhere after an unused marker on their line that has no blank straight after it.
 - A text is refused exactly when a note has no base, has no reading or isn't closed. The error has the first such note's problem, and the offset, line and column of its opening bracket.
 - If `parse` succeeds, no base or reading is blank, and no opening bracket is left in a segment's text, apart from those that prose uses too. So a note with no base can't get into the text. A reading isn't searched for other pairs of brackets, so `漢字《かん(じ)》` has the reading `かん(じ)`.
 
@@ -73,13 +75,14 @@ grammar.stet has the rules in full, and `parse` is proved to give exactly their 
 
 **Aligning,** for every word and reading:
 - The pieces join back into the word, and into the full reading. `align` fails exactly when one of those is blank, and says which.
-- If exactly one alignment fits, each run of characters that aren't phonetic letters has its own part of the reading over it, unless that part just repeats it or both are blank. Everything else is plain.
+- If exactly one alignment fits, each run of characters that aren't phonetic letters has its own part of the reading over it, unless that part just repeats it or both are blank. That guide is cut at its signs exactly when both sides have the same ones in the same order, and no piece is empty on just one side. Each piece then has its own guide, unless the reading repeats it. Everything else is plain.
 - If several alignments fit, or none, or the only one pairs a blank with something else, the reading stays over the whole word.
 - A plain piece sounds like its reading: part by part, the two are the same, are both blank, or are spellings of one sound.
 
 ## What's only tested
 The proofs take these facts about characters as given, so a slip in one wouldn't break a proof:
 - Which script a character belongs to, which are marks, and which signs parentheses may hold (`role`, `starts_with_mark` and `is_reading_separator` in letters.stet).
+- Which letters are signs (`is_sign` in letters.stet). It's only proved that every blank one is.
 - Which letters are phonetic, and which spell one sound (`has_own_sound`, and `sound_of` in sounds.stet).
 - Where one letter ends and the next begins (`divide` in sounds.stet). It's only proved that no letter but the first starts with a mark or a voicing sign.
 

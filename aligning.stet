@@ -2,6 +2,7 @@
 part of ruby
 
 import ./sounds { Letters }
+import ./signs
 
 pub type AlignError = no_base | no_reading
 
@@ -16,6 +17,9 @@ AlignError is Shown {
 
 // Splits a word so that the phonetic letters that it shares with its reading are plain, and guides
 // sit only over the rest. 食べ物 and たべもの give 食 (た), べ and 物 (もの).
+//
+// A guide is also cut at the spaces, punctuation and symbols that its base and its reading share.
+// 今日、東京 and きょう、とうきょう give 今日 (きょう), 、 and 東京 (とうきょう).
 //
 // If the letters line up in several ways, or in none, the reading stays over the whole word. It
 // also does if a guide would be left with only spaces for its base or its reading.
@@ -84,10 +88,10 @@ fn split_at_gaps(word: Letters, runs: [Span], reading: Letters, starts: [Size]) 
       not is_half_blank(gap_before(word, runs, reading, starts, j))
     }
 
-    gap_start = runs[i - 1].end
-    guide_start = starts[i - 1] + (gap_start - runs[i - 1].start)
-    base = word.between(gap_start, runs[i].start)
-    guide = reading.between(guide_start, starts[i])
+    gap = Span { start: runs[i - 1].end, end: runs[i].start }
+    spoken = Span { start: starts[i - 1] + (gap.start - runs[i - 1].start), end: starts[i] }
+    base = word.between(gap.start, gap.end)
+    guide = reading.between(spoken.start, spoken.end)
     if base.is_blank() != guide.is_blank() { return none }
 
     // A gap that the reading repeats needs no guide, like the T of Tシャツ, and nor does a space.
@@ -95,13 +99,82 @@ fn split_at_gaps(word: Letters, runs: [Span], reading: Letters, starts: [Size]) 
       proof sounds.one_part_sounds_alike(base, guide)
       add_plain(edit segments, base, guide)
     } else {
-      segments.push(annotated(base, guide))
+      add_guide(edit segments, word, gap, reading, spoken)
     }
 
     add_run(edit segments, word, runs[i], reading, starts[i])
   }
 
   segments
+}
+
+// Adds a guide over a gap, cut at its signs if the two sides pair off.
+fn add_guide(
+  edit segments: List<Segment>,
+  word: Letters,
+  gap: Span,
+  reading: Letters,
+  spoken: Span,
+) {
+  proved require gap.start < gap.end <= word.count(), spoken.start < spoken.end <= reading.count()
+  proved require not word.between(gap.start, gap.end).is_blank(),
+    not reading.between(spoken.start, spoken.end).is_blank()
+  proved require is_well_formed(segments), reaches(segments, word, gap.start, reading, spoken.start)
+
+  claim is_well_formed(segments) and reaches(segments, word, gap.end, reading, spoken.end)
+  claim guides_in(segments) == guides_in(old segments) + cut_guides(word, gap, reading, spoken)
+
+  bases = signs.split(word, gap)
+  guides = signs.split(reading, spoken)
+  if not signs.pair_off(word, bases, reading, guides) {
+    segments.push(
+      annotated(word.between(gap.start, gap.end), reading.between(spoken.start, spoken.end))
+    )
+    return
+  }
+
+  add_piece(edit segments, word, bases[0], reading, guides[0])
+  for i in 1..bases.size {
+    invariant is_well_formed(segments)
+      and reaches(segments, word, bases[i - 1].end, reading, guides[i - 1].end)
+    invariant guides_in(segments)
+      == guides_in(old segments) + piece_guides(word, bases, reading, guides, i)
+
+    sign = word.between(bases[i - 1].end, bases[i].start)
+    spoken_sign = reading.between(guides[i - 1].end, guides[i].start)
+    proof sounds.one_part_sounds_alike(sign, spoken_sign)
+    add_plain(edit segments, sign, spoken_sign)
+    add_piece(edit segments, word, bases[i], reading, guides[i])
+  }
+}
+
+// Adds what's between two signs, which is plain if the reading repeats it.
+fn add_piece(
+  edit segments: List<Segment>,
+  word: Letters,
+  piece: Span,
+  reading: Letters,
+  spoken: Span,
+) {
+  proved require signs.has_no_sign(word, piece), signs.has_no_sign(reading, spoken)
+  proved require (piece.start == piece.end) == (spoken.start == spoken.end)
+  proved require is_well_formed(segments),
+    reaches(segments, word, piece.start, reading, spoken.start)
+
+  claim is_well_formed(segments) and reaches(segments, word, piece.end, reading, spoken.end)
+  claim guides_in(segments)
+    == guides_in(old segments) + unless_repeated(guide_over(word, piece, reading, spoken))
+
+  base = word.between(piece.start, piece.end)
+  guide = reading.between(spoken.start, spoken.end)
+  if base == guide {
+    proof sounds.one_part_sounds_alike(base, guide)
+    add_plain(edit segments, base, guide)
+  } else {
+    proof signs.piece_is_not_blank(word, piece)
+    proof signs.piece_is_not_blank(reading, spoken)
+    segments.push(annotated(base, guide))
+  }
 }
 
 // Adds a run of phonetic letters, which the reading has from its letter `start`.
@@ -209,7 +282,7 @@ spec fn guides_in(segments: [Segment]) -> List<Guide> {
   ]
 }
 
-// A guide for each gap between the first `count` runs, unless the reading just repeats it or
+// The guides for each gap between the first `count` runs, unless the reading just repeats it or
 // it's blank.
 spec fn needed_guides(
   word: Letters,
@@ -226,7 +299,45 @@ spec fn needed_guides(
 
   gap = gap_before(word, runs, reading, starts, count - 1)
   needed_guides(word, runs, reading, starts, count - 1)
-    + if gap.base == gap.reading or is_all_blank(gap.base) { [] } else { [gap] }
+    + if gap.base == gap.reading or is_all_blank(gap.base) {
+      []
+    } else {
+      cut_guides(word, gap_span(runs, count - 1), reading, spoken_span(runs, starts, count - 1))
+    }
+}
+
+// A guide for each piece between the gap's signs, or for the whole gap if it can't be cut.
+spec fn cut_guides(word: Letters, gap: Span, reading: Letters, spoken: Span) -> List<Guide> {
+  require gap.start <= gap.end <= word.count(), spoken.start <= spoken.end <= reading.count()
+
+  bases = signs.split(word, gap)
+  guides = signs.split(reading, spoken)
+  if signs.can_cut(word, bases, reading, guides) {
+    piece_guides(word, bases, reading, guides, bases.size)
+  } else {
+    [guide_over(word, gap, reading, spoken)]
+  }
+}
+
+// The guides for the first `count` pieces.
+spec fn piece_guides(
+  word: Letters,
+  bases: [Span],
+  reading: Letters,
+  guides: [Span],
+  count: Int,
+) -> List<Guide> {
+  require signs.are_split(bases, word),
+    signs.are_split(guides, reading),
+    count <= min(bases.size, guides.size)
+
+  if count <= 0 { return [] }
+  piece_guides(word, bases, reading, guides, count - 1)
+    + unless_repeated(guide_over(word, bases[count - 1], reading, guides[count - 1]))
+}
+
+spec fn unless_repeated(guide: Guide) -> List<Guide> {
+  if guide.base == guide.reading { [] } else { [guide] }
 }
 
 spec fn has_half_blank_gap(word: Letters, runs: [Span], reading: Letters, starts: [Size]) -> Bool {
@@ -243,12 +354,31 @@ spec fn gap_before(word: Letters, runs: [Span], reading: Letters, starts: [Size]
     sounds.is_alignment(word, runs, reading, starts),
     1 <= i < runs.size
 
-  base_at = word.bounds[runs[i - 1].end]
-  reading_at = reading.bounds[sounds.end_of(runs[i - 1], starts[i - 1])]
+  guide_over(word, gap_span(runs, i), reading, spoken_span(runs, starts, i))
+}
+
+spec fn gap_span(runs: [Span], i: Int) -> Span {
+  require 1 <= i < runs.size
+
+  Span { start: runs[i - 1].end, end: runs[i].start }
+}
+
+spec fn spoken_span(runs: [Span], starts: [Size], i: Int) -> Span {
+  require 1 <= i < min(runs.size, starts.size),
+    0 <= sounds.end_of(runs[i - 1], starts[i - 1]) <= starts[i]
+
+  Span { start: sounds.end_of(runs[i - 1], starts[i - 1]), end: starts[i] }
+}
+
+spec fn guide_over(word: Letters, base: Span, reading: Letters, spoken: Span) -> Guide {
+  require base.start <= base.end <= word.count(), spoken.start <= spoken.end <= reading.count()
+
+  base_at = word.bounds[base.start]
+  reading_at = reading.bounds[spoken.start]
   Guide {
-    base: word.text.bytes[base_at..word.bounds[runs[i].start]],
+    base: word.text.bytes[base_at..word.bounds[base.end]],
     base_at,
-    reading: reading.text.bytes[reading_at..reading.bounds[starts[i]]],
+    reading: reading.text.bytes[reading_at..reading.bounds[spoken.end]],
     reading_at,
   }
 }

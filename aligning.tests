@@ -72,6 +72,56 @@ test "a guide is never blank, and never sits over nothing but spaces" {
   expect aligned("あの ねこ達", "あの\u{3000}ねこたち") == "あの ねこ[達/たち]"
 }
 
+test "a guide is cut at the signs that its base and its reading share" {
+  expect align("はい、先生！", "はい、せんせい！")
+    == [plain("はい、"), annotated("先生", "せんせい"), plain("！")]
+  expect aligned("今日、東京へ", "きょう、とうきょうへ") == "[今日/きょう]、[東京/とうきょう]へ"
+  expect aligned("猫！？☆犬", "ねこ！？☆いぬ") == "[猫/ねこ]！？☆[犬/いぬ]"
+}
+
+test "a piece that the reading repeats is plain" {
+  expect align("OK、猫", "OK、ねこ") == [plain("OK、"), annotated("猫", "ねこ")]
+  expect align("A B", "A\u{3000}B")
+    == [Segment { kind: :plain, text: "A B", reading: "A\u{3000}B" }]
+}
+
+test "any space matches any other, one for one" {
+  space = each(" ", "\u{3000}", "\t", "\r\n", "\u{200b}")
+  expect align("山田 太郎", "やまだ{space}たろう") == [
+    annotated("山田", "やまだ"),
+    Segment { kind: :plain, text: " ", reading: space },
+    annotated("太郎", "たろう"),
+  ]
+
+  expect aligned("山田  太郎", "やまだ{space}たろう") == "[山田  太郎/やまだ{space}たろう]"
+}
+
+test "a guide whose signs differ stays as it is, and the others are still cut" {
+  expect aligned("東京・大阪の「城」", "とうきょうおおさかの「しろ」")
+    == "[東京・大阪/とうきょうおおさか]の「[城/しろ]」"
+  expect aligned("猫！", "ねこ!") == "[猫！/ねこ!]"
+  expect aligned("猫、犬。鳥", "ねこ。いぬ、とり") == "[猫、犬。鳥/ねこ。いぬ、とり]"
+  expect aligned("猫 犬", "ねこ・いぬ") == "[猫 犬/ねこ・いぬ]"
+}
+
+test "a guide stays as it is if a cut would leave just one side of a piece empty" {
+  expect aligned("・猫", "ねこ・") == "[・猫/ねこ・]"
+  expect aligned("猫、、犬", "ねこ、と、いぬ") == "[猫、、犬/ねこ、と、いぬ]"
+  expect aligned("猫、\u{200b}", "ねこ、あ") == "[猫、\u{200b}/ねこ、あ]"
+}
+
+test "a sign keeps its marks" {
+  expect aligned("猫☆\u{fe0f}犬", "ねこ☆\u{fe0f}いぬ") == "[猫/ねこ]☆\u{fe0f}[犬/いぬ]"
+  expect aligned("猫☆\u{fe0f}犬", "ねこ☆いぬ") == "[猫☆\u{fe0f}犬/ねこ☆いぬ]"
+}
+
+test "a word that keeps its whole reading isn't cut" {
+  expect aligned("「物の怪」", "「もののけ」") == "[「物の怪」/「もののけ」]"
+  expect aligned("木の、木", "きの、のき") == "[木の、木/きの、のき]"
+  expect aligned("今日は。", "こんにちわ。") == "[今日は。/こんにちわ。]"
+  expect aligned("猫、犬と ", "ねこ、いぬとか") == "[猫、犬と /ねこ、いぬとか]"
+}
+
 test "a blank word or reading is an error" {
   blank = each("", " \u{3000}")
   expect align(blank, "ねこ") fails :no_base

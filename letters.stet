@@ -215,6 +215,20 @@ pub fn has_own_sound(letter: Str) -> Bool {
   }
 }
 
+// Whether a character, with any marks on it, is a space, punctuation or a symbol. The symbols that
+// words are written with, such as radicals, aren't signs.
+pub fn is_sign(letter: Str) -> Bool {
+  claim never panics
+  claim terminates
+  claim if letter.is_blank() { result }
+
+  c = letter.chars.first() else return true
+  if letter.is_blank() or c.is_space() { return true }
+
+  label = unicode.category(c).label
+  (label.starts_with("P") or label.starts_with("S")) and role(c) is :separator
+}
+
 pub fn starts_with_blank(text: Str) -> Bool {
   claim never panics
   claim terminates

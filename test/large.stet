@@ -72,6 +72,18 @@ fn main() {
     "many anchors",
     () => ruby.align("木の".repeat(count), "きの".repeat(count)).size == 2 * count,
   )
+  check("many signs in one guide", () => {
+    ruby.align("木、".repeat(count), "き、".repeat(count)).size == 2 * count
+  })
+
+  check("many signs in one plain segment", () => {
+    ruby.align("a ".repeat(count), "a\u{3000}".repeat(count)).size == 1
+  })
+
+  check("a last sign that differs", () => {
+    stays_whole("木、".repeat(count) + "！", "き、".repeat(count) + "？")
+  })
+
   check("many alignments", () => stays_whole("木の".repeat(count), "の".repeat(3 * count)))
   check("an anchor that nearly matches everywhere", () => {
     stays_whole("木{"の".repeat(count)}か木", "の".repeat(2 * count))

@@ -11,32 +11,32 @@ table Letter   | text: Str    | sound: Str {
   ga_with_mark | "か\u{3099}" | "ga"
   space        | " "          | ""
   wide_space   | "\u{3000}"   | ""
+  comma        | "、"         | ""
+  star         | "☆"          | ""
 }
 
 fn is_blank(letters: [Letter]) -> Bool { letters.all(letter => letter is :space | :wide_space) }
 
 fn written(letters: [Letter]) -> Text { letters.map(letter => letter.text).join("") }
 
+data Part { is_plain: Bool, base: List<Letter>, reading: List<Letter> }
+
 // Every way to give each phonetic letter its own sound, and each run of others one letter or more.
-fn alignments(word: [Letter], reading: [Letter]) -> List<List<Segment>> {
+fn alignments(word: [Letter], reading: [Letter]) -> List<List<Part>> {
   if word.is_empty() {
     return if reading.is_empty() { [[]] } else { [] }
   }
 
   size = max(1, word.find_where(letter => letter.sound != "") else word.size)
   is_phonetic = word[0].sound != ""
-  var found = List<List<Segment>>()
+  var found = List<List<Part>>()
   for taken in 1..=reading.size {
     if is_phonetic and (taken > 1 or reading[0].sound != word[0].sound) { break }
 
     is_plain = is_phonetic
       or word[..size] == reading[..taken]
       or (is_blank(word[..size]) and is_blank(reading[..taken]))
-    first = Segment {
-      kind: if is_plain { :plain } else { :annotated },
-      text: written(word[..size]),
-      reading: written(reading[..taken]),
-    }
+    first = Part { is_plain, base: word[..size], reading: reading[..taken] }
 
     for rest in alignments(word[size..], reading[taken..]) { found.push([first] + rest) }
   }
@@ -44,9 +44,41 @@ fn alignments(word: [Letter], reading: [Letter]) -> List<List<Segment>> {
   found
 }
 
-fn with_plain_joined(segments: [Segment]) -> List<Segment> {
+fn is_sign(letter: Letter) -> Bool { letter is :space | :wide_space | :comma | :star }
+
+// Cuts a guide at its first sign, and then cuts the rest. Returns none if it has to stay whole.
+fn cut(base: [Letter], reading: [Letter]) -> List<Part>? {
+  i = base.find_where(is_sign) else base.size
+  j = reading.find_where(is_sign) else reading.size
+  if (i == 0) != (j == 0) or (i == base.size) != (j == reading.size) { return none }
+
+  piece = Part { is_plain: base[..i] == reading[..j], base: base[..i], reading: reading[..j] }
+  if i == base.size { return [piece] }
+  if base[i] != reading[j] and not is_blank([base[i], reading[j]]) { return none }
+
+  sign = Part { is_plain: true, base: [base[i]], reading: [reading[j]] }
+  [piece, sign] + try cut(base[i + 1..], reading[j + 1..])
+}
+
+fn with_guides_cut(parts: [Part]) -> List<Part> {
+  parts.flat_map(each => if each.is_plain {
+    [each]
+  } else {
+    cut(each.base, each.reading) else [each]
+  })
+}
+
+fn with_plain_joined(parts: [Part]) -> List<Segment> {
   var joined = List<Segment>()
-  for segment in segments {
+  for each in parts {
+    if each.base.is_empty() { continue }
+
+    segment = Segment {
+      kind: if each.is_plain { :plain } else { :annotated },
+      text: written(each.base),
+      reading: written(each.reading),
+    }
+
     if edit joined.last() is some(last) and last.kind == :plain and segment.kind == :plain {
       last.text += segment.text
       last.reading += segment.reading
@@ -65,8 +97,8 @@ fn expect_same_as_model(word: [Letter], reading: [Letter]) {
   }
 
   expected: List<Segment> = match alignments(word, reading) {
-    [only] if only.all(each => each.text.is_blank() == each.reading.is_blank()) =>
-      with_plain_joined(only)
+    [only] if only.all(each => is_blank(each.base) == is_blank(each.reading)) =>
+      with_plain_joined(with_guides_cut(only))
     else => [Segment { kind: :annotated, text: written(word), reading: written(reading) }]
   }
 
@@ -98,6 +130,15 @@ test "every short word with spaces aligns as the model does" {
 
   readings = all_words([:ka, :no, :space, :wide_space], 4)
   for word in all_words([:kanji, :no, :space], 4) {
+    for reading in readings { expect_same_as_model(word, reading) }
+  }
+}
+
+test "every short word with signs aligns as the model does" {
+  set_time_limit(120s)
+
+  readings = all_words([:kanji, :no, :comma, :star, :wide_space], 4)
+  for word in all_words([:kanji, :no, :comma, :space], 4) {
     for reading in readings { expect_same_as_model(word, reading) }
   }
 }

@@ -220,5 +220,47 @@ test "other characters aren't phonetic letters, so they join the kanji under a g
     "㌔",
     "㋐",
   )
+
+  // The reading has a sign that the word lacks, so the guide isn't cut at any of these.
+  expect ruby.align("木{other}", "き！{other}") == [annotated("木{other}", "き！{other}")]
+}
+
+test "a guide is cut at every space, punctuation mark and symbol in Unicode" {
+  in_words = Set.of(radicals() + braille() + "゛゜".char_list())
+
+  // A skin tone is a part of the character before it.
+  skin_tones = Set.of(block('\u{1f3fb}', '\u{1f3ff}'))
+  for c in having("Z") + having("P") + having("S") + "\t\n\r\u{200b}\u{2060}\u{feff}".char_list() {
+    expected: List<ruby.Segment> = if in_words.has(c) or skin_tones.has(c) {
+      [annotated("木{c}木", "き{c}ぎ")]
+    } else {
+      [annotated("木", "き"), plain("{c}"), annotated("木", "ぎ")]
+    }
+
+    expect ruby.align("木{c}木", "き{c}ぎ") == expected
+  }
+}
+
+test "a guide isn't cut at other characters" {
+  other = each(
+    "ゝ",
+    "ゞ",
+    "ヽ",
+    "ヾ",
+    "〱",
+    "〴〵",
+    "々",
+    "ヶ",
+    "ヵ",
+    "a",
+    "1",
+    "я",
+    "〆",
+    "①",
+    "\u{2bb}",
+    "\u{640}",
+    "\u{ad}",
+    "\u{e000}",
+  )
   expect ruby.align("木{other}", "き{other}") == [annotated("木{other}", "き{other}")]
 }
