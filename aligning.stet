@@ -168,9 +168,9 @@ fn add_piece(
   base = word.between(piece.start, piece.end)
   guide = reading.between(spoken.start, spoken.end)
   if base == guide {
-    proof sounds.one_part_sounds_alike(base, guide)
     add_plain(edit segments, base, guide)
   } else {
+    // Every space is a sign, so neither side of this guide is blank.
     proof signs.piece_is_not_blank(word, piece)
     proof signs.piece_is_not_blank(reading, spoken)
     segments.push(annotated(base, guide))

@@ -250,8 +250,6 @@ proof fn joined_sound_alike(text: [u8], part: [u8], reading: [u8], spoken: [u8])
 pub proof fn one_part_sounds_alike(part: [u8], spoken: [u8]) {
   require part == spoken or (are_one_sound(part, spoken) and part.size > 0 and spoken.size > 0)
   claim sound_alike(part, spoken)
-
-  if part != spoken { joined_sound_alike([], part, [], spoken) }
 }
 
 // They also do after any other texts that sound alike.
@@ -271,8 +269,6 @@ pub proof fn both_sound_alike(text: [u8], more: [u8], reading: [u8], spoken: [u8
       both_sound_alike(text, more[..i], reading, spoken[..j])
       joined_sound_alike(text + more[..i], more[i..], reading + spoken[..j], spoken[j..])
     }
-  } else if more.size > 0 {
-    joined_sound_alike(text, more, reading, spoken)
   }
 }
 
