@@ -4,23 +4,27 @@
 None.
 
 ## Rules that must always hold
-1. Removing the notes leaves the base text exactly as written, and a bar with a space after it is never removed as a marker.
+1. Removing the notes, and the marker of each escape, leaves the base text exactly as written. A bar with a space after it is never removed as a marker.
 2. A note belongs to the run of one script just before it, unless a marker says where its base starts.
-3. A note with no base is an error, and neither call returns one.
+3. A note with no base is an error, and no call returns or writes one.
 4. The pieces of an aligned reading join back into the full reading, and the pieces of the word into the word. No guide has a blank base or reading.
 5. If exactly one alignment fits, the phonetic letters that the word and its reading share have no guide, unless that would leave a guide with a blank base or reading.
 6. If more than one alignment fits, the reading stays over the whole word.
 7. In the package's own notations, changing the width of a note's bracket changes no segment.
+8. Whatever is written parses back, in the same notation, to the same base text with the same guides over the same characters. Writing fails rather than alter or drop a character or a guide.
+9. In each of the package's notations, whatever parsing returns can be written in that notation. In `web_novel`, so can any plain text.
+10. A text that parses in a notation without escapes gives the same segments with them.
 
 ## Other rules
 - The package has five notations: `aozora`, `square_brackets`, `braces`, `parentheses` and `web_novel`. A caller can describe others.
 - Parentheses in prose, such as `（どうしよう）` at the start of a line, stay in the text and aren't an error.
-- A base never reaches back past the note before it, or past the start of its line. A line ends at LF, CR or CR LF.
+- A base never reaches back past the note or the escape before it, or past the start of its line. A line ends at LF, CR or CR LF.
 - A marker with a blank character straight after it is ordinary text, and so is any shorter marker inside it.
 - Of the rest, only the last marker before a note counts, however far back on the line it is. Any other marker is ordinary text, and so is a closing bracket with no opening one.
 - The longest marker wins. One that's only a part of a longer one, like the `|` of `<|>`, doesn't count as another, whichever is listed first.
-- There's no escape character. A text that uses `《` for something else needs another notation.
-- The escapes and emphasis of novel sites aren't read. `｜（` and `｜《` are errors if a reading follows, and so is `《《…》》`.
+- Only `web_novel` has escapes, and a caller's notation that asks for them or is copied from it. In the others `｜《` is an error, and so is `｜（` if a reading follows.
+- An escape is a marker straight before an opening bracket that would start a note. It covers that one bracket, however many characters it has. A caller's bracket that starts with a blank can't be escaped, by rule 1.
+- There are no escapes inside a reading, and the emphasis of novel sites isn't read, so `《《…》》` is an error.
 - An opening bracket inside a reading, of the same pair, means that the first note isn't closed. In the package's own pairs, one of either width does. A reading may hold brackets of another shape.
 - Spaces inside a marked base or a reading are kept, but one that's all spaces counts as missing.
 - Without a marker, spaces, punctuation and symbols end a base, including an apostrophe, a hyphen, `・`, and symbols that are made of letters, such as ㌔ and ㋐. Those don't make parentheses a note either.
@@ -38,3 +42,8 @@ None.
 - Every blank character counts as a space, including a tab, a line break and a zero-width space. CR LF is one space. A sign includes its marks, so ☆ with a variation selector doesn't match ☆ without one. Radicals, Braille, ゛ and ゜ aren't signs.
 - Signs play no part in deciding how many alignments fit. A word that keeps its whole reading because several fit, or none, or because of a blank, isn't cut.
 - No segment that `parse` or `align` returns is empty, and two plain ones are never neighbors.
+- Writing uses the notation's first pair of brackets and its first marker, and never falls back on another. A base gets the marker exactly when its note wouldn't read back without it, or if the caller asks for every base to be marked.
+- Writing escapes just the brackets in plain text that would otherwise start a note. That includes one with a bar of the text's own straight before it, so the plain text `|(ねこ)` is written as `|｜(ねこ)`. A base is never escaped.
+- A refusal names the first segment at fault, and its base before its reading. A bracket in plain text belongs to the segment where it starts.
+- In a notation with no markers, asking for every base to be marked fails for the first base. In one with no brackets, a note fails for its reading.
+- A caller's long symbols may run into their neighbors. If that spoils an escape, the plain text is at fault. If it makes a bracket that only ends in a base or its marker, the base is.
