@@ -123,9 +123,37 @@ fn next_note(source: Str, done: Size, notation: Notation) -> Note? fails ParseEr
 
   claim if succeeds and result is none { has_no_note(source.bytes[done..], notation) }
 
+  stop = scan(source, done, source.size, notation)
+  pair = try stop.pair
+  prove note_start(source, done, notation) == stop.at
+  read_note(source, done, stop.marker, stop.at, pair)
+}
+
+// Where a scan stopped, the marker that a note there would use, and the brackets that open one.
+type Stop { at: Size, marker: Span?, pair: read Brackets? }
+
+// Stops at the first opening bracket in source[done..end] that would start a note, or else at
+// `end`. What comes after `end` still helps to decide whether one would.
+fn scan(source: Str, done: Size, end: Size, notation: Notation) -> Stop {
+  from notation
+  require source.is_boundary(done), done <= end <= source.size
+
+  claim done <= result.at <= end and (result.pair is none) == (result.at == end)
+  claim if result.pair is some(pair) { note_pair(source, done, result.at, notation) == pair }
+  claim every passed in done..result.at { note_pair(source, done, passed, notation) is none }
+  claim every pair in notation.brackets {
+    pair.is_also_prose
+      or every passed in done..result.at { not appears_at(source, pair.open, passed) }
+  }
+
+  claim as_range(result.marker) == base_marker(source, done, result.at, notation)
+  claim if result.marker is some(span) {
+    is_working_marker(source, done, span, result.at, notation)
+  }
+
   // `marker` is the one that a note would use. `latest` may be one that's ordinary text.
   var marker: Span? = none, latest: Span? = none
-  for at in done..source.size {
+  for at in done..end {
     invariant every pair in notation.brackets {
       pair.is_also_prose or every passed in done..at { not appears_at(source, pair.open, passed) }
     }
@@ -133,14 +161,7 @@ fn next_note(source: Str, done: Size, notation: Notation) -> Note? fails ParseEr
     invariant as_range(marker) == base_marker(source, done, at, notation)
     invariant as_range(latest) == last_marker(source, done, at, notation)
     invariant every passed in done..at { note_pair(source, done, passed, notation) is none }
-    invariant if marker is some(span) {
-      done <= span.start < span.end
-        and source.is_boundary(span.start)
-        and source.is_boundary(span.end)
-        and is_one_line(source.bytes[span.start..at])
-        and not letters.is_blank_at(source, span.end)
-        and any symbol in notation.markers { symbol == source.bytes[span.start..span.end] }
-    }
+    invariant if marker is some(span) { is_working_marker(source, done, span, at, notation) }
 
     // No bracket starts inside a character, so none is skipped.
     prove every pair in notation.brackets {
@@ -158,8 +179,7 @@ fn next_note(source: Str, done: Size, notation: Notation) -> Note? fails ParseEr
 
       if is_at(source, pair.open, at) and opens_note(source, done, marker, at, pair) {
         prove note_pair(source, done, at, notation) == pair
-        prove note_start(source, done, notation) == at
-        return read_note(source, done, marker, at, pair)
+        return Stop { at, marker, pair }
       }
     }
 
@@ -168,16 +188,26 @@ fn next_note(source: Str, done: Size, notation: Notation) -> Note? fails ParseEr
       latest = none
     } else if longest_size_at(source, notation.markers, at) is some(size) {
       // The | inside a marker such as <|> isn't another one.
-      end = at + size
-      if latest is some(outer) and end <= outer.end { continue }
-      latest = Span { start: at, end }
+      after = at + size
+      if latest is some(outer) and after <= outer.end { continue }
+      latest = Span { start: at, end: after }
 
       // A bar with a blank after it separates things, as in a title or a table.
-      if not letters.starts_with_blank(source[end..]) { marker = latest }
+      if not letters.starts_with_blank(source[after..]) { marker = latest }
     }
   }
 
-  none
+  Stop { at: end, marker, pair: none }
+}
+
+spec fn is_working_marker(source: Str, done: Int, span: Span, at: Int, notation: Notation) -> Bool {
+  done <= span.start < span.end
+    and span.start < at <= source.size
+    and source.is_boundary(span.start)
+    and source.is_boundary(span.end)
+    and is_one_line(source.bytes[span.start..at])
+    and not letters.is_blank_at(source, span.end)
+    and any symbol in notation.markers { symbol == source.bytes[span.start..span.end] }
 }
 
 spec fn as_written(found: Note?) -> WrittenNote? {
@@ -234,6 +264,7 @@ fn read_note(source: Str, done: Size, marker: Span?, at: Size, pair: Brackets) -
     note_at(source, done, as_range(marker), at, pair) fails fault and is_report_of(e, fault, source)
   }
 
+  proof utf8_match(source, pair.open, at)
   after = source[at + pair.open.size..]
   close = find_close(after, pair) else fail error(source, at, :unclosed)
   reading = after[..close.start]
