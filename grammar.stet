@@ -8,6 +8,7 @@ spec data Range { start: Int, end: Int }
 pub spec data Fault { problem: Problem, offset: Int }
 
 spec data WrittenNote { start: Int, end: Int, base: [u8], reading: [u8] }
+spec data WrittenEscape { start: Int, bracket: Int, end: Int }
 
 pub spec fn pieces_of(segments: [Segment]) -> List<Piece> {
   segments.map(each => Piece {
@@ -22,6 +23,11 @@ pub spec fn parsed(source: [u8], done: Int, notation: Notation) -> List<Piece> f
   require 0 <= done <= source.size
   decreases source.size - done
 
+  if first_escape(source, done, notation) is some(escape) {
+    text = source[done..escape.start] + source[escape.bracket..escape.end]
+    return after_plain(text, parsed(source, escape.end, notation))
+  }
+
   note = first_note(source, done, notation) else return as_plain(source[done..])
   as_plain(source[done..note.start])
     + [Piece { kind: :annotated, text: note.base, reading: note.reading }]
@@ -30,6 +36,31 @@ pub spec fn parsed(source: [u8], done: Int, notation: Notation) -> List<Piece> f
 
 spec fn as_plain(text: [u8]) -> List<Piece> {
   if text.size == 0 { [] } else { [Piece { kind: :plain, text, reading: text }] }
+}
+
+// Puts plain text before some pieces, as part of the first if that's plain too.
+spec fn after_plain(text: [u8], pieces: List<Piece>) -> List<Piece> {
+  if pieces.size > 0 and pieces[0].kind == :plain {
+    as_plain(text + pieces[0].text) + pieces[1..]
+  } else {
+    as_plain(text) + pieces
+  }
+}
+
+// The first bracket in source[done..] that would start a note, if it's escaped.
+spec fn first_escape(source: [u8], done: Int, notation: Notation) -> WrittenEscape? {
+  require 0 <= done <= source.size
+  claim if result is some(escape) {
+    done <= escape.start < escape.bracket < escape.end <= source.size
+  }
+
+  if not notation.has_escapes { return none }
+
+  at = try note_start(source, done, notation)
+  pair = try note_pair(source, done, at, notation)
+  marker = try base_marker(source, done, at, notation)
+  if marker.end != at { return none }
+  WrittenEscape { start: marker.start, bracket: at, end: at + pair.open.size }
 }
 
 spec fn first_note(source: [u8], done: Int, notation: Notation) -> WrittenNote? fails Fault {

@@ -22,7 +22,14 @@ pub data Form { open: Symbol, close: Symbol }
 // on the same line does that, and any other is ordinary text. One with a blank straight after it
 // doesn't count, and nor does a shorter one inside it. If several symbols match at one place, the
 // first brackets that are listed win, and after them the longest marker.
-pub data Notation { brackets: List<Brackets>, markers: List<Symbol> = ["｜", "|"] }
+//
+// With `has_escapes`, a marker straight before an opening bracket that would start a note is an
+// escape, as in ｜《スキル》. The marker is removed, and the bracket is plain text.
+pub data Notation {
+  brackets: List<Brackets>,
+  markers: List<Symbol> = ["｜", "|"],
+  has_escapes: Bool = false,
+}
 
 // 漢字《かんじ》, as in the books of Aozora Bunko.
 pub const aozora: Notation = Notation { brackets: [Brackets { open: "《", close: "》" }] }
@@ -49,8 +56,11 @@ pub const parentheses: Notation = Notation {
   ),
 }
 
-// Both 漢字《かんじ》 and 漢字(かんじ), as web novels are written.
-pub const web_novel: Notation = Notation { brackets: aozora.brackets + parentheses.brackets }
+// Both 漢字《かんじ》 and 漢字(かんじ), with escapes, as web novels are written.
+pub const web_novel: Notation = Notation {
+  brackets: aozora.brackets + parentheses.brackets,
+  has_escapes: true,
+}
 
 // A Japanese keyboard makes it easy to open a note in one width and close it in the other.
 fn in_either_width(ascii: Form, wide: Form, is_also_prose: Bool = false) -> List<Brackets> {
@@ -73,11 +83,35 @@ pub spec fn spells(source: [u8], segments: [Segment], notation: Notation) -> Boo
 
 pub spec fn spells_one(written: [u8], segment: Segment, notation: Notation) -> Bool {
   match segment.kind {
-    :plain => written == segment.text and written == segment.reading
+    :plain => segment.text == segment.reading and spells_plain(written, segment.text, notation)
     :annotated => any pair in notation.brackets {
       spells_note(written, segment.text, segment.reading, pair, notation.markers)
     }
   }
+}
+
+// Whether `written` is the text with nothing added but the markers of escapes, and has no note.
+pub spec fn spells_plain(written: [u8], text: [u8], notation: Notation) -> Bool {
+  decreases written.size
+  claim if result { written.size >= text.size }
+
+  if written == text { return has_no_note(text, notation) }
+
+  notation.has_escapes and any at in 0..written.size {
+    any bracket in 0..text.size {
+      spells_plain(written[..at], text[..bracket], notation)
+        and spells_escape(written[at..], text[bracket..], notation)
+    }
+  }
+}
+
+// Whether `written` is a marker and then the text, which is an opening bracket and then no note.
+pub spec fn spells_escape(written: [u8], text: [u8], notation: Notation) -> Bool {
+  not letters.is_blank_at(text, 0)
+    and any marker in notation.markers { written == marker.bytes + text }
+    and any pair in notation.brackets {
+      appears_at(text, pair.open, 0) and has_no_note(text[pair.open.size..], notation)
+    }
 }
 
 pub spec fn spells_note(

@@ -24,7 +24,7 @@ ParseError is Shown {
 }
 
 // Splits a text into an annotated segment for each note, and plain ones for what's between them.
-// It fails at the first faulty note.
+// An escaped bracket is part of the plain text around it. It fails at the first faulty note.
 pub fn parse(source: Str, notation: Notation = aozora) -> List<Segment> fails ParseError {
   claim never panics
   claim terminates
@@ -37,9 +37,12 @@ pub fn parse(source: Str, notation: Notation = aozora) -> List<Segment> fails Pa
 
   claim if succeeds { spells(source, result, notation) }
 
-  // Together, these leave no way to succeed on a note that has no base.
+  // Together, these leave no way to succeed on a note that has no base. Where there are escapes,
+  // it's `spells` that rules out a bracket in plain text that had no marker before it.
   claim if succeeds {
-    every segment in result { has_no_note(segment.text, notation) }
+    every segment in result {
+      (notation.has_escapes and segment.kind == :plain) or has_no_note(segment.text, notation)
+    }
   }
 
   claim if succeeds { are_notes_complete(result) }
@@ -58,41 +61,137 @@ pub fn parse(source: Str, notation: Notation = aozora) -> List<Segment> fails Pa
     any pair in notation.brackets { appears_at(source, pair.open, e.offset) }
   }
 
-  var segments = List<Segment>(), done: Size = 0
-  while next_note(source, done, notation) is some(note) {
-    // The segments so far account for every byte that has been read.
-    invariant source.is_boundary(done) and spells(source.bytes[..done], segments, notation)
+  // `text` is the plain text since the last note, which escapes break up in the source.
+  var segments = List<Segment>(), text = "", done: Size = 0
+  spec var text_start = 0
+  while next_markup(source, done, notation) is some(markup) {
+    // The segments so far and `text` account for every byte that has been read.
+    invariant source.is_boundary(done) and 0 <= text_start <= done
+    invariant spells(source.bytes[..text_start], segments, notation)
+    invariant is_plain_so_far(source, text_start, done, text, notation)
+    invariant (text.size == 0) == (text_start == done)
+    invariant notation.has_escapes or text.size == 0
 
     invariant is_tidy(segments) and segments.last()?.kind != :plain
 
     spec whole = parsed(source, 0, notation)
     spec rest = parsed(source, done, notation)
 
-    invariant if rest succeeds { whole == pieces_of(segments) + rest }
+    invariant if rest succeeds { whole == pieces_of(segments) + after_plain(text, rest) }
     invariant if rest fails fault { whole fails fault }
 
-    if note.start > done { segments.push(plain(source[done..note.start])) }
+    match markup {
+      :escape(escape) => {
+        proof one_more_escape(source, text_start, done, text, escape, notation)
+        text.add(source[done..escape.start])
+        text.add(source[escape.bracket..escape.end])
+        done = escape.end
+      }
+      :note(note) => {
+        text.add(source[done..note.start])
+        if text.size > 0 { segments.push(plain(text)) }
 
-    // The text before the note is accounted for, whether or not there was any.
-    prove spells(source.bytes[..note.start], segments, notation)
-    segments.push(annotated(note.base, note.reading))
-    done = note.end
+        // The text before the note is accounted for, whether or not there was any.
+        prove spells(source.bytes[..note.start], segments, notation)
+        segments.push(annotated(note.base, note.reading))
+        text.clear()
+        done = note.end
+        spec text_start = done
+      }
+    }
   }
 
-  if done < source.size { segments.push(plain(source[done..])) }
+  text.add(source[done..])
+  if text.size > 0 { segments.push(plain(text)) }
   segments
 }
+
+// Whether source[start..done] is `text` with its escapes, whatever plain text comes after it.
+spec fn is_plain_so_far(
+  source: [u8],
+  start: Int,
+  done: Int,
+  text: [u8],
+  notation: Notation,
+) -> Bool {
+  0 <= start <= done and every end in done..=source.size {
+    if has_no_note(source[done..end], notation) {
+      spells_plain(source[start..end], text + source[done..end], notation)
+    }
+  }
+}
+
+proof fn one_more_escape(
+  source: [u8],
+  start: Int,
+  done: Int,
+  text: [u8],
+  escape: Escape,
+  notation: Notation,
+) {
+  require is_plain_so_far(source, start, done, text, notation),
+    is_escape(source, done, escape, notation)
+
+  spec before = text + source[done..escape.start]
+  spec after = before + source[escape.bracket..escape.end]
+  claim is_plain_so_far(source, start, escape.end, after, notation)
+
+  prove spells_plain(source[start..escape.start], before, notation)
+  prove every end in escape.end..=source.size {
+    if has_no_note(source[escape.end..end], notation) {
+      spells_plain(source[start..end], after + source[escape.end..end], notation)
+    }
+  } by {
+    if has_no_note(source[escape.end..end], notation) {
+      prove spells_escape(source[escape.start..end], source[escape.bracket..end], notation)
+      joins_escape(
+        source[start..escape.start],
+        before,
+        source[escape.start..end],
+        source[escape.bracket..end],
+        notation,
+      )
+      prove source[start..end] == source[start..escape.start] + source[escape.start..end]
+      prove after + source[escape.end..end] == before + source[escape.bracket..end]
+    }
+  }
+}
+
+proof fn joins_escape(written: [u8], text: [u8], escaped: [u8], rest: [u8], notation: Notation) {
+  require notation.has_escapes,
+    spells_plain(written, text, notation),
+    spells_escape(escaped, rest, notation)
+  claim spells_plain(written + escaped, text + rest, notation)
+
+  prove (written + escaped)[..written.size] == written
+    and (written + escaped)[written.size..] == escaped
+  prove (text + rest)[..text.size] == text and (text + rest)[text.size..] == rest
+}
+
+spec fn is_escape(source: [u8], done: Int, escape: Escape, notation: Notation) -> Bool {
+  notation.has_escapes
+    and 0 <= done <= escape.start < escape.bracket < escape.end <= source.size
+    and has_no_note(source[done..escape.start], notation)
+    and not letters.is_blank_at(source, escape.bracket)
+    and any marker in notation.markers { marker == source[escape.start..escape.bracket] }
+    and any pair in notation.brackets { pair.open == source[escape.bracket..escape.end] }
+}
+
+type Markup = note(Note) | escape(Escape)
+
+// A marker from byte `start` of the source, and then an opening bracket from `bracket` up to `end`.
+type Escape { start: Size, bracket: Size, end: Size }
 
 // A base and its reading, which are written from byte `start` of the source up to `end`. That
 // includes the brackets, and the marker if there is one.
 type Note { start: Size, end: Size, base: Str, reading: Str }
 
-// Returns the first note in source[done..]. Its base never reaches back before `done`.
-fn next_note(source: Str, done: Size, notation: Notation) -> Note? fails ParseError {
+// Returns the first note or escape in source[done..]. A base never reaches back before `done`.
+fn next_markup(source: Str, done: Size, notation: Notation) -> Markup? fails ParseError {
   from source
   require source.is_boundary(done)
 
-  claim if succeeds and result is some(note) {
+  claim if succeeds and result is some(:note(note)) {
     done <= note.start < note.end
       and source.is_boundary(note.start)
       and source.is_boundary(note.end)
@@ -112,7 +211,28 @@ fn next_note(source: Str, done: Size, notation: Notation) -> Note? fails ParseEr
       }
   }
 
-  claim if succeeds { first_note(source, done, notation) == as_written(result) }
+  claim if succeeds and result is some(:escape(escape)) {
+    first_escape(source, done, notation)
+      == WrittenEscape { start: escape.start, bracket: escape.bracket, end: escape.end }
+  } else {
+    first_escape(source, done, notation) is none
+  }
+
+  claim if succeeds and result is some(:escape(escape)) {
+    is_escape(source, done, escape, notation)
+      and source.is_boundary(escape.start)
+      and source.is_boundary(escape.bracket)
+      and source.is_boundary(escape.end)
+  }
+
+  claim if succeeds and result is some(:note(note)) {
+    first_note(source, done, notation) == as_written(note)
+  }
+
+  claim if succeeds and result is none {
+    first_note(source, done, notation) == none and has_no_note(source.bytes[done..], notation)
+  }
+
   claim if fails e {
     first_note(source, done, notation) fails fault and is_report_of(e, fault, source)
   }
@@ -121,12 +241,18 @@ fn next_note(source: Str, done: Size, notation: Notation) -> Note? fails ParseEr
     any pair in notation.brackets { appears_at(source, pair.open, e.offset) }
   }
 
-  claim if succeeds and result is none { has_no_note(source.bytes[done..], notation) }
-
   stop = scan(source, done, source.size, notation)
   pair = try stop.pair
   prove note_start(source, done, notation) == stop.at
-  read_note(source, done, stop.marker, stop.at, pair)
+  if escape_at(stop, notation) is some(escape) { return :escape(escape) }
+  :note(read_note(source, done, stop.marker, stop.at, pair))
+}
+
+fn escape_at(stop: Stop, notation: Notation) -> Escape? {
+  marker = try stop.marker
+  pair = try stop.pair
+  if not (notation.has_escapes and marker.end == stop.at) { return none }
+  Escape { start: marker.start, bracket: stop.at, end: stop.at + pair.open.size }
 }
 
 // Where a scan stopped, the marker that a note there would use, and the brackets that open one.
@@ -210,8 +336,7 @@ spec fn is_working_marker(source: Str, done: Int, span: Span, at: Int, notation:
     and any symbol in notation.markers { symbol == source.bytes[span.start..span.end] }
 }
 
-spec fn as_written(found: Note?) -> WrittenNote? {
-  note = try found
+spec fn as_written(note: Note) -> WrittenNote {
   WrittenNote {
     start: note.start,
     end: note.end,

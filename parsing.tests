@@ -224,3 +224,60 @@ test "each problem has a message" {
   expect "{Problem.no_reading}" == "the note has no reading"
   expect "{Problem.unclosed}" == "the note isn't closed"
 }
+
+test "a marker before a bracket that would start a note keeps it as plain text" {
+  expect parse("彼は｜《炎《ほのお》の剣》を抜いた", web_novel)
+    == [plain("彼は《"), annotated("炎", "ほのお"), plain("の剣》を抜いた")]
+  expect parse("東京|(とうきょう)と東京|(1964年)", web_novel)
+    == [plain("東京(とうきょう)と東京|(1964年)")]
+  expect parse("｜《｜《", web_novel) == [plain("《《")]
+  expect parse("｜（ねこ)と｜(ねこ", web_novel) == [plain("（ねこ)と｜(ねこ")]
+}
+
+test "a base never reaches back past an escape" {
+  expect parse("｜黒い｜《猫《ねこ》", web_novel) == [plain("｜黒い《"), annotated("猫", "ねこ")]
+  expect parse("｜あ｜《そう(たぶん)", web_novel) == [plain("｜あ《そう(たぶん)")]
+  expect parse("猫｜《《ねこ》》", web_novel) fails ParseError { problem: :no_base, column: 4, .. }
+}
+
+test "an error after an escape has its place in the text as it was written" {
+  text = "｜《あ》、《い》"
+  expect parse(text, web_novel) fails ParseError {
+    problem: :no_base,
+    offset: 15,
+    line: 1,
+    column: 6,
+  }
+
+  expect parse(text, aozora) fails ParseError { problem: :no_base, offset: 3, line: 1, column: 2 }
+}
+
+test "there are no escapes inside a reading" {
+  expect parse("猫《ね｜(こ)》", web_novel) == [annotated("猫", "ね｜(こ)")]
+  expect parse(each("猫《ね｜《こ》", "猫《《ねこ》》"), web_novel) fails ParseError {
+    problem: :unclosed,
+    column: 2,
+    ..,
+  }
+}
+
+test "only web_novel has escapes, and a caller's notation that asks for them" {
+  notation =
+    each(aozora, square_brackets, braces, parentheses, Notation { brackets: web_novel.brackets })
+  pair = notation.brackets[0]
+  text = "猫{pair.open}ねこ{pair.close}"
+  escaped = "猫｜{pair.open}ねこ{pair.close}"
+  expect parse(escaped, notation) fails ParseError { problem: :no_base, .. }
+  expect parse(escaped, Notation { ..notation, has_escapes: true }) == [plain(text)]
+}
+
+test "an escape covers the whole of a long bracket, unless that starts with a blank" {
+  own = Notation {
+    brackets: [Brackets { open: "((", close: "))" }, Brackets { open: " [", close: "]" }],
+    markers: ["<|>"],
+    has_escapes: true,
+  }
+
+  expect parse("f<|>(((x)))", own) == [plain("f(((x)))")]
+  expect parse("<|> [x]", own) fails ParseError { problem: :no_base, .. }
+}

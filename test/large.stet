@@ -37,6 +37,11 @@ fn main() {
   check("asides on one line", () => is_all_plain("ねこ(ねこ)".repeat(count)))
   check("markers with no note", () => is_all_plain("｜猫(x)".repeat(count)))
 
+  check("escapes in one plain segment", () => {
+    ruby.parse("｜《猫｜(ねこ)".repeat(count), ruby.web_novel)
+      == [ruby.plain("《猫(ねこ)".repeat(count))]
+  })
+
   check("a table on one line", () => {
     ruby.base_text(ruby.parse("| | 猫《ねこ》 ".repeat(count))) == "| | 猫 ".repeat(count)
   })

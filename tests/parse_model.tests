@@ -31,7 +31,7 @@ data Pair {
   other: Form? = none,
 }
 
-data Style { pairs: List<Pair>, markers: List<List<Token>> }
+data Style { pairs: List<Pair>, markers: List<List<Token>>, has_escapes: Bool = false }
 
 const web_novel: Style = Style {
   pairs: [
@@ -50,6 +50,7 @@ const web_novel: Style = Style {
     },
   ],
   markers: [[:marker], [:bar]],
+  has_escapes: true,
 }
 
 fn written(tokens: [Token]) -> Text { tokens.map(token => token.text).join("") }
@@ -66,6 +67,7 @@ fn notation_of(style: Style) -> ruby.Notation {
       }),
     }),
     markers: style.markers.map(marker => written(marker)),
+    has_escapes: style.has_escapes,
   }
 }
 
@@ -84,6 +86,15 @@ fn places(count: Int) -> List<Int> { List.filled_by(count, i => i) }
 fn plain(tokens: [Token]) -> List<Segment> {
   if tokens.is_empty() { return [] }
   [Segment { kind: :plain, text: written(tokens), reading: written(tokens) }]
+}
+
+// Puts plain text before some segments, as part of the first if that's plain too.
+fn joined(text: Str, rest: [Segment]) -> List<Segment> {
+  if rest.first() is some(first) and first.kind == :plain {
+    return [ruby.plain(text + first.text)] + rest[1..]
+  }
+
+  [ruby.plain(text)] + rest
 }
 
 fn forms(pair: Pair) -> List<Form> {
@@ -156,6 +167,11 @@ fn model(whole: [Token], done: Int, style: Style) -> List<Segment> fails ParseEr
   tokens = whole[done..]
   for at in 0..tokens.size {
     pair = style.pairs.first_where(pair => is_note(tokens, at, pair, style)) else continue
+    if style.has_escapes and last_marker(tokens, at, style) is some((start, end)) and end == at {
+      rest = model(whole, done + at + pair.open.size, style)
+      return joined(written(tokens[..start] + pair.open), rest)
+    }
+
     before = whole[..done + at]
     (reading, close_size) = content(tokens, at, pair) else fail error_after(before, :unclosed)
     (text_end, base_start) = last_marker(tokens, at, style)
@@ -203,7 +219,10 @@ test "every short text parses as the model does" {
     token is not :katakana | :accent | :long_vowel | :line_return | :bar | :open_wide | :close_wide
   })
 
-  each_text(tokens, 5, text => expect_same_as_model(text, web_novel, ruby.web_novel))
+  has_escapes = each(true, false)
+  style = Style { ..web_novel, has_escapes }
+  notation = ruby.Notation { ..ruby.web_novel, has_escapes }
+  each_text(tokens, 5, text => expect_same_as_model(text, style, notation))
 }
 
 test "every short text of letters, marks and line breaks gives a note the model's base" {
@@ -238,7 +257,7 @@ const overlapping: List<Style> = [
 test "every short text parses as the model does, when symbols overlap" {
   set_time_limit(120s)
 
-  style = overlapping[each(0..overlapping.size)]
+  style = Style { ..overlapping[each(0..overlapping.size)], has_escapes: each(true, false) }
   notation = notation_of(style)
   each_text([:kanji, :kana, :open, :close], 7, text => expect_same_as_model(text, style, notation))
 }
@@ -252,7 +271,7 @@ test "every short run of markers and spaces gives a note the model's base" {
     [[:bar, :marker], [:marker, :bar], [:bar]],
     [[:bar], [:bar, :space], [:space]],
   )
-  style = Style { ..web_novel, markers }
+  style = Style { ..web_novel, markers, has_escapes: each(true, false) }
   notation = notation_of(style)
   each_text([:kanji, :marker, :bar, :space], 6, text => {
     expect_same_as_model(text + [:open, :kana, :close], style, notation)
@@ -296,7 +315,12 @@ type Symbol = List<Token> where 1 <= it.size <= 3
 type Pairs = List<(Symbol, Symbol, Bool, (Symbol, Symbol)?)> where 1 <= it.size <= 3
 type Markers = List<Symbol> where it.size <= 3
 
-test "any notation parses as the model does" (pairs: Pairs, markers: Markers, pieces: List<Piece>) {
+test "any notation parses as the model does" (
+  pairs: Pairs,
+  markers: Markers,
+  has_escapes: Bool,
+  pieces: List<Piece>,
+) {
   style = Style {
     pairs: pairs.map(((open, close, is_also_prose, other)) => Pair {
       open,
@@ -305,9 +329,19 @@ test "any notation parses as the model does" (pairs: Pairs, markers: Markers, pi
       other: other.map(form => Form { open: form.0, close: form.1 }),
     }),
     markers: markers.map(marker => marker),
+    has_escapes,
   }
 
   expect_same_from_each_piece(pieces, style, notation_of(style))
+}
+
+test "escapes change no text that parses without them" (pieces: List<Piece>) {
+  without_escapes = ruby.Notation { ..ruby.web_novel, has_escapes: false }
+  for first in 0..=pieces.size {
+    source = written(pieces[first..].flat_map(piece => tokens_of(piece, web_novel)))
+    segments = ruby.parse(source, without_escapes) catch _ { continue }
+    expect ruby.parse(source, ruby.web_novel) == segments
+  }
 }
 
 test "any text that has no opening bracket comes back unchanged" (text: Text) {
