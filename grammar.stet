@@ -226,3 +226,50 @@ spec fn line_ends(text: [Char]) -> Int {
   range_list(0, text.size)
     .count(i => text.get(i) == '\r' or (text.get(i) == '\n' and text.get(i - 1) != '\r'))
 }
+
+// Giving a notation escapes changes the segments of no text that it already parses.
+pub proof fn escapes_change_no_segment(
+  source: [u8],
+  done: Int,
+  without: Notation,
+  escaping: Notation,
+) {
+  require 0 <= done <= source.size, not without.has_escapes, are_alike(without, escaping)
+  decreases source.size - done
+
+  claim if parsed(source, done, without) succeeds {
+    parsed(source, done, escaping) == parsed(source, done, without)
+  }
+
+  prove every at in done..=source.size {
+    base_marker(source, done, at, without) == base_marker(source, done, at, escaping)
+  } by {
+    same_markers(source, done, at, without, escaping)
+  }
+
+  prove every at in done..source.size {
+    note_pair(source, done, at, without) == note_pair(source, done, at, escaping)
+  }
+
+  prove note_start(source, done, without) == note_start(source, done, escaping)
+
+  if first_note(source, done, without) succeeds
+      and first_note(source, done, without) is some(note) {
+    escapes_change_no_segment(source, note.end, without, escaping)
+  }
+}
+
+pub spec fn are_alike(a: Notation, b: Notation) -> Bool {
+  a.brackets == b.brackets and a.markers == b.markers
+}
+
+proof fn same_markers(source: [u8], done: Int, at: Int, a: Notation, b: Notation) {
+  require 0 <= done <= at <= source.size, a.markers == b.markers
+  decreases at
+
+  claim last_marker(source, done, at, a) == last_marker(source, done, at, b)
+  claim base_marker(source, done, at, a) == base_marker(source, done, at, b)
+
+  if at > done { same_markers(source, done, at - 1, a, b) }
+  if last_marker(source, done, at, a) is some(last) { same_markers(source, done, last.start, a, b) }
+}
