@@ -3,7 +3,7 @@
 
 pub module
 
-part notations, grammar, parsing, aligning
+part notations, grammar, parsing, writing, aligning
 
 pub type Kind = plain | annotated
 

@@ -1,0 +1,168 @@
+// Writing segments back as text. A caller's symbols can run into their neighbors in many ways, so
+// nothing here predicts how a text will be read. It writes a draft, and asks the parser's own
+// rules.
+part of ruby
+
+pub type WriteProblem = plain_text | base | reading
+
+WriteProblem is Shown {
+  fn text(self) -> Text {
+    match self {
+      :plain_text => "the plain text has a bracket that would start a note, and can't be escaped"
+      :base => "the base wouldn't read back in this notation"
+      :reading => "the reading wouldn't read back in this notation"
+    }
+  }
+}
+
+// The first segment that can't be written. `segment` is its position in the caller's list, from 0.
+pub data WriteError { problem: WriteProblem, segment: Int }
+
+WriteError is Shown {
+  fn text(self) -> Text { "segment {@segment}: {@problem}" }
+}
+
+// Returns a text that parses back to the same base text, with the same guides over the same
+// characters. It uses the notation's first pair of brackets and its first marker. A base gets the
+// marker only if its note wouldn't read back without one, unless `marks_every_base` is set.
+pub fn write(
+  segments: [Segment],
+  notation: Notation = aozora,
+  marks_every_base: Bool = false,
+) -> Text fails WriteError {
+  var draft = Draft { segments, notation, marks_every_base }, first: Size = 0
+  for i, segment in segments {
+    if segment.kind == :plain { continue }
+    draft.add_note(first, i)
+    first = i + 1
+  }
+
+  draft.add_plain(first, segments.size, following: "")
+
+  // Each note was tried before anything came after it, which could change how it's read.
+  if draft.first_fault(0) is some(fault) { fail fault }
+  draft.text
+}
+
+// The text so far, and where its markup is meant to be. It may have faults.
+type Draft {
+  segments: [Segment],
+  notation: read Notation,
+  marks_every_base: Bool,
+  text: Text = "",
+  places: List<Place> = [],
+}
+
+// Where a segment's note is in a draft, or a bracket in its plain text that would start one. `lead`
+// is the marker, or the empty place for one, and `bracket` is where the opening bracket starts.
+type Place { segment: Size, lead: Span, bracket: Size, end: Size }
+
+// Adds the note at `position`, after the plain segments from `first` on.
+fn Draft.add_note(edit self, first: Size, position: Size) {
+  if not @marks_every_base {
+    size = @text.size
+    count = @places.size
+    @add_note_with("", first, position)
+
+    // A marker can't mend a reading.
+    if @first_fault(count)?.problem is none | some(:reading) { return }
+    @text.truncate(size)
+    @places.truncate(count)
+  }
+
+  @add_note_with(first_marker(@notation), first, position)
+}
+
+fn Draft.add_note_with(edit self, marker: Str, first: Size, position: Size) {
+  segment = @segments[position]
+  var note = "{marker}{segment.text}"
+  if @notation.brackets.first() is some(pair) {
+    note.add("{pair.open}{segment.reading}{pair.close}")
+  }
+
+  @add_plain(first, position, following: note)
+  lead = Span { start: @text.size, end: @text.size + marker.size }
+  @text.add(note)
+  @places.push(Place {
+    segment: position,
+    lead,
+    bracket: lead.end + segment.text.size,
+    end: @text.size,
+  })
+}
+
+// Adds the plain segments from `first` up to `end`, as one text. What follows them helps to decide
+// which of their brackets would start a note.
+fn Draft.add_plain(edit self, first: Size, end: Size, following: Str) {
+  var source = base_text(@segments[first..end])
+  size = source.size
+  source.add(following)
+
+  var done: Size = 0, position = first, segment_start: Size = 0
+  loop {
+    stop = scan(source, done, size, @notation)
+    pair = stop.pair else break
+
+    // A bracket that runs on into the note is the note's fault.
+    if stop.at + pair.open.size > size { break }
+
+    while segment_start + @segments[position].text.size <= stop.at {
+      segment_start += @segments[position].text.size
+      position += 1
+    }
+
+    @text.add(source[done..stop.at])
+    lead = Span { start: @text.size, end: @text.size }
+    @text.add(pair.open)
+    @places.push(Place { segment: position, lead, bracket: lead.end, end: @text.size })
+    done = stop.at + pair.open.size
+  }
+
+  @text.add(source[done..size])
+}
+
+// It's empty if the notation has none, and whatever needed it then doesn't read back.
+fn first_marker(notation: Notation) -> Str {
+  if notation.markers.first() is some(marker) { marker } else { "" }
+}
+
+// The first of the places from `first` on that wouldn't be read as it's meant to be.
+fn Draft.first_fault(self, first: Size) -> WriteError? {
+  for i in first..@places.size {
+    place = @places[i]
+    done = if i == 0 { 0 } else { @places[i - 1].end }
+    if @problem_at(done, place) is some(problem) {
+      return WriteError { problem, segment: place.segment }
+    }
+  }
+
+  none
+}
+
+// `done` is where the markup before this place ends.
+fn Draft.problem_at(self, done: Size, place: Place) -> WriteProblem? {
+  if @segments[place.segment].kind == :plain { return :plain_text }
+  if not @is_base_read_back(done, place) { return :base }
+  if not @is_reading_read_back(place) { return :reading }
+  none
+}
+
+// This supposes that the reading is sound, so that a base is at fault whether or not that is.
+fn Draft.is_base_read_back(self, done: Size, place: Place) -> Bool {
+  stop = scan(@text, done, place.bracket, @notation)
+  if stop.pair is not none or @segments[place.segment].text.is_blank() { return false }
+  if stop.marker is some(marker) { return marker == place.lead }
+
+  needs_kanji = @notation.brackets.first() is some(pair) and pair.is_also_prose
+  not @marks_every_base
+    and unmarked(@text, done, place.bracket) == place.lead
+    and (not needs_kanji or letters.is_last_word_kanji(@text[done..place.bracket]))
+}
+
+fn Draft.is_reading_read_back(self, place: Place) -> Bool {
+  pair = @notation.brackets.first() else return false
+  reading = @segments[place.segment].reading
+  find_close(@text[place.bracket + pair.open.size..], pair)?.start == reading.size
+    and not reading.is_blank()
+    and (not pair.is_also_prose or letters.is_phonetic_text(reading))
+}
