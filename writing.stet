@@ -1,6 +1,5 @@
 // Writing segments back as text. A caller's symbols can run into their neighbors in many ways, so
-// nothing here predicts how a text will be read. It writes a draft, and asks the parser's own
-// rules.
+// this writes a draft, and asks the parser how it would be read.
 part of ruby
 
 pub type WriteProblem = plain_text | base | reading
@@ -24,7 +23,8 @@ WriteError is Shown {
 
 // Returns a text that parses back to the same base text, with the same guides over the same
 // characters. It uses the notation's first pair of brackets and its first marker. A base gets the
-// marker only if its note wouldn't read back without one, unless `marks_every_base` is set.
+// marker only if its note wouldn't read back without one, unless `marks_every_base` is set. If
+// the notation has escapes, each bracket in plain text that would start a note is escaped.
 pub fn write(
   segments: [Segment],
   notation: Notation = aozora,
@@ -53,8 +53,8 @@ type Draft {
   places: List<Place> = [],
 }
 
-// Where a segment's note is in a draft, or a bracket in its plain text that would start one. `lead`
-// is the marker, or the empty place for one, and `bracket` is where the opening bracket starts.
+// Where a segment's note is in a draft, or an escape in its plain text. `lead` is the marker, or
+// the empty place for one, and `bracket` is where the opening bracket starts.
 type Place { segment: Size, lead: Span, bracket: Size, end: Size }
 
 // Adds the note at `position`, after the plain segments from `first` on.
@@ -91,13 +91,14 @@ fn Draft.add_note_with(edit self, marker: Str, first: Size, position: Size) {
   })
 }
 
-// Adds the plain segments from `first` up to `end`, as one text. What follows them helps to decide
-// which of their brackets would start a note.
+// Adds the plain segments from `first` up to `end`, as one text, and escapes each bracket that
+// would start a note. What follows them helps to decide that.
 fn Draft.add_plain(edit self, first: Size, end: Size, following: Str) {
   var source = base_text(@segments[first..end])
   size = source.size
   source.add(following)
 
+  marker = first_marker(@notation)
   var done: Size = 0, position = first, segment_start: Size = 0
   loop {
     stop = scan(source, done, size, @notation)
@@ -112,8 +113,8 @@ fn Draft.add_plain(edit self, first: Size, end: Size, following: Str) {
     }
 
     @text.add(source[done..stop.at])
-    lead = Span { start: @text.size, end: @text.size }
-    @text.add(pair.open)
+    lead = Span { start: @text.size, end: @text.size + marker.size }
+    @text.add("{marker}{pair.open}")
     @places.push(Place { segment: position, lead, bracket: lead.end, end: @text.size })
     done = stop.at + pair.open.size
   }
@@ -141,10 +142,18 @@ fn Draft.first_fault(self, first: Size) -> WriteError? {
 
 // `done` is where the markup before this place ends.
 fn Draft.problem_at(self, done: Size, place: Place) -> WriteProblem? {
-  if @segments[place.segment].kind == :plain { return :plain_text }
+  if @segments[place.segment].kind == :plain {
+    return if @is_escape_read_back(done, place) { none } else { :plain_text }
+  }
+
   if not @is_base_read_back(done, place) { return :base }
   if not @is_reading_read_back(place) { return :reading }
   none
+}
+
+fn Draft.is_escape_read_back(self, done: Size, place: Place) -> Bool {
+  escape_at(scan(@text, done, place.end, @notation), @notation)
+    == Escape { start: place.lead.start, bracket: place.bracket, end: place.end }
 }
 
 // This supposes that the reading is sound, so that a base is at fault whether or not that is.

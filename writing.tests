@@ -147,3 +147,61 @@ test "a caller's marker may be a space" {
   expect written("⟨猫/ねこ⟩と ⟨犬/いぬ⟩の⟨お茶/おちゃ⟩", spaced)
     == "猫[ねこ]と  犬[いぬ]の お茶[おちゃ]"
 }
+
+test "plain text is escaped where it would start a note" {
+  expect written("彼は《炎》と猫(オス)を東京(1964年)で⟨見/み⟩た", web_novel)
+    == "彼は｜《炎》と猫｜(オス)を東京(1964年)で見《み》た"
+  expect write([plain("猫"), plain("(オ"), plain("ス)")], web_novel) == "猫｜(オス)"
+  expect written("《《そうだ（たぶん）", web_novel) == "｜《｜《そうだ（たぶん）"
+}
+
+test "a bar of the text's own isn't taken for an escape" {
+  expect written("|(ねこ)と｜《と|(1964年)", web_novel) == "|｜(ねこ)と｜｜《と|(1964年)"
+}
+
+test "a stray bar does nothing after an escape" {
+  expect written("｜黒い《⟨猫/ねこ⟩", web_novel) == "｜黒い｜《猫《ねこ》"
+  expect written("a|bそう(ね)だ(たぶん)", web_novel) == "a|bそう｜(ね)だ(たぶん)"
+}
+
+test "a caller's notation is escaped with its own marker, if that reads back" {
+  own = Notation {
+    brackets: [Brackets { open: "((", close: "))" }],
+    markers: ["^", "^^"],
+    has_escapes: true,
+  }
+
+  expect written("f(((x)))", own) == "f^(((x)))"
+  expect write([plain("(("), plain("^"), plain("((")], own) fails WriteError {
+    problem: :plain_text,
+    segment: 2,
+  }
+
+  expect written("《", Notation { ..web_novel, markers: [] }) fails WriteError {
+    problem: :plain_text,
+    segment: 0,
+  }
+}
+
+test "a bracket that would run from plain text into a base is parted by a marker" {
+  tags = Notation {
+    brackets: [Brackets { open: "<r", close: ">" }],
+    has_escapes: each(false, true),
+  }
+
+  expect written("<⟨red/レッド⟩", tags) == "<｜red<rレッド>"
+  expect written("<⟨red/レッド⟩", Notation { ..tags, markers: [] }) fails WriteError {
+    problem: :base,
+    segment: 1,
+  }
+}
+
+test "a note is refused if the text after it would change how it's read" {
+  kana = Notation {
+    brackets: [Brackets { open: "カ", close: "キ" }] + parentheses.brackets,
+    markers: [],
+  }
+
+  expect written("猫(⟨ね/こ⟩", kana) == "猫(ねカこキ"
+  expect written("猫(⟨ね/こ⟩)", kana) fails WriteError { problem: :base, segment: 1 }
+}
