@@ -1,0 +1,241 @@
+// Compares `write` with slow models, which know the rules of reading only by calling `parse`.
+import ruby { Brackets, Notation, Segment, WriteError }
+
+const notations: List<Notation> = [
+  ruby.aozora,
+  ruby.square_brackets,
+  ruby.braces,
+  ruby.parentheses,
+  ruby.web_novel,
+]
+
+// The segments as `parse` would give them.
+fn tidied(segments: [Segment]) -> List<Segment> {
+  segments
+    .filter(segment => segment.kind == :annotated or segment.text != "")
+    .chunks_by(segment => segment.kind)
+    .flat_map(run => if run[0].kind == :plain {
+      [ruby.plain(ruby.base_text(run))]
+    } else {
+      copy run
+    })
+}
+
+fn reads_as(text: Str, segments: [Segment], notation: Notation) -> Bool {
+  (ruby.parse(text, notation) catch _ { return false }) == tidied(segments)
+}
+
+// The model for the package's own notations, in which each symbol is one character.
+fn model(segments: [Segment], notation: Notation, marks_every_base: Bool) -> Text fails WriteError {
+  var text = ""
+  for i, segment in segments {
+    if segment.kind == :plain {
+      text = with_plain(text, segments, i, notation)
+        else fail WriteError { problem: :plain_text, segment: i }
+      continue
+    }
+
+    if with_note(
+      text,
+      segments[..i],
+      ruby.annotated(segment.text, "ね"),
+      notation,
+      marks_every_base,
+    ) is none {
+      fail WriteError { problem: :base, segment: i }
+    }
+
+    text = with_note(text, segments[..i], segment, notation, marks_every_base)
+      else fail WriteError { problem: :reading, segment: i }
+  }
+
+  text
+}
+
+fn with_note(
+  text: Str,
+  before: [Segment],
+  note: Segment,
+  notation: Notation,
+  is_marked: Bool,
+) -> Text? {
+  pair = notation.brackets[0]
+  markers: List<Text> = if is_marked { ["｜"] } else { ["", "｜"] }
+  markers
+    .map(marker => "{text}{marker}{note.text}{pair.open}{note.reading}{pair.close}")
+    .first_where(written => reads_as(written, before + [note], notation))
+}
+
+fn with_plain(text: Str, segments: [Segment], position: Int, notation: Notation) -> Text? {
+  end = position
+    + (segments[position..].find_where(each => each.kind == :annotated)
+      else (segments.size - position))
+  rest = ruby.base_text(segments[position..end]).char_list()
+
+  var written = copy text
+  for i, c in segments[position].text.char_list() {
+    if is_opening(c, notation) {
+      // The bracket is tried with all that comes before the next one.
+      next = i
+        + 1
+        + (rest[i + 1..].find_where(each => is_opening(each, notation)) else (rest.size - i - 1))
+      meant = segments[..position] + [ruby.plain(Text.from_chars(rest[..next]))]
+      if not reads_as(written + Text.from_chars(rest[i..next]), meant, notation) {
+        if not notation.has_escapes { return none }
+        written.add("｜")
+      }
+    }
+
+    written.push_char(c)
+  }
+
+  written
+}
+
+fn is_opening(c: Char, notation: Notation) -> Bool {
+  notation.brackets.any(pair => pair.open == "{c}")
+}
+
+type Outcome = written(Text) | refused(WriteError)
+
+fn expect_same_as_model(segments: [Segment], notation: Notation, marks_every_base: Bool) {
+  expected = Outcome.written(model(segments, notation, marks_every_base)) catch e { :refused(e) }
+  actual = Outcome.written(ruby.write(segments, notation, marks_every_base)) catch e { :refused(e) }
+  expect (segments, actual) == (segments, expected)
+}
+
+// Calls `check` with every list of these parts, up to `longest` of them.
+fn each_list(parts: [Text], longest: Int, check: fn([Text])) {
+  for size in 0..=longest {
+    for n in 0..parts.size.pow(size) {
+      check(List.filled_by(size, i => parts[n / parts.size.pow(i) % parts.size]))
+    }
+  }
+}
+
+// The characters that matter most to a notation. Its last pair gives the full-width brackets.
+fn alphabet(notation: Notation) -> List<Text> {
+  first = notation.brackets[0]
+  last = notation.brackets[notation.brackets.size - 1]
+  Set<Text>.of(["猫", "ね", " ", "\n", "|", first.open, first.close, last.open, last.close]).keys()
+}
+
+test "every short text is written as the model does, wherever a base starts in it" {
+  set_time_limit(120s)
+
+  notation = each(ruby.aozora, ruby.parentheses, ruby.web_novel)
+  each_list(alphabet(notation), 4, parts => {
+    expect_same_as_model(parts.map(part => ruby.plain(part)), notation, false)
+    for start in 0..parts.size {
+      note = ruby.annotated(parts[start..].join(""), "ね")
+      expect_same_as_model([ruby.plain(parts[..start].join("")), note], notation, false)
+    }
+  })
+}
+
+test "every short base and reading is written as the model does" {
+  set_time_limit(120s)
+
+  notation = notations[each(0..notations.size)]
+  marks_every_base = each(false, true)
+  each_list(alphabet(notation), 3, parts => {
+    for start in 0..=parts.size {
+      note = ruby.annotated(parts[..start].join(""), parts[start..].join(""))
+      expect_same_as_model([note], notation, marks_every_base)
+    }
+  })
+}
+
+table Part     | text: Str {
+  kanji        | "猫"
+  kana         | "ね"
+  katakana     | "ネ"
+  latin        | "a"
+  accent       | "\u{301}"
+  joiner       | "\u{200d}"
+  long_vowel   | "ー"
+  space        | " "
+  line_feed    | "\n"
+  line_return  | "\r"
+  marker       | "｜"
+  bar          | "|"
+  open         | "《"
+  close        | "》"
+  open_round   | "("
+  close_round  | ")"
+  open_wide    | "（"
+  close_wide   | "）"
+  open_square  | "["
+  close_square | "］"
+  open_curly   | "\u{ff5b}"
+  close_curly  | "}"
+  aside        | "(ね)"
+}
+
+fn joined(parts: [Part]) -> Text { parts.map(part => part.text).join("") }
+
+// Random parts would seldom make a sound note, so some have just a few.
+type Few = List<Part> where it.size <= 3
+type Piece = text(Few) | word(Part) | base(Few) | note(Few, Few)
+type Pieces = List<Piece> where it.size <= 10
+
+fn segment_of(piece: Piece) -> Segment {
+  match piece {
+    :text(parts) => Segment { kind: :plain, text: joined(parts), reading: "《" }
+    :word(part) => ruby.annotated(if part is :kana | :latin { part.text } else { "猫" }, "ねこ")
+    :base(parts) => ruby.annotated("猫{joined(parts)}", "ねこ")
+    :note(base, reading) => ruby.annotated(joined(base), joined(reading))
+  }
+}
+
+test "longer lists are written as the model does" (pieces: Pieces, marks_every_base: Bool) {
+  set_time_limit(120s)
+
+  // The first segment at fault hides the rest, so this tries the list from each one on.
+  for notation in notations {
+    for first in 0..=pieces.size {
+      expect_same_as_model(pieces[first..].map(segment_of), notation, marks_every_base)
+    }
+  }
+}
+
+fn expect_written_if_parsed(source: Str, notation: Notation) {
+  segments = ruby.parse(source, notation) catch _ { return }
+  for marks_every_base in [false, true] {
+    expect ruby.parse(ruby.write(segments, notation, marks_every_base), notation) == segments
+  }
+}
+
+test "every short text that parses can be written in its notation" {
+  set_time_limit(120s)
+
+  notation = notations[each(0..notations.size)]
+  pair = notation.brackets[notation.brackets.size - 1]
+  each_list(alphabet(notation) + ["{pair.open}ね{pair.close}"], 4, parts => {
+    expect_written_if_parsed(parts.join(""), notation)
+    expect_written_if_parsed("{parts.join("")}猫{pair.open}ね{pair.close}", notation)
+  })
+}
+
+// A part may have a note after it, and the number picks its brackets.
+test "a longer text that parses can be written in its notation" (parts: List<(Part, u8?)>) {
+  for notation in notations {
+    var source = ""
+    for (part, note) in parts {
+      var longer = source + part.text
+      if note is some(n) {
+        pair = notation.brackets[n % notation.brackets.size]
+        longer.add("{pair.open}ね{pair.close}")
+      }
+
+      _ = ruby.parse(longer, notation) catch _ { continue }
+      expect_written_if_parsed(longer, notation)
+      source = longer
+    }
+  }
+}
+
+test "any plain text can be written in web_novel" (parts: List<(Part, Text?)>) {
+  segments = parts.map(((part, other)) => ruby.plain("{part.text}{other else ""}"))
+  expect ruby.parse(ruby.write(segments, ruby.web_novel), ruby.web_novel) == tidied(segments)
+}
