@@ -239,3 +239,109 @@ test "any plain text can be written in web_novel" (parts: List<(Part, Text?)>) {
   segments = parts.map(((part, other)) => ruby.plain("{part.text}{other else ""}"))
   expect ruby.parse(ruby.write(segments, ruby.web_novel), ruby.web_novel) == tidied(segments)
 }
+
+// Every way to write some segments in a caller's notation, with or without its first marker before
+// each base and each opening bracket in plain text. Each comes with the places that have the
+// marker.
+fn spellings(segments: [Segment], notation: Notation) -> List<(Text, List<Int>)> {
+  var found: List<(Text, List<Int>)> = [("", [])]
+  for i, (unit, may_be_marked) in segments.flat_map(segment => units(segment, notation)) {
+    var longer = found.map(((text, marked)) => (text + unit, marked))
+    if may_be_marked and notation.markers.first() is some(marker) {
+      longer.append(found.map(((text, marked)) => ("{text}{marker}{unit}", marked + [i])))
+    }
+
+    found = longer
+  }
+
+  found
+}
+
+// A note or the characters of a plain text, and whether a marker may go before each.
+fn units(segment: Segment, notation: Notation) -> List<(Text, Bool)> {
+  pair = notation.brackets[0]
+  if segment.kind == :annotated {
+    return [("{segment.text}{pair.open}{segment.reading}{pair.close}", true)]
+  }
+
+  chars = segment.text.char_list()
+  List.filled_by(chars.size, i => {
+    rest = Text.from_chars(chars[i..])
+    ("{chars[i]}", notation.brackets.any(each => rest.starts_with(each.open)))
+  })
+}
+
+fn pair_of(open: ruby.Symbol, close: ruby.Symbol, is_also_prose: Bool = false) -> Brackets {
+  Brackets { open, close, is_also_prose }
+}
+
+// In these, symbols repeat, overlap or hold one another.
+const overlapping: List<Notation> = [
+  Notation { brackets: [pair_of("((", "))")], markers: ["|"] },
+  Notation { brackets: [pair_of("(", "(")], markers: ["|", "||"] },
+  Notation { brackets: [pair_of("(", "(", true)], markers: ["||", "|"] },
+  Notation { brackets: [pair_of("((", "))"), pair_of("(", ")", true)], markers: ["(|)", "|"] },
+  Notation { brackets: [pair_of("(ね", ")")], markers: ["|", "|猫"] },
+  Notation { brackets: [pair_of("(", ")", true)], markers: [] },
+]
+
+test "with symbols that overlap, a short text is written if it can be, with no marker to spare" {
+  set_time_limit(120s)
+
+  notation = Notation { ..overlapping[each(0..overlapping.size)], has_escapes: each(false, true) }
+  each_list(["猫", "ね", "|", "(", ")"], 4, parts => {
+    for start in 0..=parts.size {
+      var segments: List<Segment> = [ruby.plain(parts[..start].join(""))]
+      if start < parts.size { segments.push(ruby.annotated(parts[start..].join(""), "ね")) }
+
+      sound =
+        spellings(segments, notation).filter(((text, _)) => reads_as(text, segments, notation))
+      written = ruby.write(segments, notation) catch _ {
+        expect (segments, sound) == (segments, [])
+        continue
+      }
+
+      (_, used) =
+        sound.first_where(((text, _)) => text == written) else panic("{written} doesn't read back")
+      expect (
+        written,
+        sound.filter(((_, marked)) => marked.size < used.size and marked.all(i => used.has(i))),
+      ) == (written, [])
+    }
+  })
+}
+
+// Any character can be part of a caller's symbol, even a letter, a mark or a line break.
+type Symbol = List<Part> where 1 <= it.size <= 2
+type Pairs = List<(Symbol, Symbol, Bool, (Symbol, Symbol)?)> where 1 <= it.size <= 3
+type Markers = List<Symbol> where it.size <= 3
+
+test "whatever is written in any notation reads back" (
+  pairs: Pairs,
+  markers: Markers,
+  has_escapes: Bool,
+  pieces: Pieces,
+  marks_every_base: Bool,
+) {
+  notation = Notation {
+    brackets: pairs.map(((open, close, is_also_prose, other)) => Brackets {
+      open: joined(open),
+      close: joined(close),
+      is_also_prose,
+      other_form: other.map(form => ruby.Form { open: joined(form.0), close: joined(form.1) }),
+    }),
+    markers: markers.map(marker => joined(marker)),
+    has_escapes,
+  }
+
+  // Each segment is kept if it can be written, and the notation's own brackets are mixed in.
+  var segments = List<Segment>()
+  for i, piece in pieces {
+    bracket = ruby.plain(notation.brackets[i % notation.brackets.size].open)
+    for segment in [segment_of(piece), bracket] {
+      written = ruby.write(segments + [segment], notation, marks_every_base) catch _ { continue }
+      segments.push(segment)
+      expect reads_as(written, segments, notation)
+    }
+  }
+}
