@@ -30,6 +30,17 @@ pub fn write(
   notation: Notation = aozora,
   marks_every_base: Bool = false,
 ) -> Text fails WriteError {
+  claim terminates
+  claim if succeeds {
+    parse(result, notation) succeeds and is_same_ruby(parse(result, notation), segments)
+  }
+
+  // A refusal names one of the caller's segments, and a problem that its kind can have.
+  claim if fails e {
+    0 <= e.segment < segments.size
+      and (e.problem == :plain_text) == (segments[e.segment].kind == :plain)
+  }
+
   var draft = Draft { segments, notation, marks_every_base }, first: Size = 0
   for i, segment in segments {
     if segment.kind == :plain { continue }
@@ -41,7 +52,44 @@ pub fn write(
 
   // Each note was tried before anything came after it, which could change how it's read.
   if draft.first_fault(0) is some(fault) { fail fault }
+
+  // A slip in the draft would move a guide with no sign of it, so the whole text is read back.
+  if not reads_back(draft.text, segments, notation) { panic("a draft with no fault was misread") }
   draft.text
+}
+
+fn reads_back(text: Str, segments: [Segment], notation: Notation) -> Bool {
+  again = parse(text, notation) catch _ { return false }
+  base_text(again) == base_text(segments) and placed_notes(again) == placed_notes(segments)
+}
+
+// Each note's base and reading, after the byte of the base text where it starts.
+fn placed_notes(segments: [Segment]) -> List<(Int, Str, Str)> {
+  claim result.map(((at, base, reading)) => (at, base.bytes, reading.bytes)) == notes_in(segments)
+
+  var notes = List<(Int, Str, Str)>(), offset = 0
+  for i, segment in segments {
+    invariant offset == joined_texts(segments[..i]).size
+    invariant notes.map(((at, base, reading)) => (at, base.bytes, reading.bytes))
+      == notes_in(segments[..i])
+
+    if segment.kind == :annotated { notes.push((offset, segment.text, segment.reading)) }
+    offset += segment.text.size
+  }
+
+  notes
+}
+
+// Whether two lists have the same base text, with the same guides over the same characters.
+pub spec fn is_same_ruby(a: [Segment], b: [Segment]) -> Bool {
+  joined_texts(a) == joined_texts(b) and notes_in(a) == notes_in(b)
+}
+
+spec fn notes_in(segments: [Segment]) -> List<(Int, [u8], [u8])> {
+  last = segments.last() else return []
+  before = segments[..segments.size - 1]
+  if last.kind == :plain { return notes_in(before) }
+  notes_in(before) + [(joined_texts(before).size, last.text.bytes, last.reading.bytes)]
 }
 
 // The text so far, and where its markup is meant to be. It may have faults.
@@ -101,6 +149,8 @@ fn Draft.add_plain(edit self, first: Size, end: Size, following: Str) {
   marker = first_marker(@notation)
   var done: Size = 0, position = first, segment_start: Size = 0
   loop {
+    decreases size - done
+
     stop = scan(source, done, size, @notation)
     pair = stop.pair else break
 
@@ -162,10 +212,11 @@ fn Draft.is_base_read_back(self, done: Size, place: Place) -> Bool {
   if stop.pair is not none or @segments[place.segment].text.is_blank() { return false }
   if stop.marker is some(marker) { return marker == place.lead }
 
+  before = @text[done..place.bracket]
   needs_kanji = @notation.brackets.first() is some(pair) and pair.is_also_prose
   not @marks_every_base
     and unmarked(@text, done, place.bracket) == place.lead
-    and (not needs_kanji or letters.is_last_word_kanji(@text[done..place.bracket]))
+    and (not needs_kanji or letters.is_last_word_kanji(before))
 }
 
 fn Draft.is_reading_read_back(self, place: Place) -> Bool {

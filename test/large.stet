@@ -4,7 +4,10 @@ import ruby
 
 const count = 500_000
 
-fn check(name: Str, passes: fn() -> Bool fails ruby.ParseError | ruby.AlignError) {
+fn check(
+  name: Str,
+  passes: fn() -> Bool fails ruby.ParseError | ruby.WriteError | ruby.AlignError,
+) {
   started = Clock.monotonic()
   if not passes() { panic("{name}: wrong answer") }
 
@@ -15,6 +18,10 @@ fn check(name: Str, passes: fn() -> Bool fails ruby.ParseError | ruby.AlignError
 
 fn is_all_plain(text: Str, notation: ruby.Notation = ruby.web_novel) -> Bool {
   ruby.parse(text, notation) == [ruby.plain(text)]
+}
+
+fn is_rewritten(text: Str, notation: ruby.Notation = ruby.web_novel) -> Bool {
+  ruby.write(ruby.parse(text, notation), notation) == text
 }
 
 fn stays_whole(word: Str, reading: Str) -> Bool {
@@ -65,6 +72,29 @@ fn main() {
       return e.problem == :no_base and e.line == count + 1 and e.column == 2
     }
 
+    false
+  })
+
+  check(
+    "writing a shelf of books",
+    () => is_rewritten("吾輩《わがはい》は｜黒い猫《くろいねこ》である。\n".repeat(count)),
+  )
+  check("writing one line of kanji", () => is_rewritten("一番｜獰悪《どうあく》".repeat(count)))
+  check(
+    "writing one long base",
+    () => is_rewritten("猫｜" + "辻\u{e0100}".repeat(count) + "《つじ》"),
+  )
+  check("writing parentheses that never close", () => is_rewritten("(（ねこ《ネコ》".repeat(count)))
+
+  check("escaping many plain segments", () => {
+    segments = List.filled_by(3 * count, i => ruby.plain(["《猫(ね", "", "こ)"][i % 3]))
+    ruby.write(segments, ruby.web_novel) == "｜《猫｜(ねこ)".repeat(count)
+  })
+
+  check("many segments at fault", () => {
+    segments =
+      List.filled_by(count, i => ruby.annotated("猫", if i < count / 2 { "ねこ" } else { "《" }))
+    _ = ruby.write(segments) catch e { return e.problem == :reading and e.segment == count / 2 }
     false
   })
 
