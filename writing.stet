@@ -30,6 +30,7 @@ pub fn write(
   notation: Notation = aozora,
   marks_every_base: Bool = false,
 ) -> Text fails WriteError {
+  claim never panics except [draft_was_misread]
   claim terminates
   claim if succeeds {
     parse(result, notation) succeeds and is_same_ruby(parse(result, notation), segments)
@@ -54,9 +55,11 @@ pub fn write(
   if draft.first_fault(0) is some(fault) { fail fault }
 
   // A slip in the draft would move a guide with no sign of it, so the whole text is read back.
-  if not reads_back(draft.text, segments, notation) { panic("a draft with no fault was misread") }
+  if not reads_back(draft.text, segments, notation) { draft_was_misread() }
   draft.text
 }
+
+fn draft_was_misread() -> never { panic("a draft with no fault didn't read back") }
 
 fn reads_back(text: Str, segments: [Segment], notation: Notation) -> Bool {
   again = parse(text, notation) catch _ { return false }
@@ -100,13 +103,24 @@ type Draft {
   text: Text = "",
   places: List<Place> = [],
 }
+  claim every place in @places { place.segment < @segments.size and is_within(place, @text) }
+  claim every i in 1..@places.size { @places[i - 1].end <= @places[i].bracket.start }
 
 // Where a segment's note is in a draft, or an escape in its plain text. `lead` is the marker, or
-// the empty place for one, and `bracket` is where the opening bracket starts.
-type Place { segment: Size, lead: Span, bracket: Size, end: Size }
+// the empty place for one, and `bracket` is the opening one.
+type Place { segment: Size, lead: Span, bracket: Span, end: Size }
+
+spec fn is_within(place: Place, text: Str) -> Bool {
+  place.bracket.start <= place.bracket.end <= place.end
+    and text.is_boundary(place.bracket.start)
+    and text.is_boundary(place.bracket.end)
+    and text.is_boundary(place.end)
+}
 
 // Adds the note at `position`, after the plain segments from `first` on.
 fn Draft.add_note(edit self, first: Size, position: Size) {
+  proved require first <= position < @segments.size
+
   if not @marks_every_base {
     size = @text.size
     count = @places.size
@@ -122,26 +136,31 @@ fn Draft.add_note(edit self, first: Size, position: Size) {
 }
 
 fn Draft.add_note_with(edit self, marker: Str, first: Size, position: Size) {
-  segment = @segments[position]
-  var note = "{marker}{segment.text}"
-  if @notation.brackets.first() is some(pair) {
-    note.add("{pair.open}{segment.reading}{pair.close}")
-  }
+  proved require first <= position < @segments.size
 
-  @add_plain(first, position, following: note)
-  lead = Span { start: @text.size, end: @text.size + marker.size }
-  @text.add(note)
-  @places.push(Place {
-    segment: position,
-    lead,
-    bracket: lead.end + segment.text.size,
-    end: @text.size,
-  })
+  claim @extends(old self)
+
+  segment = @segments[position]
+  pair = @notation.brackets.first()
+  open = if pair is some(brackets) { brackets.open[..] } else { "" }
+  close = if pair is some(brackets) { brackets.close[..] } else { "" }
+  @add_plain(first, position, following: "{marker}{segment.text}{open}{segment.reading}{close}")
+
+  lead = @add(marker)
+  _ = @add(segment.text)
+  bracket = @add(open)
+  _ = @add(segment.reading)
+  end = @add(close).end
+  @places.push(Place { segment: position, lead, bracket, end })
 }
 
 // Adds the plain segments from `first` up to `end`, as one text, and escapes each bracket that
 // would start a note. What follows them helps to decide that.
 fn Draft.add_plain(edit self, first: Size, end: Size, following: Str) {
+  proved require first <= end <= @segments.size
+
+  claim @extends(old self)
+
   var source = base_text(@segments[first..end])
   size = source.size
   source.add(following)
@@ -149,27 +168,55 @@ fn Draft.add_plain(edit self, first: Size, end: Size, following: Str) {
   marker = first_marker(@notation)
   var done: Size = 0, position = first, segment_start: Size = 0
   loop {
+    invariant @extends(old self) and done <= size and source.is_boundary(done)
+    invariant first <= position <= end
+      and segment_start <= done
+      and segment_start == joined_texts(@segments[first..position]).size
     decreases size - done
 
     stop = scan(source, done, size, @notation)
     pair = stop.pair else break
+    proof utf8_match(source, pair.open, stop.at)
 
     // A bracket that runs on into the note is the note's fault.
     if stop.at + pair.open.size > size { break }
 
     while segment_start + @segments[position].text.size <= stop.at {
+      invariant first <= position < end
+        and segment_start <= stop.at
+        and segment_start == joined_texts(@segments[first..position]).size
+
       segment_start += @segments[position].text.size
       position += 1
     }
 
-    @text.add(source[done..stop.at])
-    lead = Span { start: @text.size, end: @text.size + marker.size }
-    @text.add("{marker}{pair.open}")
-    @places.push(Place { segment: position, lead, bracket: lead.end, end: @text.size })
+    _ = @add(source[done..stop.at])
+    lead = @add(marker)
+    bracket = @add(pair.open)
+    @places.push(Place { segment: position, lead, bracket, end: bracket.end })
     done = stop.at + pair.open.size
   }
 
-  @text.add(source[done..size])
+  _ = @add(source[done..size])
+}
+
+spec fn Draft.extends(self, earlier: Draft) -> Bool {
+  appears_at(@text, earlier.text, 0)
+    and @text.is_boundary(earlier.text.size)
+    and earlier.places.size <= @places.size
+    and @places[..earlier.places.size] == earlier.places
+    and @segments == earlier.segments
+    and @notation == earlier.notation
+}
+
+// Adds to the text, and says where that went.
+fn Draft.add(edit self, more: Str) -> Span {
+  claim @extends(old self) and @places == old @places
+  claim result.start == (old @text).size and result.end == @text.size
+
+  start = @text.size
+  @text.add(more)
+  Span { start, end: @text.size }
 }
 
 // It's empty if the notation has none, and whatever needed it then doesn't read back.
@@ -203,26 +250,26 @@ fn Draft.problem_at(self, done: Size, place: Place) -> WriteProblem? {
 
 fn Draft.is_escape_read_back(self, done: Size, place: Place) -> Bool {
   escape_at(scan(@text, done, place.end, @notation), @notation)
-    == Escape { start: place.lead.start, bracket: place.bracket, end: place.end }
+    == Escape { start: place.lead.start, bracket: place.bracket.start, end: place.end }
 }
 
 // This supposes that the reading is sound, so that a base is at fault whether or not that is.
 fn Draft.is_base_read_back(self, done: Size, place: Place) -> Bool {
-  stop = scan(@text, done, place.bracket, @notation)
+  stop = scan(@text, done, place.bracket.start, @notation)
   if stop.pair is not none or @segments[place.segment].text.is_blank() { return false }
   if stop.marker is some(marker) { return marker == place.lead }
 
-  before = @text[done..place.bracket]
+  before = @text[done..place.bracket.start]
   needs_kanji = @notation.brackets.first() is some(pair) and pair.is_also_prose
   not @marks_every_base
-    and unmarked(@text, done, place.bracket) == place.lead
+    and unmarked(@text, done, place.bracket.start) == place.lead
     and (not needs_kanji or letters.is_last_word_kanji(before))
 }
 
 fn Draft.is_reading_read_back(self, place: Place) -> Bool {
   pair = @notation.brackets.first() else return false
   reading = @segments[place.segment].reading
-  find_close(@text[place.bracket + pair.open.size..], pair)?.start == reading.size
+  find_close(@text[place.bracket.end..], pair)?.start == reading.size
     and not reading.is_blank()
     and (not pair.is_also_prose or letters.is_phonetic_text(reading))
 }
