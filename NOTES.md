@@ -47,3 +47,4 @@ None.
 - A refusal names the first segment at fault, and its base before its reading. A bracket in plain text belongs to the segment where it starts.
 - In a notation with no markers, asking for every base to be marked fails for the first base. In one with no brackets, a note fails for its reading.
 - A caller's long symbols may run into their neighbors. If that spoils an escape, the plain text is at fault. If it makes a bracket that only ends in a base or its marker, the base is.
+- Whether a base needs its marker is decided from the text up to the end of its note. If later text then spoils the note, writing fails for its base. That takes an odd notation, such as one with kana for brackets as well as parentheses.

@@ -1,5 +1,5 @@
 # ruby
-A Stet package for the small pronunciation guides, called ruby, that are written in brackets after a word in Japanese and similar text. It works out which characters each reading belongs to, and returns plain and annotated segments.
+A Stet package for the small pronunciation guides, called ruby, that are written in brackets after a word in Japanese and similar text. It works out which characters each reading belongs to, and returns plain and annotated segments. It also writes segments back as text.
 
 Add it to your program with `stet add DIR text/ruby`, where DIR is this folder.
 
@@ -24,6 +24,7 @@ fn main() {
 | Call | What it does |
 |-|-|
 | `parse(source, notation)` | Splits a text at its notes. The notation is `aozora` unless you give one. |
+| `write(segments, notation, marks_every_base)` | Writes segments as text. The notation is `aozora` unless you give one. |
 | `align(word, reading)` | Splits one word, so that guides sit only over what needs them. |
 | `base_text(segments)` | Returns the text without its guides. |
 | `full_reading(segments)` | Returns the text with each base replaced by its reading. |
@@ -38,7 +39,7 @@ demo/main.stet parses a text, aligns each of its notes and prints HTML.
 | `ruby.square_brackets` | `漢字[かんじ]`, ASCII or full-width |
 | `ruby.braces` | `漢字{かんじ}`, ASCII or full-width |
 | `ruby.parentheses` | `漢字(かんじ)`, ASCII or full-width |
-| `ruby.web_novel` | `漢字《かんじ》` or `漢字(かんじ)` |
+| `ruby.web_novel` | `漢字《かんじ》` or `漢字(かんじ)`, with escapes |
 
 The ASCII and full-width forms are one bracket in these, so `猫[ねこ］` and `漢字(かんじ）` are notes, and `猫[［ねこ］]` isn't closed.
 
@@ -50,9 +51,36 @@ For another notation, write `ruby.Notation { brackets: [ruby.Brackets { open: "(
 - Parentheses are a note only if they hold phonetic letters (kana, Hangul or Bopomofo) and follow kanji or a marker. So `東京(1964年)` stays as it is.
 - A note that has no base, has no reading or isn't closed on its line fails with a `ParseError`, which has the `problem` and its `line`, `column` and byte `offset`.
 
+`web_novel` has *escapes*, and so does a notation of your own with `has_escapes: true`. A marker straight before an opening bracket that would start a note is then removed, and the bracket is plain text, as in `｜《スキル》` or `猫｜(オス)`. `東京|(1964年)` keeps its bar, since that parenthesis would start no note. What follows the bracket is read as usual, and no base reaches back past it. There are no escapes inside a reading.
+
 Nothing shows that the bar in `a|b そうだ（たぶん）` is stray, so it's taken for a marker, and the aside becomes a reading. For text like that, use a notation whose only marker is `｜`: `ruby.Notation { ..ruby.web_novel, markers: ["｜"] }`.
 
 Only ruby is read. Aozora Bunko's other markup, such as `［＃…］`, is ordinary text, so deal with it first, and with the legend at the top of a book.
+
+## Writing
+To convert a text, parse it in one notation and write it in another.
+
+```stet
+import text/ruby
+
+fn main() {
+  segments = ruby.parse("吾輩《わがはい》は一番｜獰悪《どうあく》だ", ruby.aozora)
+  Console.print(ruby.write(segments, ruby.square_brackets))  // 吾輩[わがはい]は一番｜獰悪[どうあく]だ
+  Console.print(ruby.write(segments, marks_every_base: true))  // ｜吾輩《わがはい》は一番｜獰悪《どうあく》だ
+}
+```
+
+- A note is written with the notation's first pair of brackets, which is the ASCII one where there are two widths, and `《》` in `web_novel`.
+- A base gets the notation's first marker only if its note wouldn't read back without it, unless you set `marks_every_base`.
+- Neighboring plain segments are written as one text, and their own readings aren't kept. Where there are escapes, each opening bracket in it that would start a note is escaped.
+
+Nothing is ever altered or dropped to make it fit. Instead `write` fails with a `WriteError`, whose `segment` is the position from 0 of the first one at fault.
+
+| Its `problem` | When |
+|-|-|
+| `:plain_text` | The text has an opening bracket that would start a note, and can't be escaped. |
+| `:base` | The base wouldn't read back. For example, it's blank, starts with a blank, holds a line break, a working marker or a bracket that would start a note, or needs a marker that the notation lacks. |
+| `:reading` | The base is sound, but the reading wouldn't read back. For example, it's blank, holds a line break or one of the pair's brackets, or isn't phonetic where those are parentheses. |
 
 ## Aligning
 The reading has to be the word with each run of phonetic letters kept, and each run of other characters replaced by one character or more. If it can be divided like that in exactly one way, the word is split. Otherwise the reading stays over the whole word, as it does for 物の怪 and もののけ, where either の could be the shared one. It also stays there if the split would leave a guide with only spaces for its base or its reading. A blank word or reading fails with an `AlignError`.
@@ -62,16 +90,21 @@ Once a word is split, each guide is cut at its *signs*, which are spaces, punctu
 Hiragana and katakana match each other. A plain segment then keeps the reading's own spelling, so 消しゴム and けしごむ give a plain しゴム whose `reading` is しごむ. It keeps the reading's own spaces too.
 
 ## What's proved
-Both calls always end, and never panic, unless memory runs out. No segment that they return is empty, no guide has a blank base or reading, and two plain segments are never neighbors.
+`parse` and `align` always end, and never panic, unless memory runs out. No segment that they return is empty, no guide has a blank base or reading, and two plain segments are never neighbors.
 
 **Parsing,** for every text and notation:
-- The segments spell their source byte for byte, once each note's brackets, reading and marker are put back. No reading runs past its closing bracket, in either of the pair's forms. `base_text` joins their texts, so removing the notes leaves the rest exactly as written.
-- A marker with a blank straight after it is never removed. A base starts after the last other marker on its line, if there's one since the note before. Otherwise it's the longest run of one script, with its marks, that ends at the bracket. No base or reading holds a line break.
-- Parentheses are a note exactly when they hold phonetic letters, with only marks, spaces and a few signs among them, and come just after kanji or anywhere after an unused marker on their line that has no blank straight after it.
+- The segments spell their source byte for byte, once each note's brackets, reading and marker are put back, and each escape's marker. No reading runs past its closing bracket, in either of the pair's forms. `base_text` joins their texts, so removing that markup leaves the rest exactly as written.
+- A marker with a blank straight after it is never removed. A base starts after the last other marker on its line, if there's one since the note or the escape before. Otherwise it's the longest run of one script, with its marks, that ends at the bracket. No base or reading holds a line break.
+- Parentheses are a note exactly when they hold phonetic letters, with only marks, spaces and a few signs among them, and come just after kanji or anywhere after an unused marker on their line that has no blank straight after it, unless they're escaped.
+- Where there are escapes, a bracket that would start a note is plain text exactly when the marker that the note would use comes straight before it. Giving a notation escapes changes the segments of no text that it already parses.
 - A text is refused exactly when a note has no base, has no reading or isn't closed. The error has the first such note's problem, and the offset, line and column of its opening bracket.
-- If `parse` succeeds, no base or reading is blank, and no opening bracket is left in a segment's text, apart from those that prose uses too. So a note with no base can't get into the text. A reading isn't searched for other pairs of brackets, so `漢字《かん(じ)》` has the reading `かん(じ)`.
+- If `parse` succeeds, no base or reading is blank, and no opening bracket is left in a segment's text, apart from those that prose uses too and those that were escaped. So a note with no base can't get into the text. A reading isn't searched for other pairs of brackets, so `漢字《かん(じ)》` has the reading `かん(じ)`.
 
 grammar.stet has the rules in full, and `parse` is proved to give exactly their answer.
+
+**Writing,** for every list of segments and every notation:
+- Whatever is written parses back to the same base text, with the same guides over the same characters. That rule is checked on every call: `write` parses its own text, and would panic rather than return one that differs. It can't panic anywhere else, unless memory runs out, and it always ends.
+- An error names one of the caller's segments: a plain one for `:plain_text`, and an annotated one otherwise.
 
 **Aligning,** for every word and reading:
 - The pieces join back into the word, and into the full reading. `align` fails exactly when one of those is blank, and says which.
@@ -89,6 +122,8 @@ The proofs take these facts about characters as given, so a slip in one wouldn't
 tests/characters.tests tries these on whole blocks of characters, and on every mark, symbol and punctuation character in Unicode. These aren't proved either:
 - Which brackets and markers the five notations have, and the wording of the errors.
 - That the width of a bracket changes no segment in those notations, which tests/widths.tests tries on every short text and on longer generated ones.
-- Time grows in proportion to the input, for any one notation, which test/large.stet tries on long and hostile text. Parsing 36 MB with a million notes takes well under a second.
+- The rest of writing: where markers and escapes go, what's refused and for which segment and problem, and that the last check never panics.
+- That whatever `parse` returns in one of the five notations can be written in it, and any plain text in `web_novel`.
+- Time grows in proportion to the input, for any one notation, which test/large.stet tries on long and hostile text. Parsing 36 MB with a million notes takes well under a second, and writing them takes about one.
 
-The tests also compare both calls with slow models, on every short input from a small alphabet and on longer generated ones. For `parse`, that includes generated notations, whose brackets and markers may be long or overlap.
+The tests also compare all three calls with slow models, on every short input from a small alphabet and on longer generated ones. For `parse`, that includes generated notations, whose brackets and markers may be long or overlap. In those, `write` is only tested to read back, and for a few that overlap, on short input, to succeed whenever it could and to add no marker that it could leave out.

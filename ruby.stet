@@ -1,5 +1,6 @@
 // Ruby is the small pronunciation guide above a word, which plain text keeps in brackets after it,
-// as in 漢字《かんじ》. `parse` turns such text into plain and annotated segments.
+// as in 漢字《かんじ》. `parse` turns such text into plain and annotated segments, and `write`
+// turns them back.
 
 pub module
 

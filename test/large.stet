@@ -1,4 +1,4 @@
-// Runs large and hostile inputs through the built package. Each takes well under a second, and
+// Runs large and hostile inputs through the built package. Each takes about a second or less, and
 // would take many minutes if the work grew with the square of its size.
 import ruby
 
