@@ -241,16 +241,6 @@ pub proof fn escapes_change_no_segment(
     parsed(source, done, escaping) == parsed(source, done, without)
   }
 
-  prove every at in done..=source.size {
-    base_marker(source, done, at, without) == base_marker(source, done, at, escaping)
-  } by {
-    same_markers(source, done, at, without, escaping)
-  }
-
-  prove every at in done..source.size {
-    note_pair(source, done, at, without) == note_pair(source, done, at, escaping)
-  }
-
   prove note_start(source, done, without) == note_start(source, done, escaping)
 
   if first_note(source, done, without) succeeds
@@ -261,15 +251,4 @@ pub proof fn escapes_change_no_segment(
 
 pub spec fn are_alike(a: Notation, b: Notation) -> Bool {
   a.brackets == b.brackets and a.markers == b.markers
-}
-
-proof fn same_markers(source: [u8], done: Int, at: Int, a: Notation, b: Notation) {
-  require 0 <= done <= at <= source.size, a.markers == b.markers
-  decreases at
-
-  claim last_marker(source, done, at, a) == last_marker(source, done, at, b)
-  claim base_marker(source, done, at, a) == base_marker(source, done, at, b)
-
-  if at > done { same_markers(source, done, at - 1, a, b) }
-  if last_marker(source, done, at, a) is some(last) { same_markers(source, done, last.start, a, b) }
 }

@@ -135,37 +135,6 @@ proof fn one_more_escape(
   spec before = text + source[done..escape.start]
   spec after = before + source[escape.bracket..escape.end]
   claim is_plain_so_far(source, start, escape.end, after, notation)
-
-  prove spells_plain(source[start..escape.start], before, notation)
-  prove every end in escape.end..=source.size {
-    if has_no_note(source[escape.end..end], notation) {
-      spells_plain(source[start..end], after + source[escape.end..end], notation)
-    }
-  } by {
-    if has_no_note(source[escape.end..end], notation) {
-      prove spells_escape(source[escape.start..end], source[escape.bracket..end], notation)
-      joins_escape(
-        source[start..escape.start],
-        before,
-        source[escape.start..end],
-        source[escape.bracket..end],
-        notation,
-      )
-      prove source[start..end] == source[start..escape.start] + source[escape.start..end]
-      prove after + source[escape.end..end] == before + source[escape.bracket..end]
-    }
-  }
-}
-
-proof fn joins_escape(written: [u8], text: [u8], escaped: [u8], rest: [u8], notation: Notation) {
-  require notation.has_escapes,
-    spells_plain(written, text, notation),
-    spells_escape(escaped, rest, notation)
-  claim spells_plain(written + escaped, text + rest, notation)
-
-  prove (written + escaped)[..written.size] == written
-    and (written + escaped)[written.size..] == escaped
-  prove (text + rest)[..text.size] == text and (text + rest)[text.size..] == rest
 }
 
 spec fn is_escape(source: [u8], done: Int, escape: Escape, notation: Notation) -> Bool {

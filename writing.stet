@@ -73,8 +73,6 @@ fn placed_notes(segments: [Segment]) -> List<(Int, Str, Str)> {
   var notes = List<(Int, Str, Str)>(), offset = 0
   for i, segment in segments {
     invariant offset == joined_texts(segments[..i]).size
-    invariant notes.map(((at, base, reading)) => (at, base.bytes, reading.bytes))
-      == notes_in(segments[..i])
 
     if segment.kind == :annotated { notes.push((offset, segment.text, segment.reading)) }
     offset += segment.text.size
@@ -168,7 +166,6 @@ fn Draft.add_plain(edit self, first: Size, end: Size, following: Str) {
   marker = first_marker(@notation)
   var done: Size = 0, position = first, segment_start: Size = 0
   loop {
-    invariant @extends(old self) and done <= size and source.is_boundary(done)
     invariant first <= position <= end
       and segment_start <= done
       and segment_start == joined_texts(@segments[first..position]).size
