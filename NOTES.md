@@ -1,7 +1,7 @@
 # Notes
 
 ## Open questions
-None.
+- Should a guide be trimmed when several alignments fit? The ticket on trimming says "each guide", but doesn't name rule 6, which keeps the reading over the whole word. The rule wins for now. So `　物の怪` with もののけ keeps its space under the guide, and can't be written.
 
 ## Rules that must always hold
 1. Removing the notes, and the marker of each escape, leaves the base text exactly as written. A bar with a space after it is never removed as a marker.
@@ -41,7 +41,11 @@ None.
 - Any space matches any other, one for one, and other signs match only themselves. If a guide's signs differ, or a cut would pair an empty piece with one that isn't, that guide stays as it is and the others are still cut.
 - Every blank character counts as a space, including a tab, a line break and a zero-width space. CR LF is one space. A sign includes its marks, so ☆ with a variation selector doesn't match ☆ without one. Radicals, Braille, ゛ and ゜ aren't signs.
 - Signs play no part in deciding how many alignments fit. A word that keeps its whole reading because several fit, or none, or because of a blank, isn't cut.
-- No segment that `parse` or `align` returns is empty, and two plain ones are never neighbors.
+- Aligning takes the spaces off both ends of each guide's base and reading, before the guide is cut. If what's left of the two is the same, it's plain. Trimming plays no part in deciding which alignments fit.
+- A guide that's over the whole word because no alignment fits, or because of a blank, is trimmed too. One that's there because several fit isn't, by rule 6.
+- A space that's taken off a base goes in a plain segment's text. One that's taken off a reading goes in a plain segment's reading, by rule 4.
+- Trimming never parts a letter from its marks. So a zero-width joiner or non-joiner stays with the letter before it, and a space that carries an accent isn't taken off.
+- Two plain segments that `parse` or `align` returns are never neighbors. None has an empty text or reading, except that an aligned word may start or end with a plain one that has spaces on one side and nothing on the other.
 - Writing uses the notation's first pair of brackets and its first marker, and never falls back on another. A base gets the marker exactly when its note wouldn't read back without it, or if the caller asks for every base to be marked.
 - Writing escapes just the brackets in plain text that would otherwise start a note. That includes one with a bar of the text's own straight before it, so the plain text `|(ねこ)` is written as `|｜(ねこ)`. A base is never escaped.
 - A refusal names the first segment at fault, and its base before its reading. A bracket in plain text belongs to the segment where it starts.
