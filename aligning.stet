@@ -18,8 +18,9 @@ AlignError is Shown {
 // Splits a word so that the phonetic letters that it shares with its reading are plain, and guides
 // sit only over the rest. 食べ物 and たべもの give 食 (た), べ and 物 (もの).
 //
-// A guide is also cut at the spaces, punctuation and symbols that its base and its reading share.
-// 今日、東京 and きょう、とうきょう give 今日 (きょう), 、 and 東京 (とうきょう).
+// The spaces at a guide's ends are plain too, and those of its reading go in a plain segment's
+// reading. The guide is then cut at the spaces, punctuation and symbols that its base and its
+// reading share. 今日、東京 and きょう、とうきょう give 今日 (きょう), 、 and 東京 (とうきょう).
 //
 // If the letters line up in several ways, or in none, the reading stays over the whole word. It
 // also does if a guide would be left with only spaces for its base or its reading.
@@ -33,7 +34,7 @@ pub fn align(word: Str, reading: Str) -> List<Segment> fails AlignError {
     joined_texts(result) == word and joined_readings(result) == reading
   }
 
-  claim if succeeds { is_tidy(result) }
+  claim if succeeds { is_tidy_but_for_spaces(result) }
   claim if succeeds { are_notes_complete(result) }
   claim if succeeds {
     is_aligned(
@@ -108,8 +109,47 @@ fn split_at_gaps(word: Letters, runs: [Span], reading: Letters, starts: [Size]) 
   segments
 }
 
-// Adds a guide over a gap, cut at its signs if the two sides pair off.
+// Adds a guide over a gap, with the spaces at the ends of both sides as plain text.
 fn add_guide(
+  edit segments: List<Segment>,
+  word: Letters,
+  gap: Span,
+  reading: Letters,
+  spoken: Span,
+) {
+  proved require gap.start < gap.end <= word.count(), spoken.start < spoken.end <= reading.count()
+  proved require not word.between(gap.start, gap.end).is_blank(),
+    not reading.between(spoken.start, spoken.end).is_blank()
+  proved require is_well_formed(segments), reaches(segments, word, gap.start, reading, spoken.start)
+
+  claim is_well_formed(segments) and reaches(segments, word, gap.end, reading, spoken.end)
+  claim guides_in(segments) == guides_in(old segments) + trimmed_guides(word, gap, reading, spoken)
+
+  inner = signs.trim(word, gap)
+  inner_spoken = signs.trim(reading, spoken)
+  add_plain(
+    edit segments,
+    word.between(gap.start, inner.start),
+    reading.between(spoken.start, inner_spoken.start),
+  )
+
+  base = word.between(inner.start, inner.end)
+  guide = reading.between(inner_spoken.start, inner_spoken.end)
+  if base == guide {
+    add_plain(edit segments, base, guide)
+  } else {
+    add_cut_guide(edit segments, word, inner, reading, inner_spoken)
+  }
+
+  add_plain(
+    edit segments,
+    word.between(inner.end, gap.end),
+    reading.between(inner_spoken.end, spoken.end),
+  )
+}
+
+// Adds a trimmed guide, cut at its signs if the two sides pair off.
+fn add_cut_guide(
   edit segments: List<Segment>,
   word: Letters,
   gap: Span,
@@ -198,14 +238,15 @@ fn add_run(edit segments: List<Segment>, word: Letters, run: Span, reading: Lett
 
 // Adds text that has no guide, joining it to the last segment if that's plain too.
 fn add_plain(edit segments: List<Segment>, text: Str, reading: Str) {
-  proved require text.is_empty() == reading.is_empty(), sounds.sound_alike(text, reading)
+  proved require text.is_empty() == reading.is_empty() or (text.is_blank() and reading.is_blank())
+  proved require sounds.sound_alike(text, reading)
   proved require is_well_formed(segments)
 
   claim is_well_formed(segments) and guides_in(segments) == guides_in(old segments)
   claim joined_texts(segments) == joined_texts(old segments) + text.bytes
   claim joined_readings(segments) == joined_readings(old segments) + reading.bytes
 
-  if text.is_empty() { return }
+  if text.is_empty() and reading.is_empty() { return }
 
   if edit segments.last() is some(last) and last.kind == :plain {
     proof sounds.both_sound_alike(last.text, text, last.reading, reading)
@@ -241,7 +282,20 @@ spec fn is_aligned(segments: [Segment], word: Letters, runs: [Span], reading: Le
 }
 
 spec fn is_well_formed(segments: [Segment]) -> Bool {
-  is_tidy(segments) and are_notes_complete(segments) and is_plain_read_as_written(segments)
+  is_tidy_but_for_spaces(segments)
+    and are_notes_complete(segments)
+    and is_plain_read_as_written(segments)
+}
+
+// Whether no two plain segments are neighbors, and a segment's text or reading is only empty if the
+// other one is spaces.
+spec fn is_tidy_but_for_spaces(segments: [Segment]) -> Bool {
+  every segment in segments {
+    (segment.text.size > 0 and segment.reading.size > 0)
+      or (segment.text.size + segment.reading.size > 0
+        and segment.text.is_blank()
+        and segment.reading.is_blank())
+  } and every i in 1..segments.size { segments[i - 1].kind != :plain or segments[i].kind != :plain }
 }
 
 // Whether the segments hold just the first letters of the word and of the reading, up to these.
@@ -302,8 +356,18 @@ spec fn needed_guides(
     + if gap.base == gap.reading or is_all_blank(gap.base) {
       []
     } else {
-      cut_guides(word, gap_span(runs, count - 1), reading, spoken_span(runs, starts, count - 1))
+      trimmed_guides(word, gap_span(runs, count - 1), reading, spoken_span(runs, starts, count - 1))
     }
+}
+
+// The guides for a gap without the spaces at its ends, unless the reading then just repeats it.
+spec fn trimmed_guides(word: Letters, gap: Span, reading: Letters, spoken: Span) -> List<Guide> {
+  require gap.start <= gap.end <= word.count(), spoken.start <= spoken.end <= reading.count()
+
+  inner = signs.trim(word, gap)
+  inner_spoken = signs.trim(reading, spoken)
+  guide = guide_over(word, inner, reading, inner_spoken)
+  if guide.base == guide.reading { [] } else { cut_guides(word, inner, reading, inner_spoken) }
 }
 
 // A guide for each piece between the gap's signs, or for the whole gap if it can't be cut.

@@ -107,7 +107,7 @@ test "a guide whose signs differ stays as it is, and the others are still cut" {
 test "a guide stays as it is if a cut would leave just one side of a piece empty" {
   expect aligned("・猫", "ねこ・") == "[・猫/ねこ・]"
   expect aligned("猫、、犬", "ねこ、と、いぬ") == "[猫、、犬/ねこ、と、いぬ]"
-  expect aligned("猫、\u{200b}", "ねこ、あ") == "[猫、\u{200b}/ねこ、あ]"
+  expect aligned("猫、\u{200b}", "ねこ、あ") == "[猫、/ねこ、あ]\u{200b}"
 }
 
 test "a sign keeps its marks" {
@@ -120,6 +120,75 @@ test "a word that keeps its whole reading isn't cut" {
   expect aligned("木の、木", "きの、のき") == "[木の、木/きの、のき]"
   expect aligned("今日は。", "こんにちわ。") == "[今日は。/こんにちわ。]"
   expect aligned("猫、犬と ", "ねこ、いぬとか") == "[猫、犬と /ねこ、いぬとか]"
+}
+
+test "a space is taken off a guide's reading, and stays in the full reading" {
+  segments = align("大きい猫", "おおきい　ねこ")
+  expect segments == [
+    annotated("大", "おお"),
+    Segment { kind: :plain, text: "きい", reading: "きい　" },
+    annotated("猫", "ねこ"),
+  ]
+
+  expect write(segments, aozora) == "大《おお》きい猫《ねこ》"
+}
+
+test "a space that's taken off a base is plain text" {
+  expect aligned("私は　学生です。", "わたしはがくせいです。")
+    == "[私/わたし]は　[学生/がくせい]です。"
+  expect write(align("私は　学生です。", "わたしはがくせいです。"), aozora)
+    == "私《わたし》は　学生《がくせい》です。"
+  expect aligned("毎日 テレビ", "まいにちテレビ") == "[毎日/まいにち] テレビ"
+}
+
+test "any number of spaces are trimmed, and the two sides needn't have as many" {
+  expect aligned("毎日テレビを見る", "まいにち  テレビを\tみる")
+    == "[毎日/まいにち]テレビを[見/み]る"
+  expect aligned("あの　人", "あの\u{3000}　ひと") == "あの　[人/ひと]"
+  expect aligned("あの\r\n 人\u{200b}だ", "あの　ひと\r\n\tだ") == "あの\r\n [人/ひと]\u{200b}だ"
+}
+
+test "spaces in the middle of a guide aren't trimmed" {
+  expect aligned("あの東京大学へ", "あの　とうきょう　だいがくへ")
+    == "あの[東京大学/とうきょう　だいがく]へ"
+  expect aligned("山田　太郎", "やまだ　たろう") == "[山田/やまだ]　[太郎/たろう]"
+  expect aligned("猫、犬", "ねこ、　いぬ") == "[猫、犬/ねこ、　いぬ]"
+}
+
+test "a guide is trimmed before it's cut" {
+  expect aligned("私は猫、犬が好き", "わたしは　ねこ、いぬが　すき")
+    == "[私/わたし]は[猫/ねこ]、[犬/いぬ]が[好/す]き"
+
+  // Only the trimmed signs are compared.
+  expect aligned("猫、犬 ", " ねこ、いぬ") == "[猫/ねこ]、[犬/いぬ] "
+}
+
+test "a trimmed guide that repeats its base is plain" {
+  expect align("新しいTシャツ", "あたらしい　Tシャツ") == [
+    annotated("新", "あたら"),
+    Segment { kind: :plain, text: "しいTシャツ", reading: "しい　Tシャツ" },
+  ]
+}
+
+test "spaces at an end of the word get a plain segment, whose other side may be empty" {
+  segments = align("猫　", " ねこ")
+  expect segments == [
+    Segment { kind: :plain, text: "", reading: " " },
+    annotated("猫", "ねこ"),
+    Segment { kind: :plain, text: "\u{3000}", reading: "" },
+  ]
+
+  expect write(segments) == "猫《ねこ》　"
+}
+
+test "trimming never parts a letter from its marks" {
+  expect aligned("猫\u{200d} ", "ねこ\u{200c}") == "[猫\u{200d}/ねこ\u{200c}] "
+  expect aligned("猫 \u{301} ", "ねこ") == "[猫 \u{301}/ねこ] "
+}
+
+test "parsing and writing don't trim" {
+  expect parse("猫《 ねこ 》", aozora) == [annotated("猫", " ねこ ")]
+  expect write([annotated("猫", " ねこ ")], aozora) == "猫《 ねこ 》"
 }
 
 test "a blank word or reading is an error" {

@@ -1,6 +1,37 @@
-// Cutting a guide at its signs, which are its spaces, punctuation and symbols.
+// Trimming a guide, and cutting it at its signs, which are its spaces, punctuation and symbols.
 import ./letters { Span }
 import ./sounds { Letters }
+
+// Returns some letters without the spaces at their start and their end.
+pub fn trim(text: Letters, span: Span) -> Span {
+  require span.start <= span.end <= text.count()
+
+  claim never panics
+  claim terminates
+  claim span.start <= result.start <= result.end <= span.end
+  claim are_spaces(text, span.start, result.start) and are_spaces(text, result.end, span.end)
+  claim if result.start < result.end {
+    not is_space_at(text, result.start) and not is_space_at(text, result.end - 1)
+  }
+
+  var start = span.start, end = span.end
+  while start < end and is_space_at(text, start) { start += 1 }
+  while start < end and is_space_at(text, end - 1) { end -= 1 }
+  Span { start, end }
+}
+
+spec fn are_spaces(text: Letters, start: Int, end: Int) -> Bool {
+  0 <= start <= end <= text.count() and every k in start..end { is_space_at(text, k) }
+}
+
+fn is_space_at(text: Letters, k: Int) -> Bool {
+  require 0 <= k < text.count()
+
+  claim never panics
+  claim terminates
+
+  text.between(k, k + 1).is_blank()
+}
 
 // Returns what's between the signs among some letters. There's one more piece than there are signs,
 // so some may be empty, and each but the last ends at a sign.

@@ -163,15 +163,17 @@ pub spec fn sound(letter: Str) -> [u8] {
 }
 
 // Whether two texts can be cut into parts that pair off, where the two of each pair are the same,
-// are both blank or have the same sound.
+// are both blank or have the same sound. An empty part is blank.
 pub spec fn sound_alike(text: [u8], reading: [u8]) -> Bool {
   opaque
 
-  decreases text.size
+  decreases text.size + reading.size
 
-  text == reading or any i in 0..text.size {
-    any j in 0..reading.size {
-      sound_alike(text[..i], reading[..j]) and are_one_sound(text[i..], reading[j..])
+  text == reading or any i in 0..=text.size {
+    any j in 0..=reading.size {
+      i + j < text.size + reading.size
+        and sound_alike(text[..i], reading[..j])
+        and are_one_sound(text[i..], reading[j..])
     }
   }
 }
@@ -179,7 +181,8 @@ pub spec fn sound_alike(text: [u8], reading: [u8]) -> Bool {
 spec fn are_one_sound(a: [u8], b: [u8]) -> Bool {
   a == b
     or (letters.is_all_blank(a) and letters.is_all_blank(b))
-    or (is_utf8(a)
+    or (min(a.size, b.size) > 0
+      and is_utf8(a)
       and is_utf8(b)
       and max(a.size, b.size) <= Size.max_items()
       and sound(a) == sound(b))

@@ -60,6 +60,30 @@ fn cut(base: [Letter], reading: [Letter]) -> List<Part>? {
   [piece, sign] + try cut(base[i + 1..], reading[j + 1..])
 }
 
+// Parts a guide from the spaces before it and after it.
+fn trimmed(guide: Part) -> List<Part> {
+  (base_start, base_end) = without_spaces(guide.base)
+  (start, end) = without_spaces(guide.reading)
+  base = guide.base[base_start..base_end]
+  reading = guide.reading[start..end]
+
+  [
+    Part { is_plain: true, base: guide.base[..base_start], reading: guide.reading[..start] },
+    Part { is_plain: written(base) == written(reading), base, reading },
+    Part { is_plain: true, base: guide.base[base_end..], reading: guide.reading[end..] },
+  ]
+}
+
+fn without_spaces(letters: [Letter]) -> (Int, Int) {
+  first = letters.find_where(letter => not is_blank([letter])) else panic("a guide is blank")
+  last = letters.find_last_where(letter => not is_blank([letter])) else panic("a guide is blank")
+  (first, last + 1)
+}
+
+fn with_guides_trimmed(parts: [Part]) -> List<Part> {
+  parts.flat_map(each => if each.is_plain { [each] } else { trimmed(each) })
+}
+
 fn with_guides_cut(parts: [Part]) -> List<Part> {
   parts.flat_map(each => if each.is_plain {
     [each]
@@ -71,7 +95,7 @@ fn with_guides_cut(parts: [Part]) -> List<Part> {
 fn with_plain_joined(parts: [Part]) -> List<Segment> {
   var joined = List<Segment>()
   for each in parts {
-    if each.base.is_empty() { continue }
+    if each.base.is_empty() and each.reading.is_empty() { continue }
 
     segment = Segment {
       kind: if each.is_plain { :plain } else { :annotated },
@@ -98,7 +122,7 @@ fn expect_same_as_model(word: [Letter], reading: [Letter]) {
 
   expected: List<Segment> = match alignments(word, reading) {
     [only] if only.all(each => is_blank(each.base) == is_blank(each.reading)) =>
-      with_plain_joined(with_guides_cut(only))
+      with_plain_joined(with_guides_cut(with_guides_trimmed(only)))
     else => [Segment { kind: :annotated, text: written(word), reading: written(reading) }]
   }
 
@@ -171,6 +195,11 @@ test "longer words, with every kind of letter, align as the model does" (pieces:
 }
 
 test "any word and reading join back, with no empty piece" (word: Text, reading: Text) {
+  expect_joins_back(word, reading)
+  expect_joins_back(" {word}", "{reading}\u{3000}")
+}
+
+fn expect_joins_back(word: Str, reading: Str) {
   segments = ruby.align(word, reading) catch _ {
     expect word.is_blank() or reading.is_blank()
     return
@@ -178,5 +207,12 @@ test "any word and reading join back, with no empty piece" (word: Text, reading:
 
   expect segments.map(segment => segment.text).join("") == word
   expect segments.map(segment => segment.reading).join("") == reading
-  expect segments.all(segment => segment.text != "" and segment.reading != "")
+
+  // Only spaces that were trimmed at an end of the word can have nothing on their other side.
+  for i, segment in segments {
+    if segment.text != "" and segment.reading != "" { continue }
+    both = segment.text + segment.reading
+    expect segment.kind == :plain and both != "" and both.is_blank()
+    expect i == 0 or i == segments.size - 1
+  }
 }

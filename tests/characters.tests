@@ -222,7 +222,9 @@ test "other characters aren't phonetic letters, so they join the kanji under a g
   )
 
   // The reading has a sign that the word lacks, so the guide isn't cut at any of these.
-  expect ruby.align("木{other}", "き！{other}") == [annotated("木{other}", "き！{other}")]
+  // A space would be trimmed from its end, so that gets a kanji after it.
+  (base, reading) = if other == " " { ("木 木", "き！ ぎ") } else { ("木{other}", "き！{other}") }
+  expect ruby.align(base, reading) == [annotated(base, reading)]
 }
 
 test "a guide is cut at every space, punctuation mark and symbol in Unicode" {
@@ -238,6 +240,18 @@ test "a guide is cut at every space, punctuation mark and symbol in Unicode" {
     }
 
     expect ruby.align("木{c}木", "き{c}ぎ") == expected
+  }
+}
+
+test "every blank character is trimmed from a guide" {
+  // The two joiners are marks, so they're a part of the letter before them.
+  for c in block('\u{0}', '\u{ffff}') {
+    if not "{c}".is_blank() or c is '\u{200c}' | '\u{200d}' { continue }
+    expect ruby.align("{c}木{c}{c}", "{c}{c}き{c}") == [
+      ruby.Segment { kind: :plain, text: "{c}", reading: "{c}{c}" },
+      annotated("木", "き"),
+      ruby.Segment { kind: :plain, text: "{c}{c}", reading: "{c}" },
+    ]
   }
 }
 
