@@ -54,7 +54,8 @@ pub fn align(word: Str, reading: Str) -> List<Segment> fails AlignError {
   written = sounds.divide(word)
   spoken = sounds.divide(reading)
   runs = sounds.phonetic_runs(written)
-  starts = sounds.only_alignment(written, runs, spoken) else return [annotated(word, reading)]
+  :only(starts) =
+    sounds.find_alignment(written, runs, spoken) else return [annotated(word, reading)]
   split_at_gaps(written, runs, spoken, starts) else [annotated(word, reading)]
 }
 

@@ -25,16 +25,20 @@ pub spec fn is_only_fit(anchors: [List<u8>], reading: [u8], starts: [Size]) -> B
   }
 }
 
-// Returns where each anchor starts, if there's exactly one way to place them.
-pub fn only_fit(anchors: [List<u8>], reading: [u8]) -> List<Size>? {
+// How many ways there are to place the anchors. If there's just one, this says where each starts.
+pub type Fit = nowhere | only(List<Size>) | several
+
+pub fn find_fit(anchors: [List<u8>], reading: [u8]) -> Fit {
   require anchors.size > 0
 
-  claim if result is some(starts) { is_only_fit(anchors, reading, starts) }
-  claim if result is none {
+  claim if result is :only(starts) { is_only_fit(anchors, reading, starts) }
+  claim if result is not :only(_) {
     every starts: List<Size> { not is_only_fit(anchors, reading, starts) }
   }
 
-  starts = try earliest_fit(anchors, reading)
+  claim (result is :nowhere) == every starts: List<Size> { not fits(anchors, reading, starts) }
+
+  starts = earliest_fit(anchors, reading) else return :nowhere
 
   // Any other fit puts some anchor later. The last anchor that it moves still has to end before the
   // one after it, which hasn't moved, so it's enough to try moving each anchor alone.
@@ -47,11 +51,11 @@ pub fn only_fit(anchors: [List<u8>], reading: [u8]) -> List<Size>? {
 
     if find_between(reading, anchors[i], starts[i] + 1, starts[i + 1] - 1) is some(later) {
       prove fits(anchors, reading, starts.with_item_at(i, later))
-      return none
+      return :several
     }
   }
 
-  starts
+  :only(starts)
 }
 
 // Places each anchor as early as it can go, which leaves the most room for the rest.

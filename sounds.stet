@@ -4,7 +4,7 @@ part proofs/sounds
 
 import unicode
 import ./letters { Span }
-import ./placement
+import ./placement { Fit }
 
 // Each character that a person sees is written between these. UTF-8 has neither, so a match can't
 // start or end inside a character, and か isn't found in a が that's written as か and a mark.
@@ -188,33 +188,38 @@ spec fn are_one_sound(a: [u8], b: [u8]) -> Bool {
       and sound(a) == sound(b))
 }
 
-// Returns the letter of the reading at which each run starts, if there's exactly one alignment.
-pub fn only_alignment(word: Letters, runs: [Span], reading: Letters) -> List<Size>? {
+// Says how many alignments fit, and if there's just one, the letter of the reading at which each
+// run starts.
+pub fn find_alignment(word: Letters, runs: [Span], reading: Letters) -> Fit {
   proved require are_in_order(runs, word.count())
 
   claim never panics
   claim terminates
-  claim if result is some(starts) { is_only_alignment(word, runs, reading, starts) }
-  claim if result is none {
+  claim if result is :only(starts) { is_only_alignment(word, runs, reading, starts) }
+  claim if result is not :only(_) {
     every starts: List<Size> { not is_only_alignment(word, runs, reading, starts) }
   }
+
+  claim (result is :nowhere)
+    == every starts: List<Size> { not is_alignment(word, runs, reading, starts) }
 
   anchors = runs.map(run => anchor(word, run))
   spelling = spell(reading)
   prove are_anchors(anchors, word, runs)
-  places = placement.only_fit(anchors, spelling.code) else {
+  fit = placement.find_fit(anchors, spelling.code)
+  :only(places) = fit else {
     prove every starts: List<Size> { not is_only_alignment(word, runs, reading, starts) } by {
       only_alignment_is_only_fit(word, runs, reading, anchors, starts)
     }
 
-    return none
+    return fit
   }
 
   proof only_fit_is_only_alignment(word, runs, reading, anchors, places)
   starts =
     places.map(place => spelling.indexes.get(place) else panic("a match starts between letters"))
   prove starts == letters_at(reading.sounds(), places)
-  starts
+  :only(starts)
 }
 
 // `indexes` gives the number of letters before each place in the code that's between two of them.
