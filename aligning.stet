@@ -23,7 +23,8 @@ AlignError is Shown {
 // reading share. 今日、東京 and きょう、とうきょう give 今日 (きょう), 、 and 東京 (とうきょう).
 //
 // If the letters line up in several ways, or in none, the reading stays over the whole word. It
-// also does if a guide would be left with only spaces for its base or its reading.
+// also does if a guide would be left with only spaces for its base or its reading. That one guide
+// is never cut, and it's trimmed unless the letters line up in several ways.
 pub fn align(word: Str, reading: Str) -> List<Segment> fails AlignError {
   claim never panics
   claim terminates
@@ -54,9 +55,23 @@ pub fn align(word: Str, reading: Str) -> List<Segment> fails AlignError {
   written = sounds.divide(word)
   spoken = sounds.divide(reading)
   runs = sounds.phonetic_runs(written)
-  :only(starts) =
-    sounds.find_alignment(written, runs, spoken) else return [annotated(word, reading)]
-  split_at_gaps(written, runs, spoken, starts) else [annotated(word, reading)]
+  match sounds.find_alignment(written, runs, spoken) {
+    :only(starts) => split_at_gaps(written, runs, spoken, starts) else unsplit(written, spoken)
+    :nowhere => unsplit(written, spoken)
+    :several => [annotated(word, reading)]
+  }
+}
+
+// Puts the reading over the word as one trimmed guide.
+fn unsplit(word: Letters, reading: Letters) -> List<Segment> {
+  proved require not word.text.is_blank(), not reading.text.is_blank()
+
+  claim joined_texts(result) == word.text and joined_readings(result) == reading.text
+  claim is_well_formed(result) and guides_in(result) == unsplit_guides(word, reading)
+
+  var segments = List<Segment>()
+  add_guide(edit segments, word, word.whole(), reading, reading.whole(), may_cut: false)
+  segments
 }
 
 // Gives each gap the part of the reading that's between its two runs, and makes plain segments of
@@ -101,7 +116,7 @@ fn split_at_gaps(word: Letters, runs: [Span], reading: Letters, starts: [Size]) 
       proof sounds.one_part_sounds_alike(base, guide)
       add_plain(edit segments, base, guide)
     } else {
-      add_guide(edit segments, word, gap, reading, spoken)
+      add_guide(edit segments, word, gap, reading, spoken, may_cut: true)
     }
 
     add_run(edit segments, word, runs[i], reading, starts[i])
@@ -117,6 +132,7 @@ fn add_guide(
   gap: Span,
   reading: Letters,
   spoken: Span,
+  may_cut: Bool,
 ) {
   proved require gap.start < gap.end <= word.count(), spoken.start < spoken.end <= reading.count()
   proved require not word.between(gap.start, gap.end).is_blank(),
@@ -124,7 +140,8 @@ fn add_guide(
   proved require is_well_formed(segments), reaches(segments, word, gap.start, reading, spoken.start)
 
   claim is_well_formed(segments) and reaches(segments, word, gap.end, reading, spoken.end)
-  claim guides_in(segments) == guides_in(old segments) + trimmed_guides(word, gap, reading, spoken)
+  claim guides_in(segments)
+    == guides_in(old segments) + trimmed_guides(word, gap, reading, spoken, may_cut)
 
   inner = signs.trim(word, gap)
   inner_spoken = signs.trim(reading, spoken)
@@ -138,8 +155,10 @@ fn add_guide(
   guide = reading.between(inner_spoken.start, inner_spoken.end)
   if base == guide {
     add_plain(edit segments, base, guide)
-  } else {
+  } else if may_cut {
     add_cut_guide(edit segments, word, inner, reading, inner_spoken)
+  } else {
+    segments.push(annotated(base, guide))
   }
 
   add_plain(
@@ -261,7 +280,8 @@ fn add_plain(edit segments: List<Segment>, text: Str, reading: Str) {
 // What it means to be aligned. Only claims use the rest of this file.
 
 // If just one alignment fits, and it pairs blanks only with blanks, the segments have exactly the
-// guides that it needs. Otherwise the reading is over the whole word.
+// guides that it needs. If several fit, the reading is over the whole word. Otherwise it's over the
+// whole word once both are trimmed.
 spec fn is_aligned(segments: [Segment], word: Letters, runs: [Span], reading: Letters) -> Bool {
   if not sounds.are_runs(runs, word, word.count()) { return false }
 
@@ -270,16 +290,27 @@ spec fn is_aligned(segments: [Segment], word: Letters, runs: [Span], reading: Le
       and not has_half_blank_gap(word, runs, reading, starts)
   }
 
+  has_several = any starts: List<Size> {
+    sounds.is_alignment(word, runs, reading, starts)
+      and not sounds.is_only_alignment(word, runs, reading, starts)
+  }
+
   if is_split {
     every starts: List<Size> {
       if sounds.is_alignment(word, runs, reading, starts) {
         guides_in(segments) == needed_guides(word, runs, reading, starts, runs.size)
       }
     }
-  } else {
+  } else if has_several {
     pieces_of(segments)
       == [Piece { kind: :annotated, text: word.text.bytes, reading: reading.text.bytes }]
+  } else {
+    guides_in(segments) == unsplit_guides(word, reading)
   }
+}
+
+spec fn unsplit_guides(word: Letters, reading: Letters) -> List<Guide> {
+  trimmed_guides(word, word.whole(), reading, reading.whole(), may_cut: false)
 }
 
 spec fn is_well_formed(segments: [Segment]) -> Bool {
@@ -357,18 +388,31 @@ spec fn needed_guides(
     + if gap.base == gap.reading or is_all_blank(gap.base) {
       []
     } else {
-      trimmed_guides(word, gap_span(runs, count - 1), reading, spoken_span(runs, starts, count - 1))
+      trimmed_guides(
+        word,
+        gap_span(runs, count - 1),
+        reading,
+        spoken_span(runs, starts, count - 1),
+        may_cut: true,
+      )
     }
 }
 
 // The guides for a gap without the spaces at its ends, unless the reading then just repeats it.
-spec fn trimmed_guides(word: Letters, gap: Span, reading: Letters, spoken: Span) -> List<Guide> {
+spec fn trimmed_guides(
+  word: Letters,
+  gap: Span,
+  reading: Letters,
+  spoken: Span,
+  may_cut: Bool,
+) -> List<Guide> {
   require gap.start <= gap.end <= word.count(), spoken.start <= spoken.end <= reading.count()
 
   inner = signs.trim(word, gap)
   inner_spoken = signs.trim(reading, spoken)
   guide = guide_over(word, inner, reading, inner_spoken)
-  if guide.base == guide.reading { [] } else { cut_guides(word, inner, reading, inner_spoken) }
+  if guide.base == guide.reading { return [] }
+  if may_cut { cut_guides(word, inner, reading, inner_spoken) } else { [guide] }
 }
 
 // A guide for each piece between the gap's signs, or for the whole gap if it can't be cut.

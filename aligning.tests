@@ -66,8 +66,8 @@ test "a full-width voicing sign is a mark too" {
 }
 
 test "a guide is never blank, and never sits over nothing but spaces" {
-  expect aligned("ねこ ", "ねこちゃん") == "[ねこ /ねこちゃん]"
-  expect aligned("食べる", " べる") == "[食べる/ べる]"
+  expect aligned("ねこ ", "ねこちゃん") == "[ねこ/ねこちゃん] "
+  expect aligned("食べる", " べる") == "[食べる/べる]"
   expect aligned("ニュー ヨーク", "ニュー・ヨーク") == "[ニュー ヨーク/ニュー・ヨーク]"
   expect aligned("あの ねこ達", "あの\u{3000}ねこたち") == "あの ねこ[達/たち]"
 }
@@ -119,7 +119,7 @@ test "a word that keeps its whole reading isn't cut" {
   expect aligned("「物の怪」", "「もののけ」") == "[「物の怪」/「もののけ」]"
   expect aligned("木の、木", "きの、のき") == "[木の、木/きの、のき]"
   expect aligned("今日は。", "こんにちわ。") == "[今日は。/こんにちわ。]"
-  expect aligned("猫、犬と ", "ねこ、いぬとか") == "[猫、犬と /ねこ、いぬとか]"
+  expect aligned("猫、犬と ", "ねこ、いぬとか") == "[猫、犬と/ねこ、いぬとか] "
 }
 
 test "a space is taken off a guide's reading, and stays in the full reading" {
@@ -179,6 +179,22 @@ test "spaces at an end of the word get a plain segment, whose other side may be 
   ]
 
   expect write(segments) == "猫《ねこ》　"
+}
+
+test "a guide that's over the whole word because no alignment fits is trimmed, but not cut" {
+  expect aligned(" 今日は。 ", "こんにちわ。\t") == " [今日は。/こんにちわ。] "
+  expect write(align(" 今日は", "こんにちわ")) == " ｜今日は《こんにちわ》"
+  expect align("ねこ", "ねこ ") == [Segment { kind: :plain, text: "ねこ", reading: "ねこ " }]
+}
+
+test "trimming plays no part in deciding which alignments fit" {
+  // Each of these would have just one alignment without its space.
+  expect aligned("お茶", " おちゃ") == "[お茶/おちゃ]"
+  expect aligned("木の木", "きのきの ") == "[木の木/きのきの ]"
+}
+
+test "if more than one alignment fits, the reading stays over the whole word, spaces and all" {
+  expect align(" 物の怪", "もののけ ") == [annotated(" 物の怪", "もののけ ")]
 }
 
 test "trimming never parts a letter from its marks" {

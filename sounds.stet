@@ -52,6 +52,8 @@ pub fn Letters.count(self) -> Size {
   @bounds.size - 1
 }
 
+pub fn Letters.whole(self) -> Span { Span { start: 0, end: @count() } }
+
 // The text of the letters from `start` up to `end`.
 pub fn Letters.between(self, start: Int, end: Int) -> Str {
   from self

@@ -119,6 +119,20 @@ fn main() {
     stays_whole("木、".repeat(count) + "！", "き、".repeat(count) + "？")
   })
 
+  check("many spaces at a guide's ends", () => {
+    spaces = " \u{3000}".repeat(count)
+    segments = ruby.align("{spaces}木{spaces}", "{spaces}{spaces}き")
+    segments.size == 3 and segments[1] == ruby.annotated("木", "き")
+  })
+
+  check("many guides to trim", () => {
+    ruby.align("木 の".repeat(count), " きの".repeat(count)).size == 2 * count + 1
+  })
+
+  check("many trimmed guides in one plain segment", () => {
+    ruby.align("a の".repeat(count), " aの".repeat(count)).size == 1
+  })
+
   check("many alignments", () => stays_whole("木の".repeat(count), "の".repeat(3 * count)))
   check("an anchor that nearly matches everywhere", () => {
     stays_whole("木{"の".repeat(count)}か木", "の".repeat(2 * count))

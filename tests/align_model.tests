@@ -123,6 +123,7 @@ fn expect_same_as_model(word: [Letter], reading: [Letter]) {
   expected: List<Segment> = match alignments(word, reading) {
     [only] if only.all(each => is_blank(each.base) == is_blank(each.reading)) =>
       with_plain_joined(with_guides_cut(with_guides_trimmed(only)))
+    [] | [_] => with_plain_joined(trimmed(Part { is_plain: false, base: word, reading }))
     else => [Segment { kind: :annotated, text: written(word), reading: written(reading) }]
   }
 
