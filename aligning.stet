@@ -145,7 +145,7 @@ fn add_guide(
 
   inner = signs.trim(word, gap)
   inner_spoken = signs.trim(reading, spoken)
-  add_plain(
+  add_spaces(
     edit segments,
     word.between(gap.start, inner.start),
     reading.between(spoken.start, inner_spoken.start),
@@ -161,7 +161,7 @@ fn add_guide(
     segments.push(annotated(base, guide))
   }
 
-  add_plain(
+  add_spaces(
     edit segments,
     word.between(inner.end, gap.end),
     reading.between(inner_spoken.end, spoken.end),
@@ -254,6 +254,18 @@ fn add_run(edit segments: List<Segment>, word: Letters, run: Span, reading: Lett
     word.between(run.start, run.end),
     reading.between(start, start + (run.end - run.start)),
   )
+}
+
+// Adds what was trimmed from one end of a guide. Either side may be empty.
+fn add_spaces(edit segments: List<Segment>, text: Str, reading: Str) {
+  proved require text.is_blank(), reading.is_blank(), is_well_formed(segments)
+
+  claim is_well_formed(segments) and guides_in(segments) == guides_in(old segments)
+  claim joined_texts(segments) == joined_texts(old segments) + text.bytes
+  claim joined_readings(segments) == joined_readings(old segments) + reading.bytes
+
+  proof sounds.one_part_sounds_alike(text, reading)
+  add_plain(edit segments, text, reading)
 }
 
 // Adds text that has no guide, joining it to the last segment if that's plain too.

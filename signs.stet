@@ -14,6 +14,20 @@ pub fn trim(text: Letters, span: Span) -> Span {
     not is_space_at(text, result.start) and not is_space_at(text, result.end - 1)
   }
 
+  claim text.between(span.start, result.start).is_blank() by {
+    blank_if_spaces(text, span.start, result.start)
+  }
+
+  claim text.between(result.end, span.end).is_blank() by {
+    blank_if_spaces(text, result.end, span.end)
+  }
+
+  claim text.between(result.start, result.end).is_blank()
+      == text.between(span.start, span.end).is_blank() by {
+    blank_if_spaces(text, span.start, span.end)
+    blank_if_spaces(text, result.start, result.end)
+  }
+
   var start = span.start, end = span.end
   while start < end and is_space_at(text, start) { start += 1 }
   while start < end and is_space_at(text, end - 1) { end -= 1 }
@@ -123,6 +137,18 @@ pub spec fn can_cut(word: Letters, bases: [Span], reading: Letters, guides: [Spa
 // Any space matches any other, and other signs match only themselves.
 spec fn are_one_sign(a: Str, b: Str) -> Bool {
   if a.is_blank() { b.is_blank() } else { a == b }
+}
+
+// Some letters are blank exactly when each of them is.
+proof fn blank_if_spaces(text: Letters, start: Int, end: Int) {
+  require 0 <= start <= end <= text.count()
+  decreases end - start
+  claim text.between(start, end).is_blank() == are_spaces(text, start, end)
+
+  if start < end {
+    blank_if_spaces(text, start, end - 1)
+    utf8_chars_join(text.between(start, end - 1), text.between(end - 1, end))
+  }
 }
 
 // Every blank letter is a sign, so a piece that has a letter isn't blank.

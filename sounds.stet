@@ -214,6 +214,20 @@ pub fn find_alignment(word: Letters, runs: [Span], reading: Letters) -> Fit {
       only_alignment_is_only_fit(word, runs, reading, anchors, starts)
     }
 
+    prove every starts: List<Size> {
+      if is_alignment(word, runs, reading, starts) { fit is :several }
+    } by {
+      alignment_is_fit(word, runs, reading, anchors, starts)
+    }
+
+    prove every other: List<Size> {
+      if placement.fits(anchors, spelling.code, other) {
+        is_alignment(word, runs, reading, letters_at(reading.sounds(), other))
+      }
+    } by {
+      fit_is_alignment(word, runs, reading, anchors, other)
+    }
+
     return fit
   }
 

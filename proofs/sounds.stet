@@ -241,27 +241,29 @@ proof fn only_alignment_is_only_fit(
 
 // Texts that sound alike still do after one more part.
 proof fn joined_sound_alike(text: [u8], part: [u8], reading: [u8], spoken: [u8]) {
-  require sound_alike(text, reading), are_one_sound(part, spoken), part.size > 0, spoken.size > 0
+  require sound_alike(text, reading), are_one_sound(part, spoken)
   claim sound_alike(text + part, reading + spoken)
 
   prove (text + part)[..text.size] == text and (text + part)[text.size..] == part
 }
 
 pub proof fn one_part_sounds_alike(part: [u8], spoken: [u8]) {
-  require part == spoken or (are_one_sound(part, spoken) and part.size > 0 and spoken.size > 0)
+  require are_one_sound(part, spoken)
   claim sound_alike(part, spoken)
 }
 
 // They also do after any other texts that sound alike.
 pub proof fn both_sound_alike(text: [u8], more: [u8], reading: [u8], spoken: [u8]) {
   require sound_alike(text, reading), sound_alike(more, spoken)
-  decreases more.size
+  decreases more.size + spoken.size
   claim sound_alike(text + more, reading + spoken)
 
   if more != spoken {
-    prove every i in 0..more.size {
-      every j in 0..spoken.size {
-        if sound_alike(more[..i], spoken[..j]) and are_one_sound(more[i..], spoken[j..]) {
+    prove every i in 0..=more.size {
+      every j in 0..=spoken.size {
+        if i + j < more.size + spoken.size
+            and sound_alike(more[..i], spoken[..j])
+            and are_one_sound(more[i..], spoken[j..]) {
           sound_alike(text + more, reading + spoken)
         }
       }
