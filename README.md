@@ -85,12 +85,20 @@ Nothing is ever altered or dropped to make it fit. Instead `write` fails with a 
 ## Aligning
 The reading has to be the word with each run of phonetic letters kept, and each run of other characters replaced by one character or more. If it can be divided like that in exactly one way, the word is split. Otherwise the reading stays over the whole word, as it does for 物の怪 and もののけ, where either の could be the shared one. It also stays there if the split would leave a guide with only spaces for its base or its reading. A blank word or reading fails with an `AlignError`.
 
-Once a word is split, each guide is cut at its *signs*, which are spaces, punctuation and symbols, if its base and its reading have the same ones in the same order. So はい、先生！ and はい、せんせい！ put せんせい over 先生 alone, and 山田　太郎 is split at its space. Any space matches any other, one for one. A guide stays as it is if its signs differ, as in 東京・大阪 and とうきょうおおさか, or if a cut would leave just one side of a piece empty. Signs don't help to choose between alignments, so 「物の怪」 keeps its whole reading, brackets and all.
+Each guide is *trimmed*: the spaces are taken off the start and the end of its base and of its reading, however many each has. So 大きい猫 and `おおきい　ねこ` put just ねこ over 猫.
+- Every blank character counts as a space, but a letter is never parted from its marks, which include the zero-width joiner and non-joiner. Spaces in the middle of a guide aren't trimmed.
+- A space that's taken off a base is plain text. One that's taken off a reading isn't shown. It's kept in the `reading` of the plain segment beside the guide, so `full_reading` still has it.
+- At an end of the word, that plain segment may have an empty `text` or `reading`. 猫 and `　ねこ` start with one whose `text` is empty and whose `reading` is the space.
+- If the trimmed reading just repeats its trimmed base, that piece is plain.
+- Trimming plays no part in deciding which alignments fit. A guide that's over the whole word is trimmed too, unless it's there because several alignments fit. Then it keeps its spaces.
+- Parsing and writing don't trim, so `猫《 ねこ 》` keeps its spaces both ways.
+
+Once a word is split, each trimmed guide is cut at its *signs*, which are spaces, punctuation and symbols, if its base and its reading have the same ones in the same order. So はい、先生！ and はい、せんせい！ put せんせい over 先生 alone, and 山田　太郎 is split at its space. Any space matches any other, one for one. A guide stays as it is if its signs differ, as in 東京・大阪 and とうきょうおおさか, or if a cut would leave just one side of a piece empty. Signs don't help to choose between alignments, so 「物の怪」 keeps its whole reading, brackets and all.
 
 Hiragana and katakana match each other. A plain segment then keeps the reading's own spelling, so 消しゴム and けしごむ give a plain しゴム whose `reading` is しごむ. It keeps the reading's own spaces too.
 
 ## What's proved
-`parse` and `align` always end, and never panic, unless memory runs out. No segment that they return is empty, no guide has a blank base or reading, and two plain segments are never neighbors.
+`parse` and `align` always end, and never panic, unless memory runs out. No guide that they return has a blank base or reading, and two plain segments are never neighbors. No segment has an empty text or reading, except a plain one from `align` that has only spaces on its other side.
 
 **Parsing,** for every text and notation:
 - The segments spell their source byte for byte, once each note's brackets, reading and marker are put back, and each escape's marker. No reading runs past its closing bracket, in either of the pair's forms. `base_text` joins their texts, so removing that markup leaves the rest exactly as written.
@@ -108,9 +116,9 @@ grammar.stet has the rules in full, and `parse` is proved to give exactly their 
 
 **Aligning,** for every word and reading:
 - The pieces join back into the word, and into the full reading. `align` fails exactly when one of those is blank, and says which.
-- If exactly one alignment fits, each run of characters that aren't phonetic letters has its own part of the reading over it, unless that part just repeats it or both are blank. That guide is cut at its signs exactly when both sides have the same ones in the same order, and no piece is empty on just one side. Each piece then has its own guide, unless the reading repeats it. Everything else is plain.
-- If several alignments fit, or none, or the only one pairs a blank with something else, the reading stays over the whole word.
-- A plain piece sounds like its reading: part by part, the two are the same, are both blank, or are spellings of one sound.
+- If exactly one alignment fits, each run of characters that aren't phonetic letters has its own part of the reading over it, unless that part just repeats it or both are blank. That guide is trimmed of all the spaces at its ends and nothing else, and is plain if its reading then repeats it. Otherwise it's cut at its signs exactly when both sides have the same ones in the same order, and no piece is empty on just one side. Each piece then has its own guide, unless the reading repeats it. Everything else is plain.
+- If several alignments fit, the reading stays over the whole word, spaces and all. If none does, or the only one pairs a blank with something else, the trimmed reading is over the trimmed word, unless it just repeats it.
+- A plain piece sounds like its reading: part by part, the two are the same, are both blank or empty, or are spellings of one sound.
 
 ## What's only tested
 The proofs take these facts about characters as given, so a slip in one wouldn't break a proof:
@@ -122,6 +130,7 @@ The proofs take these facts about characters as given, so a slip in one wouldn't
 tests/characters.tests tries these on whole blocks of characters, and on every mark, symbol and punctuation character in Unicode. These aren't proved either:
 - Which brackets and markers the five notations have, and the wording of the errors.
 - That the width of a bracket changes no segment in those notations, which tests/widths.tests tries on every short text and on longer generated ones.
+- That a segment with an empty text or reading only comes at an end of an aligned word.
 - The rest of writing: where markers and escapes go, what's refused and for which segment and problem, and that the last check never panics.
 - That whatever `parse` returns in one of the five notations can be written in it, and any plain text in `web_novel`.
 - Time grows in proportion to the input, for any one notation, which test/large.stet tries on long and hostile text. Parsing 36 MB with a million notes takes well under a second, and writing them takes about one.

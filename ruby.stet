@@ -10,7 +10,8 @@ pub type Kind = plain | annotated
 
 // A piece of the base text, and how it's read. Show the reading above the text only if the segment
 // is annotated. A plain segment's reading is its text, except that `align` keeps the spelling of
-// the reading that it was given, such as ごむ for ゴム, or another kind of space.
+// the reading that it was given, such as ごむ for ゴム, and its spaces. So where `align` has
+// trimmed spaces at an end of the word, a plain segment's text or its reading may be empty.
 pub data Segment { kind: Kind, text: Text, reading: Text }
 
 // Text that has no guide, and is read as it's written.
