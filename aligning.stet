@@ -264,6 +264,7 @@ fn add_spaces(edit segments: List<Segment>, text: Str, reading: Str) {
   claim joined_texts(segments) == joined_texts(old segments) + text.bytes
   claim joined_readings(segments) == joined_readings(old segments) + reading.bytes
 
+  // Any spaces sound like any others, and like none at all.
   proof sounds.one_part_sounds_alike(text, reading)
   add_plain(edit segments, text, reading)
 }

@@ -14,14 +14,8 @@ pub fn trim(text: Letters, span: Span) -> Span {
     not is_space_at(text, result.start) and not is_space_at(text, result.end - 1)
   }
 
-  claim text.between(span.start, result.start).is_blank() by {
-    blank_if_spaces(text, span.start, result.start)
-  }
-
-  claim text.between(result.end, span.end).is_blank() by {
-    blank_if_spaces(text, result.end, span.end)
-  }
-
+  claim text.between(span.start, result.start).is_blank()
+  claim text.between(result.end, span.end).is_blank()
   claim text.between(result.start, result.end).is_blank()
       == text.between(span.start, span.end).is_blank() by {
     blank_if_spaces(text, span.start, span.end)
