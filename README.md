@@ -102,8 +102,9 @@ Hiragana and katakana match each other. A plain segment then keeps the reading's
 
 **Parsing,** for every text and notation:
 - The segments spell their source byte for byte, once each note's brackets, reading and marker are put back, and each escape's marker. No reading runs past its closing bracket, in either of the pair's forms. `base_text` joins their texts, so removing that markup leaves the rest exactly as written.
-- A marker with a blank straight after it is never removed. A base starts after the last other marker on its line, if there's one since the note or the escape before. Otherwise it's the longest run of one script, with its marks, that ends at the bracket. No base or reading holds a line break.
-- Parentheses are a note exactly when they hold phonetic letters, with only marks, spaces and a few signs among them, and come just after kanji or anywhere after an unused marker on their line that has no blank straight after it, unless they're escaped.
+- A marker with a blank straight after it is never removed. Any other is a *working* marker, until its line ends or a note or an escape comes.
+- A base starts after the last working marker. If there's none, it's the longest run of one script, with its marks, that ends at the bracket. No base or reading holds a CR or an LF.
+- Unless they're escaped, parentheses are a note exactly when they're closed on their line, hold phonetic letters, and come just after kanji or anywhere after a working marker. Only marks, spaces and a few signs may be among those letters. Other parentheses, such as the unclosed `猫(ねこ`, stay in the text and aren't an error.
 - Where there are escapes, a bracket that would start a note is plain text exactly when the marker that the note would use comes straight before it. Giving a notation escapes changes the segments of no text that it already parses.
 - A text is refused exactly when a note has no base, has no reading or isn't closed. The error has the first such note's problem, and the offset, line and column of its opening bracket.
 - If `parse` succeeds, no base or reading is blank, and no opening bracket is left in a segment's text, apart from those that prose uses too and those that were escaped. So a note with no base can't get into the text. A reading isn't searched for other pairs of brackets, so `漢字《かん(じ)》` has the reading `かん(じ)`.
@@ -114,10 +115,15 @@ grammar.stet has the rules in full, and `parse` is proved to give exactly their 
 - Whatever is written parses back to the same base text, with the same guides over the same characters. That rule is checked on every call: `write` parses its own text, and would panic rather than return one that differs. It can't panic anywhere else, unless memory runs out, and it always ends.
 - An error names one of the caller's segments: a plain one for `:plain_text`, and an annotated one otherwise.
 
+Nothing proves that `write` accepts what it should. That's only tested.
+
 **Aligning,** for every word and reading:
 - The pieces join back into the word, and into the full reading. `align` fails exactly when one of those is blank, and says which.
-- If exactly one alignment fits, each run of characters that aren't phonetic letters has its own part of the reading over it, unless that part just repeats it or both are blank. That guide is trimmed of all the spaces at its ends and nothing else, and is plain if its reading then repeats it. Otherwise it's cut at its signs exactly when both sides have the same ones in the same order, and no piece is empty on just one side. Each piece then has its own guide, unless the reading repeats it. Everything else is plain.
-- If several alignments fit, the reading stays over the whole word, spaces and all. If none does, or the only one pairs a blank with something else, the trimmed reading is over the trimmed word, unless it just repeats it.
+- If exactly one alignment fits, the word is split, unless that would pair a blank with something that isn't blank. Each run of characters that aren't phonetic letters gets its own part of the reading as a guide, and everything else is plain.
+- Each of those guides is trimmed of the spaces at its ends, and of nothing else. It's then cut at its signs exactly when both sides have the same ones in the same order, and no piece is empty on just one side.
+- A run or a piece has no guide if it's blank, or if its trimmed reading just repeats it.
+- If several alignments fit, the reading stays over the whole word, spaces and all, so `write` may refuse it.
+- If none fits, or the only one pairs a blank with something else, the trimmed reading is over the trimmed word, unless it just repeats it.
 - A plain piece sounds like its reading: part by part, the two are the same, are both blank or empty, or are spellings of one sound.
 
 ## What's only tested
@@ -125,7 +131,7 @@ The proofs take these facts about characters as given, so a slip in one wouldn't
 - Which script a character belongs to, which are marks, and which signs parentheses may hold (`role`, `starts_with_mark` and `is_reading_separator` in letters.stet).
 - Which letters are signs (`is_sign` in letters.stet). It's only proved that every blank one is.
 - Which letters are phonetic, and which spell one sound (`has_own_sound`, and `sound_of` in sounds.stet).
-- Where one letter ends and the next begins (`divide` in sounds.stet). It's only proved that no letter but the first starts with a mark or a voicing sign.
+- Where one letter ends and the next begins (`divide` in sounds.stet). It's only proved that no letter but the first starts with a mark or a voicing sign. Matching, trimming and cutting work on whole letters, so it's only tested that a space or a sign is parted from its neighbors. One that isn't, like a zero-width joiner after a letter, stays in its guide.
 
 tests/characters.tests tries these on whole blocks of characters, and on every mark, symbol and punctuation character in Unicode. These aren't proved either:
 - Which brackets and markers the five notations have, and the wording of the errors.
@@ -135,4 +141,4 @@ tests/characters.tests tries these on whole blocks of characters, and on every m
 - That whatever `parse` returns in one of the five notations can be written in it, and any plain text in `web_novel`.
 - Time grows in proportion to the input, for any one notation, which test/large.stet tries on long and hostile text. Parsing 36 MB with a million notes takes well under a second, and writing them takes about one.
 
-The tests also compare all three calls with slow models, on every short input from a small alphabet and on longer generated ones. For `parse`, that includes generated notations, whose brackets and markers may be long or overlap. In those, `write` is only tested to read back, and for a few that overlap, on short input, to succeed whenever it could and to add no marker that it could leave out.
+The tests also compare all three calls with slow models, on every short input from a small alphabet and on longer generated ones. For `parse`, that includes generated notations, whose brackets and markers may be long or overlap. In those, the tests only check that what `write` returns reads back. In a few notations whose symbols overlap, they also check on short input that it succeeds whenever it could, and adds no needless marker.
