@@ -1,0 +1,20 @@
+// Converts long books, as a publisher's program would. test/javascript.sh runs this.
+import ruby
+
+fn rewrite(line: Str, notation: ruby.Notation) {
+  book = line.repeat(50_000)
+  started = Clock.monotonic()
+  if ruby.write(ruby.parse(book, notation), notation) != book { panic("{line}: wrong answer") }
+
+  elapsed = Clock.monotonic() - started
+  Console.print("{line.trim()}: {elapsed}")
+  if elapsed > 10s { panic("{line}: too slow") }
+}
+
+fn main() {
+  for line_break in ["\n", ""] {
+    rewrite("吾輩《わがはい》は｜黒い猫《くろいねこ》である。{line_break}", ruby.aozora)
+    rewrite("吾輩《わがはい》は猫《ねこ》である。{line_break}", ruby.aozora)
+    rewrite("彼は｜《スキル》で猫｜(オス)を見《み》た。{line_break}", ruby.web_novel)
+  }
+}

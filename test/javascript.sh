@@ -1,0 +1,5 @@
+#!/bin/sh
+# Times the package as JavaScript, where some string operations cost far more than they do natively.
+set -eu
+
+stet run test/callers/books.stet --js
