@@ -3,3 +3,4 @@
 set -eu
 
 stet run test/callers/books.stet --js
+stet run test/large.stet --js -- 100000

@@ -1,8 +1,7 @@
 // Runs large and hostile inputs through the built package. Each takes about a second or less, and
-// would take many minutes if the work grew with the square of its size.
+// would take many minutes if the work grew with the square of its size. A slower build can be given
+// a smaller number of repeats, as its argument.
 import ruby
-
-const count = 500_000
 
 fn check(
   name: Str,
@@ -29,6 +28,11 @@ fn stays_whole(word: Str, reading: Str) -> Bool {
 }
 
 fn main() {
+  count = match Env.args() {
+    [] => 500_000
+    [repeats, ..] => repeats.to_int() else panic("the argument isn't a number")
+  }
+
   check("a shelf of books", () => {
     segments = ruby.parse("吾輩《わがはい》は｜黒い猫《くろいねこ》である。\n".repeat(count))
     segments.size == 4 * count
