@@ -139,6 +139,6 @@ tests/characters.tests tries these on whole blocks of characters, and on every m
 - That a segment with an empty text or reading only comes at an end of an aligned word.
 - The rest of writing: where markers and escapes go, what's refused and for which segment and problem, and that the last check never panics.
 - That whatever `parse` returns in one of the five notations can be written in it, and any plain text in `web_novel`.
-- Time grows in proportion to the input, for any one notation, which test/large.stet tries on long and hostile text. Parsing 36 MB with a million notes takes well under a second, and writing them takes about one.
+- Time grows in proportion to the input, for any one notation, which test/large.stet tries on long and hostile text, as native code and as JavaScript. Natively, parsing 36 MB with a million notes takes well under a second, and writing them takes about one. JavaScript takes up to about ten times as long.
 
 The tests also compare all three calls with slow models, on every short input from a small alphabet and on longer generated ones. For `parse`, that includes generated notations, whose brackets and markers may be long or overlap. In those, the tests only check that what `write` returns reads back. In a few notations whose symbols overlap, they also check on short input that it succeeds whenever it could, and adds no needless marker.

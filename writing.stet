@@ -43,16 +43,22 @@ pub fn write(
   }
 
   var draft = Draft { segments, notation, marks_every_base }, first: Size = 0
+
+  // Each note is tried in a short draft, which starts where the note before it ended. Trying it in
+  // the whole draft would take quadratic time as JavaScript, which copies a string that's read
+  // after it has grown.
+  var trial = Draft { segments, notation, marks_every_base }
   for i, segment in segments {
     if segment.kind == :plain { continue }
-    draft.add_note(first, i)
+    trial.set_note(first, i)
+    draft.append(trial)
     first = i + 1
   }
 
   draft.add_plain(first, segments.size, following: "")
 
   // Each note was tried before anything came after it, which could change how it's read.
-  if draft.first_fault(0) is some(fault) { fail fault }
+  if draft.first_fault() is some(fault) { fail fault }
 
   // A slip in the draft would move a guide with no sign of it, so the whole text is read back.
   if not reads_back(draft.text, segments, notation) { draft_was_misread() }
@@ -109,34 +115,33 @@ type Draft {
 type Place { segment: Size, lead: Span, bracket: Span, end: Size }
 
 spec fn is_within(place: Place, text: Str) -> Bool {
-  place.bracket.start <= place.bracket.end <= place.end
+  place.lead.start <= place.lead.end <= place.bracket.start <= place.bracket.end <= place.end
     and text.is_boundary(place.bracket.start)
     and text.is_boundary(place.bracket.end)
     and text.is_boundary(place.end)
 }
 
-// Adds the note at `position`, after the plain segments from `first` on.
-fn Draft.add_note(edit self, first: Size, position: Size) {
+// Makes the draft just the plain segments from `first` on, and then the note at `position`.
+fn Draft.set_note(edit self, first: Size, position: Size) {
   proved require first <= position < @segments.size
 
   if not @marks_every_base {
-    size = @text.size
-    count = @places.size
-    @add_note_with("", first, position)
+    @set_note_with("", first, position)
 
     // A marker can't mend a reading.
-    if @first_fault(count)?.problem is none | some(:reading) { return }
-    @text.truncate(size)
-    @places.truncate(count)
+    if @first_fault()?.problem is none | some(:reading) { return }
   }
 
-  @add_note_with(first_marker(@notation), first, position)
+  @set_note_with(first_marker(@notation), first, position)
 }
 
-fn Draft.add_note_with(edit self, marker: Str, first: Size, position: Size) {
+fn Draft.set_note_with(edit self, marker: Str, first: Size, position: Size) {
   proved require first <= position < @segments.size
 
-  claim @extends(old self)
+  claim @segments == old @segments
+
+  @places.clear()
+  @text.clear()
 
   segment = @segments[position]
   pair = @notation.brackets.first()
@@ -216,15 +221,35 @@ fn Draft.add(edit self, more: Str) -> Span {
   Span { start, end: @text.size }
 }
 
+// Adds another draft's text, with its markup.
+fn Draft.append(edit self, other: Draft) {
+  proved require other.segments == @segments
+
+  claim @segments == old @segments
+
+  offset = @add(other.text).start
+  for place in other.places {
+    @places.push(Place {
+      segment: place.segment,
+      lead: moved(place.lead, offset),
+      bracket: moved(place.bracket, offset),
+      end: place.end + offset,
+    })
+  }
+}
+
+fn moved(span: Span, offset: Size) -> Span {
+  Span { start: span.start + offset, end: span.end + offset }
+}
+
 // It's empty if the notation has none, and whatever needed it then doesn't read back.
 fn first_marker(notation: Notation) -> Str {
   if notation.markers.first() is some(marker) { marker } else { "" }
 }
 
-// The first of the places from `first` on that wouldn't be read as it's meant to be.
-fn Draft.first_fault(self, first: Size) -> WriteError? {
-  for i in first..@places.size {
-    place = @places[i]
+// The first place that wouldn't be read as it's meant to be.
+fn Draft.first_fault(self) -> WriteError? {
+  for i, place in @places {
     done = if i == 0 { 0 } else { @places[i - 1].end }
     if @problem_at(done, place) is some(problem) {
       return WriteError { problem, segment: place.segment }

@@ -1,4 +1,4 @@
-// Converts long books, as a publisher's program would. test/javascript.sh runs this.
+// Converts long books, as a publisher's program would. javascript.sh runs this too.
 import ruby
 
 fn rewrite(line: Str, notation: ruby.Notation) {
