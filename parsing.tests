@@ -180,6 +180,20 @@ test "parentheses are a note if they hold phonetic letters and follow kanji or a
   expect parse("漢字(한자)로", parentheses) == [annotated("漢字", "한자"), plain("로")]
 }
 
+test "a no-break space, a thin space or a tab doesn't hide a note in parentheses" {
+  reading = "やまだ{each("\u{a0}", "\u{2009}", "\t")}たろう"
+  expect parse("山田太郎({reading})", parentheses) == [annotated("山田太郎", reading)]
+
+  segments = parse("｜山田太郎({reading})と猫(ねこ)", web_novel)
+  expect segments == [annotated("山田太郎", reading), plain("と"), annotated("猫", "ねこ")]
+  expect write(segments, parentheses) == "山田太郎({reading})と猫(ねこ)"
+}
+
+test "parentheses that hold only a space, or a line break, are ordinary text" {
+  text = each("猫(\u{a0})", "猫( )", "猫(ね\nこ)", "猫(ね\rこ)")
+  expect parse(text, each(parentheses, web_novel)) == [plain(text)]
+}
+
 test "the long repeat mark is written among kana, as ゝ is" {
   expect parse("時々(とき〴〵)", parentheses) == [annotated("時々", "とき〴〵")]
   expect parse("皆いろ〳〵な《種々》") == [plain("皆"), annotated("いろ〳〵な", "種々")]

@@ -155,6 +155,14 @@ test "plain text is escaped where it would start a note" {
   expect written("《《そうだ（たぶん）", web_novel) == "｜《｜《そうだ（たぶん）"
 }
 
+test "plain parentheses with a no-break space among their kana would start a note" {
+  expect written("猫(ね\u{a0}こ)", web_novel) == "猫｜(ね\u{a0}こ)"
+  expect written("猫(ね\u{a0}こ)", parentheses) fails WriteError {
+    problem: :plain_text,
+    segment: 0,
+  }
+}
+
 test "a bar of the text's own isn't taken for an escape" {
   expect written("|(ねこ)と｜《と|(1964年)", web_novel) == "|｜(ねこ)と｜｜《と|(1964年)"
 }
