@@ -198,6 +198,7 @@ spec fn may_be_in_reading(found: Char?) -> Bool {
   c = found else return true
   is_phonetic_letter(c)
     or role(c) is :mark | :kana_mark
+    or (is_blank_char(Int(c)) and c is not '\n' | '\r')
     or is_reading_separator(c) and role(c) is :separator
 }
 

@@ -126,6 +126,19 @@ test "parentheses may have spaces, dots and tone marks among their letters" {
   expect ruby.parse("木({sign})", ruby.parentheses) == [plain("木({sign})")]
 }
 
+test "in parentheses, every blank character but CR and LF is parsed and written as a space is" {
+  for c in block('\u{0}', '\u{ffff}') {
+    if not "{c}".is_blank() or c is '\n' | '\r' { continue }
+
+    reading = "{c}よ{c}{c}み{c}"
+    text = "木({reading})"
+    expect ruby.parse(text, ruby.parentheses) == [annotated("木", reading)]
+    expect ruby.write([annotated("木", reading)], ruby.parentheses) == text
+    expect ruby.write([plain(text)], ruby.web_novel) == "木｜({reading})"
+    expect ruby.parse("木({c})", ruby.parentheses) == [plain("木({c})")]
+  }
+}
+
 // Whether a letter of a word is shared with this letter of its reading.
 fn is_shared(written: Str, spoken: Str) -> Bool {
   ruby.align("木{written}", "き{spoken}")[0] == annotated("木", "き")

@@ -10,6 +10,7 @@ table Token   | text: Str {
   accent      | "\u{301}"
   long_vowel  | "ー"
   space       | " "
+  no_break    | "\u{a0}"
   line_feed   | "\n"
   line_return | "\r"
   marker      | "｜"
@@ -74,7 +75,7 @@ fn notation_of(style: Style) -> ruby.Notation {
 fn is_line_break(token: Token) -> Bool { token is :line_feed | :line_return }
 
 fn is_blank(tokens: [Token]) -> Bool {
-  tokens.all(token => token == :space or is_line_break(token))
+  tokens.all(token => token is :space | :no_break or is_line_break(token))
 }
 
 fn is_at(tokens: [Token], symbol: [Token], at: Int) -> Bool {
@@ -152,7 +153,7 @@ fn is_note(tokens: [Token], at: Int, pair: Pair, style: Style) -> Bool {
   (inside, _) = content(tokens, at, pair) else return false
   follows_kanji = word_start(tokens[..at]) is some(start) and tokens[start] == :kanji
   inside.any(token => token is :kana | :katakana)
-    and inside.all(token => token is :kana | :katakana | :accent | :long_vowel | :space)
+    and inside.all(token => token is :kana | :katakana | :accent | :long_vowel | :space | :no_break)
     and (follows_kanji or last_marker(tokens, at, style) is not none)
 }
 
@@ -216,7 +217,8 @@ test "every short text parses as the model does" {
   set_time_limit(120s)
 
   tokens = Token.all.filter(token => {
-    token is not :katakana | :accent | :long_vowel | :line_return | :bar | :open_wide | :close_wide
+    token is not :katakana | :accent | :long_vowel | :no_break
+      and token is not :line_return | :bar | :open_wide | :close_wide
   })
 
   has_escapes = each(true, false)
