@@ -31,7 +31,7 @@
 - The ʻ of Hawaiʻi, Arabic's tatweel and a soft hyphen end a base too, so such a word needs a marker.
 - 々, 〆, 〇, ヶ, ヵ, radicals and private-use characters count as kanji. ASCII and full-width digits count as Latin letters, and Braille is a script.
 - An accent or a variation selector goes with the letter before it. So do ー, ゛, ゜ and the repeat marks 〱 to 〵, but only after kana.
-- Parentheses may have spaces, `・` and Bopomofo's tone marks among their phonetic letters.
+- Parentheses may have spaces, `・` and Bopomofo's tone marks among their phonetic letters. Every blank character but CR and LF is a space there, in parsing and in writing.
 - If no alignment fits, the reading stays over the whole word, and that isn't an error.
 - In aligning, hiragana and katakana match. The segment is plain, and keeps the reading's own spelling.
 - A guide may start with a small kana. So 出し所 and だししょ have a second alignment, with ょ over 所, and the reading stays over the whole word.

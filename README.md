@@ -104,7 +104,7 @@ Hiragana and katakana match each other. A plain segment then keeps the reading's
 - The segments spell their source byte for byte, once each note's brackets, reading and marker are put back, and each escape's marker. No reading runs past its closing bracket, in either of the pair's forms. `base_text` joins their texts, so removing that markup leaves the rest exactly as written.
 - A marker with a blank straight after it is never removed. Any other is a *working* marker, until its line ends or a note or an escape comes.
 - A base starts after the last working marker. If there's none, it's the longest run of one script, with its marks, that ends at the bracket. No base or reading holds a CR or an LF.
-- Unless they're escaped, parentheses are a note exactly when they're closed on their line, hold phonetic letters, and come just after kanji or anywhere after a working marker. Only marks, spaces and a few signs may be among those letters. Other parentheses, such as the unclosed `猫(ねこ`, stay in the text and aren't an error.
+- Unless they're escaped, parentheses are a note exactly when they're closed on their line, hold phonetic letters, and come just after kanji or anywhere after a working marker. Only marks, spaces and a few signs may be among those letters, and every blank character but CR and LF is a space. Other parentheses, such as the unclosed `猫(ねこ`, stay in the text and aren't an error.
 - Where there are escapes, a bracket that would start a note is plain text exactly when the marker that the note would use comes straight before it. Giving a notation escapes changes the segments of no text that it already parses.
 - A text is refused exactly when a note has no base, has no reading or isn't closed. The error has the first such note's problem, and the offset, line and column of its opening bracket.
 - If `parse` succeeds, no base or reading is blank, and no opening bracket is left in a segment's text, apart from those that prose uses too and those that were escaped. So a note with no base can't get into the text. A reading isn't searched for other pairs of brackets, so `漢字《かん(じ)》` has the reading `かん(じ)`.
@@ -128,7 +128,7 @@ Nothing proves that `write` accepts what it should. That's only tested.
 
 ## What's only tested
 The proofs take these facts about characters as given, so a slip in one wouldn't break a proof:
-- Which script a character belongs to, which are marks, and which signs parentheses may hold (`role`, `starts_with_mark` and `is_reading_separator` in letters.stet).
+- Which script a character belongs to, which are marks, and which signs other than spaces parentheses may hold (`role`, `starts_with_mark` and `is_reading_separator` in letters.stet).
 - Which letters are signs (`is_sign` in letters.stet). It's only proved that every blank one is.
 - Which letters are phonetic, and which spell one sound (`has_own_sound`, and `sound_of` in sounds.stet).
 - Where one letter ends and the next begins (`divide` in sounds.stet). It's only proved that no letter but the first starts with a mark or a voicing sign. Matching, trimming and cutting work on whole letters, so it's only tested that a space or a sign is parted from its neighbors. One that isn't, like a zero-width joiner after a letter, stays in its guide.

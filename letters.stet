@@ -156,7 +156,8 @@ fn is_phonetic_script(script: Script) -> Bool {
   script is :hiragana | :katakana | :hangul | :bopomofo
 }
 
-// Whether the text has phonetic letters, and otherwise only the signs that are written among them.
+// Whether the text has phonetic letters, and otherwise only the spaces and signs that are written
+// among them.
 pub fn is_phonetic_text(text: Str) -> Bool {
   claim never panics
   claim terminates
@@ -171,9 +172,11 @@ pub fn is_phonetic_text(text: Str) -> Bool {
     invariant every at in 0..seen { may_be_in_reading(char_at(text, at)) }
 
     match role(c) {
-      :letter(script) => if is_phonetic_script(script) { has_letter = true } else { return false }
+      :letter(script) if is_phonetic_script(script) => has_letter = true
       :mark | :kana_mark => {}
-      :separator => if not is_reading_separator(c) { return false }
+      :letter(_) | :separator => if not (is_reading_separator(c) or is_inline_space(c)) {
+        return false
+      }
     }
   }
 
@@ -182,8 +185,10 @@ pub fn is_phonetic_text(text: Str) -> Bool {
 
 // These part the words of a name, or are Bopomofo's tones.
 fn is_reading_separator(c: Char) -> Bool {
-  c is ' ' | '\u{3000}' | '・' | '･' | 'ˉ' | 'ˊ' | 'ˇ' | '\u{02cb}' | '˙' | '˪' | '˫'
+  c is '・' | '･' | 'ˉ' | 'ˊ' | 'ˇ' | '\u{02cb}' | '˙' | '˪' | '˫'
 }
+
+fn is_inline_space(c: Char) -> Bool { c is not '\n' | '\r' and "{c}".is_blank() }
 
 pub spec fn is_phonetic(text: [u8]) -> Bool {
   any at in 0..text.size { is_phonetic_letter(char_at(text, at)) }
@@ -199,7 +204,7 @@ spec fn may_be_in_reading(found: Char?) -> Bool {
   is_phonetic_letter(c)
     or role(c) is :mark | :kana_mark
     or (is_blank_char(Int(c)) and c is not '\n' | '\r')
-    or is_reading_separator(c) and role(c) is :separator
+    or is_reading_separator(c)
 }
 
 // Whether a character, with any marks on it, is read as itself wherever it's written. The ゞ of
