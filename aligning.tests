@@ -54,6 +54,27 @@ test "kana that aren't read as themselves get a guide" {
   expect aligned("5㌔も", "ごキロも") == "[5㌔/ごキロ]も"
 }
 
+test "a large ケ between kanji counts as a kanji" {
+  expect aligned("池ケ谷", "いけがや") == "[池ケ谷/いけがや]"
+  expect aligned("竹ケ原", "たけがはら") == "[竹ケ原/たけがはら]"
+  expect aligned("関ケ原の戦い", "せきがはらのたたかい") == "[関ケ原/せきがはら]の[戦/たたか]い"
+}
+
+test "any other ケ is a phonetic letter, and so are other kana between kanji" {
+  expect aligned("抜ケる", "ぬける") == "[抜/ぬ]ケる"
+  expect aligned("ケ所", "けしょ") == "ケ[所/しょ]"
+  expect aligned("丸ノ内", "まるのうち") == "[丸/まる]ノ[内/うち]"
+
+  ke = each("け", "ｹ")
+  expect aligned("抜{ke}道", "ぬけみち") == "[抜/ぬ]{ke}[道/みち]"
+  expect aligned("逃ケ\u{3099}道", "にげみち") == "[逃/に]ケ\u{3099}[道/みち]"
+  expect aligned("抜け道", "ぬケ道") == "[抜/ぬ]け道"
+}
+
+test "in parsing, a large ケ still ends a base" {
+  expect parse("関ケ原《せきがはら》") == [plain("関ケ"), annotated("原", "せきがはら")]
+}
+
 test "a letter is never parted from its marks" {
   expect aligned("木か木", "きか\u{3099}き") == "[木か木/きか\u{3099}き]"
   expect aligned("葛\u{e0100}の", "くずの") == "[葛\u{e0100}/くず]の"
