@@ -244,6 +244,13 @@ pub fn starts_with_blank(text: Str) -> Bool {
   text[..c.utf8_size()].is_blank()
 }
 
+pub fn starts_with_kanji(text: Str) -> Bool {
+  claim never panics
+  claim terminates
+
+  text.chars.first() is some(c) and role(c) is :letter(:han)
+}
+
 // Whether the text starts with a mark or a voicing sign, which means nothing without the letter
 // before it.
 pub fn starts_with_mark(text: Str) -> Bool {

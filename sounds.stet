@@ -110,7 +110,15 @@ pub spec fn are_in_order(runs: [Span], count: Int) -> Bool {
 }
 
 spec fn is_phonetic_at(word: Letters, k: Int) -> Bool {
-  0 <= k < word.count() and letters.has_own_sound(word.between(k, k + 1))
+  0 <= k < word.count()
+    and letters.has_own_sound(word.between(k, k + 1))
+    and not (word.between(k, k + 1) == "ケ"
+      and is_kanji_at(word, k - 1)
+      and is_kanji_at(word, k + 1))
+}
+
+spec fn is_kanji_at(word: Letters, k: Int) -> Bool {
+  0 <= k < word.count() and letters.starts_with_kanji(word.between(k, k + 1))
 }
 
 // Whether the word's runs can start at these letters of the reading. Each has to sound like the

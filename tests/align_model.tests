@@ -9,6 +9,8 @@ table Letter   | text: Str    | sound: Str {
   katakana_ka  | "カ"         | "ka"
   ga           | "が"         | "ga"
   ga_with_mark | "か\u{3099}" | "ga"
+  ke           | "け"         | "ke"
+  katakana_ke  | "ケ"         | "ke"
   space        | " "          | ""
   wide_space   | "\u{3000}"   | ""
   comma        | "、"         | ""
@@ -21,14 +23,23 @@ fn written(letters: [Letter]) -> Text { letters.map(letter => letter.text).join(
 
 data Part { is_plain: Bool, base: List<Letter>, reading: List<Letter> }
 
+// Whether each letter of a word is phonetic.
+fn phonetic_letters(word: [Letter]) -> List<Bool> {
+  List.filled_by(word.size, i => {
+    is_in_name = i > 0 and word[i - 1..].first_items(3) == [:kanji, :katakana_ke, :kanji]
+    word[i].sound != "" and not is_in_name
+  })
+}
+
 // Every way to give each phonetic letter its own sound, and each run of others one letter or more.
 fn alignments(word: [Letter], reading: [Letter]) -> List<List<Part>> {
   if word.is_empty() {
     return if reading.is_empty() { [[]] } else { [] }
   }
 
-  size = max(1, word.find_where(letter => letter.sound != "") else word.size)
-  is_phonetic = word[0].sound != ""
+  phonetic = phonetic_letters(word)
+  size = max(1, phonetic.find(true) else word.size)
+  is_phonetic = phonetic[0]
   var found = List<List<Part>>()
   for taken in 1..=reading.size {
     if is_phonetic and (taken > 1 or reading[0].sound != word[0].sound) { break }
@@ -164,6 +175,15 @@ test "every short word with signs aligns as the model does" {
 
   readings = all_words([:kanji, :no, :comma, :star, :wide_space], 4)
   for word in all_words([:kanji, :no, :comma, :space], 4) {
+    for reading in readings { expect_same_as_model(word, reading) }
+  }
+}
+
+test "every short word with ケ aligns as the model does" {
+  set_time_limit(120s)
+
+  readings = all_words([:kanji, :ga, :ke, :katakana_ke], 4)
+  for word in all_words([:kanji, :ke, :katakana_ke, :space], 4) {
     for reading in readings { expect_same_as_model(word, reading) }
   }
 }

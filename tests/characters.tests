@@ -240,6 +240,24 @@ test "other characters aren't phonetic letters, so they join the kanji under a g
   expect ruby.align(base, reading) == [annotated(base, reading)]
 }
 
+test "a large ケ stays under its guide between any kanji, and beside no other script" {
+  set_time_limit(120s)
+
+  for (own, letters) in scripts() {
+    for c in letters {
+      for word in ["{c}ケ木", "木ケ{c}"] {
+        is_whole = ruby.align(word, word.replace("木", "き"))
+          .any(each => { each.kind == :annotated and each.text == word })
+
+        expect (word, is_whole) == (word, own == '木')
+      }
+    }
+  }
+
+  expect ruby.align("葛\u{e0100}ケ辻\u{e0100}", "くけつじ")
+    == [annotated("葛\u{e0100}ケ辻\u{e0100}", "くけつじ")]
+}
+
 test "a guide is cut at every space, punctuation mark and symbol in Unicode" {
   in_words = Set.of(radicals() + braille() + "゛゜".char_list())
 
