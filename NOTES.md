@@ -34,6 +34,7 @@
 - Parentheses may have spaces, `・` and Bopomofo's tone marks among their phonetic letters. Every blank character but CR and LF is a space there, in parsing and in writing.
 - If no alignment fits, the reading stays over the whole word, and that isn't an error.
 - In aligning, hiragana and katakana match. The segment is plain, and keeps the reading's own spelling.
+- The kanji on each side of a large ケ may have marks, and may be any character that counts as one, such as 々. A ケ that has a mark of its own, a half-width ｹ and any ケ in the reading are always phonetic.
 - A guide may start with a small kana. So 出し所 and だししょ have a second alignment, with ょ over 所, and the reading stays over the whole word.
 - In aligning, half-width and decomposed letters match their usual forms, and は゛ is the one letter ば. Small and voiced kana don't match their plain forms, and ー matches only a long-vowel sign.
 - In aligning, repeat marks such as ゝ and 〳〵, punctuation and spaces aren't phonetic letters. A run of other characters gets no guide if its part of the reading is exactly the same, like the T of Tシャツ, or if both are only spaces.

@@ -95,6 +95,8 @@ Each guide is *trimmed*: the spaces are taken off the start and the end of its b
 
 Once a word is split, each trimmed guide is cut at its *signs*, which are spaces, punctuation and symbols, if its base and its reading have the same ones in the same order. So はい、先生！ and はい、せんせい！ put せんせい over 先生 alone, and 山田　太郎 is split at its space. Any space matches any other, one for one. A guide stays as it is if its signs differ, as in 東京・大阪 and とうきょうおおさか, or if a cut would leave just one side of a piece empty. Signs don't help to choose between alignments, so 「物の怪」 keeps its whole reading, brackets and all.
 
+A full-width ケ in the word, with a kanji straight before it and straight after it, counts as a kanji. So 池ケ谷 keeps いけがや over all of it, as 池ヶ谷 does.
+
 Hiragana and katakana match each other. A plain segment then keeps the reading's own spelling, so 消しゴム and けしごむ give a plain しゴム whose `reading` is しごむ. It keeps the reading's own spaces too.
 
 ## What's proved
@@ -119,7 +121,7 @@ Nothing proves that `write` accepts what it should. That's only tested.
 
 **Aligning,** for every word and reading:
 - The pieces join back into the word, and into the full reading. `align` fails exactly when one of those is blank, and says which.
-- If exactly one alignment fits, the word is split, unless that would pair a blank with something that isn't blank. Each run of characters that aren't phonetic letters gets its own part of the reading as a guide, and everything else is plain.
+- If exactly one alignment fits, the word is split, unless that would pair a blank with something that isn't blank. Each run of characters that aren't phonetic letters gets its own part of the reading as a guide, and everything else is plain. A large ケ between kanji isn't a phonetic letter.
 - Each of those guides is trimmed of the spaces at its ends, and of nothing else. It's then cut at its signs exactly when both sides have the same ones in the same order, and no piece is empty on just one side.
 - A run or a piece has no guide if it's blank, or if its trimmed reading just repeats it.
 - If several alignments fit, the reading stays over the whole word, spaces and all, so `write` may refuse it.
@@ -128,7 +130,7 @@ Nothing proves that `write` accepts what it should. That's only tested.
 
 ## What's only tested
 The proofs take these facts about characters as given, so a slip in one wouldn't break a proof:
-- Which script a character belongs to, which are marks, and which signs other than spaces parentheses may hold (`role`, `starts_with_mark` and `is_reading_separator` in letters.stet).
+- Which script a character belongs to, which are marks, and which signs other than spaces parentheses may hold (`role`, `starts_with_kanji`, `starts_with_mark` and `is_reading_separator` in letters.stet).
 - Which letters are signs (`is_sign` in letters.stet). It's only proved that every blank one is.
 - Which letters are phonetic, and which spell one sound (`has_own_sound`, and `sound_of` in sounds.stet).
 - Where one letter ends and the next begins (`divide` in sounds.stet). It's only proved that no letter but the first starts with a mark or a voicing sign. Matching, trimming and cutting work on whole letters, so it's only tested that a space or a sign is parted from its neighbors. One that isn't, like a zero-width joiner after a letter, stays in its guide.

@@ -76,7 +76,7 @@ pub fn phonetic_runs(word: Letters) -> List<Span> {
     invariant are_runs(runs, word, k)
 
     last = runs[runs.size - 1]
-    if letters.has_own_sound(word.between(k, k + 1)) {
+    if letters.has_own_sound(word.between(k, k + 1)) and not is_ke_between_kanji(word, k) {
       runs[runs.size - 1].end = k + 1
     } else if last.start == k and k > 0 {
       // The letter before wasn't phonetic either, so the gap grows.
@@ -87,6 +87,14 @@ pub fn phonetic_runs(word: Letters) -> List<Span> {
   }
 
   runs
+}
+
+// Names such as 関ケ原 have a large ケ for ヶ, and it's seldom read as け there.
+fn is_ke_between_kanji(word: Letters, k: Size) -> Bool {
+  0 < k < word.count() - 1
+    and word.between(k, k + 1) == "ケ"
+    and letters.starts_with_kanji(word.between(k - 1, k))
+    and letters.starts_with_kanji(word.between(k + 1, k + 2))
 }
 
 // Whether these are the runs of phonetic letters among the word's first `count` letters.
