@@ -117,6 +117,25 @@ test "any space matches any other, one for one" {
   expect aligned("山田  太郎", "やまだ{space}たろう") == "[山田  太郎/やまだ{space}たろう]"
 }
 
+test "the spaces before and after any other sign go with it, and aren't compared" {
+  expect align("はい、先生", "はい、　せんせい") == [
+    Segment { kind: :plain, text: "はい、", reading: "はい、　" },
+    annotated("先生", "せんせい"),
+  ]
+  expect aligned("猫、犬", "ねこ、　いぬ") == "[猫/ねこ]、[犬/いぬ]"
+  expect aligned("猫 、 犬", "ねこ、いぬ") == "[猫/ねこ] 、 [犬/いぬ]"
+  expect aligned("猫！ ？犬", "ねこ\t！？  いぬ") == "[猫/ねこ]！ ？[犬/いぬ]"
+  expect aligned("OK 、猫", "OK、 ねこ") == "OK 、[猫/ねこ]"
+}
+
+test "spaces that aren't beside another sign still have to match" {
+  expect aligned("東京・大阪", "とうきょう　おおさか") == "[東京・大阪/とうきょう　おおさか]"
+  expect aligned("山田\u{3000}　太郎", "やまだ　たろう") == "[山田\u{3000}　太郎/やまだ　たろう]"
+  expect aligned("猫、山田 太郎", "ねこ、 やまだたろう") == "[猫、山田 太郎/ねこ、 やまだたろう]"
+  expect aligned("猫、山田 太郎", "ねこ、 やまだ たろう")
+    == "[猫/ねこ]、[山田/やまだ] [太郎/たろう]"
+}
+
 test "a guide whose signs differ stays as it is, and the others are still cut" {
   expect aligned("東京・大阪の「城」", "とうきょうおおさかの「しろ」")
     == "[東京・大阪/とうきょうおおさか]の「[城/しろ]」"
@@ -173,7 +192,6 @@ test "spaces in the middle of a guide aren't trimmed" {
   expect aligned("あの東京大学へ", "あの　とうきょう　だいがくへ")
     == "あの[東京大学/とうきょう　だいがく]へ"
   expect aligned("山田　太郎", "やまだ　たろう") == "[山田/やまだ]　[太郎/たろう]"
-  expect aligned("猫、犬", "ねこ、　いぬ") == "[猫、犬/ねこ、　いぬ]"
 }
 
 test "a guide is trimmed before it's cut" {
