@@ -57,18 +57,31 @@ fn alignments(word: [Letter], reading: [Letter]) -> List<List<Part>> {
 
 fn is_sign(letter: Letter) -> Bool { letter is :space | :wide_space | :comma | :star }
 
+// Where the first sign starts and ends, with any spaces that go with it, and which it is. A space
+// by itself is always given as :space.
+fn first_sign(letters: [Letter]) -> (Int, Int, Letter?) {
+  start = letters.find_where(is_sign) else return (letters.size, letters.size, none)
+  at = after_spaces(letters, start)
+  if at == letters.size or not is_sign(letters[at]) { return (start, start + 1, Letter.space) }
+  (start, after_spaces(letters, at + 1), letters[at])
+}
+
+fn after_spaces(letters: [Letter], start: Int) -> Int {
+  start
+    + (letters[start..].find_where(letter => not is_blank([letter])) else (letters.size - start))
+}
+
 // Cuts a guide at its first sign, and then cuts the rest. Returns none if it has to stay whole.
 fn cut(base: [Letter], reading: [Letter]) -> List<Part>? {
-  i = base.find_where(is_sign) else base.size
-  j = reading.find_where(is_sign) else reading.size
-  if (i == 0) != (j == 0) or (i == base.size) != (j == reading.size) { return none }
+  (i, base_rest, sign) = first_sign(base)
+  (j, rest, spoken_sign) = first_sign(reading)
+  if (i == 0) != (j == 0) or sign != spoken_sign { return none }
 
   piece = Part { is_plain: base[..i] == reading[..j], base: base[..i], reading: reading[..j] }
   if i == base.size { return [piece] }
-  if base[i] != reading[j] and not is_blank([base[i], reading[j]]) { return none }
 
-  sign = Part { is_plain: true, base: [base[i]], reading: [reading[j]] }
-  [piece, sign] + try cut(base[i + 1..], reading[j + 1..])
+  between = Part { is_plain: true, base: base[i..base_rest], reading: reading[j..rest] }
+  [piece, between] + try cut(base[base_rest..], reading[rest..])
 }
 
 // Parts a guide from the spaces before it and after it.
@@ -179,6 +192,15 @@ test "every short word with signs aligns as the model does" {
   }
 }
 
+test "every short guide with spaces and signs is cut as the model does" {
+  set_time_limit(120s)
+
+  readings = all_words([:no, :comma, :wide_space], 5)
+  for word in all_words([:kanji, :comma, :space], 5) {
+    for reading in readings { expect_same_as_model(word, reading) }
+  }
+}
+
 test "every short word with ケ aligns as the model does" {
   set_time_limit(120s)
 
@@ -236,4 +258,30 @@ fn expect_joins_back(word: Str, reading: Str) {
     expect segment.kind == :plain and both != "" and both.is_blank()
     expect i == 0 or i == segments.size - 1
   }
+}
+
+fn guides(word: Str, reading: Str) -> List<Segment> {
+  ruby.align(word, reading).filter(segment => segment.kind == :annotated)
+}
+
+// Up to three spaces, of any kinds.
+type Spaces = List<u8> where it.size <= 3
+
+fn spaces(picks: Spaces) -> Text {
+  kinds = [" ", "\u{3000}", "\u{a0}", "\t", "\r\n", "\u{200b}"]
+  picks.map(n => kinds[n % kinds.size]).join("")
+}
+
+// This doesn't use the model.
+test "however a sign is spaced, it's never under a guide" (
+  signs: List<(u8, Spaces, Spaces, Spaces, Spaces)>,
+) {
+  var word = "猫", reading = "ねこ"
+  for (n, before, after, spoken_before, spoken_after) in signs {
+    sign = ["、", "！？", "」 「", "☆\u{fe0f}"][n % 4]
+    word.add("{spaces(before)}{sign}{spaces(after)}猫")
+    reading.add("{spaces(spoken_before)}{sign.replace(" ", "")}{spaces(spoken_after)}ねこ")
+  }
+
+  expect guides(word, reading) == List.filled(signs.size + 1, ruby.annotated("猫", "ねこ"))
 }
