@@ -39,7 +39,8 @@
 - In aligning, half-width and decomposed letters match their usual forms, and は゛ is the one letter ば. Small and voiced kana don't match their plain forms, and ー matches only a long-vowel sign.
 - In aligning, repeat marks such as ゝ and 〳〵, punctuation and spaces aren't phonetic letters. A run of other characters gets no guide if its part of the reading is exactly the same, like the T of Tシャツ, or if both are only spaces.
 - Spaces, punctuation and symbols are *signs*. If exactly one alignment fits, each guide whose base and reading have the same signs in the same order is cut at them. The signs are plain, and so is a piece that its reading repeats exactly.
-- Any space matches any other, one for one, and other signs match only themselves. If a guide's signs differ, or a cut would pair an empty piece with one that isn't, that guide stays as it is and the others are still cut.
+- A run of spaces straight before or after a sign that isn't a space goes with that sign, and isn't compared. A space that carries an accent is such a sign.
+- Any other space matches any space, one for one, and other signs match only themselves. If a guide's signs differ, or a cut would pair an empty piece with one that isn't, that guide stays as it is and the others are still cut.
 - Every blank character counts as a space, including a tab, a line break and a zero-width space. CR LF is one space. A sign includes its marks, so ☆ with a variation selector doesn't match ☆ without one. Radicals, Braille, ゛ and ゜ aren't signs.
 - Signs play no part in deciding how many alignments fit. A word that keeps its whole reading because several fit, or none, or because of a blank, isn't cut.
 - Aligning takes the spaces off both ends of each guide's base and reading, before the guide is cut. If what's left of the two is the same, it's plain. Trimming plays no part in deciding which alignments fit.

@@ -93,7 +93,7 @@ Each guide is *trimmed*: the spaces are taken off the start and the end of its b
 - Trimming plays no part in deciding which alignments fit. A guide that's over the whole word is trimmed too, unless it's there because several alignments fit. Then it keeps its spaces.
 - Parsing and writing don't trim, so `猫《 ねこ 》` keeps its spaces both ways.
 
-Once a word is split, each trimmed guide is cut at its *signs*, which are spaces, punctuation and symbols, if its base and its reading have the same ones in the same order. So はい、先生！ and はい、せんせい！ put せんせい over 先生 alone, and 山田　太郎 is split at its space. Any space matches any other, one for one. A guide stays as it is if its signs differ, as in 東京・大阪 and とうきょうおおさか, or if a cut would leave just one side of a piece empty. Signs don't help to choose between alignments, so 「物の怪」 keeps its whole reading, brackets and all.
+Once a word is split, each trimmed guide is cut at its *signs*, which are spaces, punctuation and symbols, if its base and its reading have the same ones in the same order. So はい、先生！ and はい、せんせい！ put せんせい over 先生 alone, and 山田　太郎 is split at its space. Spaces straight before or after another sign go with it: they aren't compared, and are plain if the cut is made. So はい、先生 and `はい、　せんせい` are cut too. Elsewhere any space matches any other, one for one. A guide stays as it is if its signs differ, as in 東京・大阪 and とうきょうおおさか, or if a cut would leave just one side of a piece empty. Signs don't help to choose between alignments, so 「物の怪」 keeps its whole reading, brackets and all.
 
 A full-width ケ in the word, with a kanji straight before it and straight after it, counts as a kanji. So 池ケ谷 keeps いけがや over all of it, as 池ヶ谷 does.
 
@@ -122,7 +122,7 @@ Nothing proves that `write` accepts what it should. That's only tested.
 **Aligning,** for every word and reading:
 - The pieces join back into the word, and into the full reading. `align` fails exactly when one of those is blank, and says which.
 - If exactly one alignment fits, the word is split, unless that would pair a blank with something that isn't blank. Each run of characters that aren't phonetic letters gets its own part of the reading as a guide, and everything else is plain. A large ケ between kanji isn't a phonetic letter.
-- Each of those guides is trimmed of the spaces at its ends, and of nothing else. It's then cut at its signs exactly when both sides have the same ones in the same order, and no piece is empty on just one side.
+- Each of those guides is trimmed of the spaces at its ends, and of nothing else. It's then cut at its signs exactly when both sides have the same ones in the same order, and no piece is empty on just one side. Spaces beside a sign that isn't a space don't count for that, and no piece keeps them under its guide.
 - A run or a piece has no guide if it's blank, or if its trimmed reading just repeats it.
 - If several alignments fit, the reading stays over the whole word, spaces and all, so `write` may refuse it.
 - If none fits, or the only one pairs a blank with something else, the trimmed reading is over the trimmed word, unless it just repeats it.

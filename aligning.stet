@@ -70,7 +70,7 @@ fn unsplit(word: Letters, reading: Letters) -> List<Segment> {
   claim is_well_formed(result) and guides_in(result) == unsplit_guides(word, reading)
 
   var segments = List<Segment>()
-  add_guide(edit segments, word, word.whole(), reading, reading.whole(), may_cut: false)
+  add_guide(edit segments, word, word.whole(), reading, reading.whole())
   segments
 }
 
@@ -116,7 +116,7 @@ fn split_at_gaps(word: Letters, runs: [Span], reading: Letters, starts: [Size]) 
       proof sounds.one_part_sounds_alike(base, guide)
       add_plain(edit segments, base, guide)
     } else {
-      add_guide(edit segments, word, gap, reading, spoken, may_cut: true)
+      add_cut_guide(edit segments, word, gap, reading, spoken)
     }
 
     add_run(edit segments, word, runs[i], reading, starts[i])
@@ -125,50 +125,7 @@ fn split_at_gaps(word: Letters, runs: [Span], reading: Letters, starts: [Size]) 
   segments
 }
 
-// Adds a guide over a gap, with the spaces at the ends of both sides as plain text.
-fn add_guide(
-  edit segments: List<Segment>,
-  word: Letters,
-  gap: Span,
-  reading: Letters,
-  spoken: Span,
-  may_cut: Bool,
-) {
-  proved require gap.start < gap.end <= word.count(), spoken.start < spoken.end <= reading.count()
-  proved require not word.between(gap.start, gap.end).is_blank(),
-    not reading.between(spoken.start, spoken.end).is_blank()
-  proved require is_well_formed(segments), reaches(segments, word, gap.start, reading, spoken.start)
-
-  claim is_well_formed(segments) and reaches(segments, word, gap.end, reading, spoken.end)
-  claim guides_in(segments)
-    == guides_in(old segments) + trimmed_guides(word, gap, reading, spoken, may_cut)
-
-  inner = signs.trim(word, gap)
-  inner_spoken = signs.trim(reading, spoken)
-  add_spaces(
-    edit segments,
-    word.between(gap.start, inner.start),
-    reading.between(spoken.start, inner_spoken.start),
-  )
-
-  base = word.between(inner.start, inner.end)
-  guide = reading.between(inner_spoken.start, inner_spoken.end)
-  if base == guide {
-    add_plain(edit segments, base, guide)
-  } else if may_cut {
-    add_cut_guide(edit segments, word, inner, reading, inner_spoken)
-  } else {
-    segments.push(annotated(base, guide))
-  }
-
-  add_spaces(
-    edit segments,
-    word.between(inner.end, gap.end),
-    reading.between(inner_spoken.end, spoken.end),
-  )
-}
-
-// Adds a trimmed guide, cut at its signs if the two sides pair off.
+// Adds a guide over a gap, cut at its signs if the two sides pair off.
 fn add_cut_guide(
   edit segments: List<Segment>,
   word: Letters,
@@ -186,14 +143,12 @@ fn add_cut_guide(
 
   bases = signs.split(word, gap)
   guides = signs.split(reading, spoken)
-  if not signs.pair_off(word, bases, reading, guides) {
-    segments.push(
-      annotated(word.between(gap.start, gap.end), reading.between(spoken.start, spoken.end))
-    )
+  if is_repeated(word, gap, reading, spoken) or not signs.pair_off(word, bases, reading, guides) {
+    add_guide(edit segments, word, gap, reading, spoken)
     return
   }
 
-  add_piece(edit segments, word, bases[0], reading, guides[0])
+  add_guide(edit segments, word, bases[0], reading, guides[0])
   for i in 1..bases.size {
     invariant is_well_formed(segments)
       and reaches(segments, word, bases[i - 1].end, reading, guides[i - 1].end)
@@ -204,37 +159,57 @@ fn add_cut_guide(
     spoken_sign = reading.between(guides[i - 1].end, guides[i].start)
     proof sounds.one_part_sounds_alike(sign, spoken_sign)
     add_plain(edit segments, sign, spoken_sign)
-    add_piece(edit segments, word, bases[i], reading, guides[i])
+    add_guide(edit segments, word, bases[i], reading, guides[i])
   }
 }
 
-// Adds what's between two signs, which is plain if the reading repeats it.
-fn add_piece(
+// Whether the reading just repeats a gap, once both are trimmed.
+fn is_repeated(word: Letters, gap: Span, reading: Letters, spoken: Span) -> Bool {
+  proved require gap.start <= gap.end <= word.count(), spoken.start <= spoken.end <= reading.count()
+
+  inner = signs.trim(word, gap)
+  inner_spoken = signs.trim(reading, spoken)
+  word.between(inner.start, inner.end) == reading.between(inner_spoken.start, inner_spoken.end)
+}
+
+// Adds one guide, with the spaces at the ends of both sides as plain text. The rest is plain too,
+// if the reading repeats it.
+fn add_guide(
   edit segments: List<Segment>,
   word: Letters,
-  piece: Span,
+  gap: Span,
   reading: Letters,
   spoken: Span,
 ) {
-  proved require signs.has_no_sign(word, piece), signs.has_no_sign(reading, spoken)
-  proved require (piece.start == piece.end) == (spoken.start == spoken.end)
-  proved require is_well_formed(segments),
-    reaches(segments, word, piece.start, reading, spoken.start)
+  proved require gap.start <= gap.end <= word.count(), spoken.start <= spoken.end <= reading.count()
+  proved require word.between(gap.start, gap.end).is_blank()
+    == reading.between(spoken.start, spoken.end).is_blank()
+  proved require is_well_formed(segments), reaches(segments, word, gap.start, reading, spoken.start)
 
-  claim is_well_formed(segments) and reaches(segments, word, piece.end, reading, spoken.end)
-  claim guides_in(segments)
-    == guides_in(old segments) + unless_repeated(guide_over(word, piece, reading, spoken))
+  claim is_well_formed(segments) and reaches(segments, word, gap.end, reading, spoken.end)
+  claim guides_in(segments) == guides_in(old segments) + trimmed_guides(word, gap, reading, spoken)
 
-  base = word.between(piece.start, piece.end)
-  guide = reading.between(spoken.start, spoken.end)
+  inner = signs.trim(word, gap)
+  inner_spoken = signs.trim(reading, spoken)
+  add_spaces(
+    edit segments,
+    word.between(gap.start, inner.start),
+    reading.between(spoken.start, inner_spoken.start),
+  )
+
+  base = word.between(inner.start, inner.end)
+  guide = reading.between(inner_spoken.start, inner_spoken.end)
   if base == guide {
     add_plain(edit segments, base, guide)
   } else {
-    // Every space is a sign, so neither side of this guide is blank.
-    proof signs.piece_is_not_blank(word, piece)
-    proof signs.piece_is_not_blank(reading, spoken)
     segments.push(annotated(base, guide))
   }
+
+  add_spaces(
+    edit segments,
+    word.between(inner.end, gap.end),
+    reading.between(inner_spoken.end, spoken.end),
+  )
 }
 
 // Adds a run of phonetic letters, which the reading has from its letter `start`.
@@ -323,7 +298,7 @@ spec fn is_aligned(segments: [Segment], word: Letters, runs: [Span], reading: Le
 }
 
 spec fn unsplit_guides(word: Letters, reading: Letters) -> List<Guide> {
-  trimmed_guides(word, word.whole(), reading, reading.whole(), may_cut: false)
+  trimmed_guides(word, word.whole(), reading, reading.whole())
 }
 
 spec fn is_well_formed(segments: [Segment]) -> Bool {
@@ -401,43 +376,30 @@ spec fn needed_guides(
     + if gap.base == gap.reading or is_all_blank(gap.base) {
       []
     } else {
-      trimmed_guides(
-        word,
-        gap_span(runs, count - 1),
-        reading,
-        spoken_span(runs, starts, count - 1),
-        may_cut: true,
-      )
+      cut_guides(word, gap_span(runs, count - 1), reading, spoken_span(runs, starts, count - 1))
     }
 }
 
-// The guides for a gap without the spaces at its ends, unless the reading then just repeats it.
-spec fn trimmed_guides(
-  word: Letters,
-  gap: Span,
-  reading: Letters,
-  spoken: Span,
-  may_cut: Bool,
-) -> List<Guide> {
+// The guide for some letters without the spaces at their ends, unless the reading then just repeats
+// them.
+spec fn trimmed_guides(word: Letters, gap: Span, reading: Letters, spoken: Span) -> List<Guide> {
   require gap.start <= gap.end <= word.count(), spoken.start <= spoken.end <= reading.count()
 
-  inner = signs.trim(word, gap)
-  inner_spoken = signs.trim(reading, spoken)
-  guide = guide_over(word, inner, reading, inner_spoken)
-  if guide.base == guide.reading { return [] }
-  if may_cut { cut_guides(word, inner, reading, inner_spoken) } else { [guide] }
+  guide = guide_over(word, signs.trim(word, gap), reading, signs.trim(reading, spoken))
+  if guide.base == guide.reading { [] } else { [guide] }
 }
 
 // A guide for each piece between the gap's signs, or for the whole gap if it can't be cut.
 spec fn cut_guides(word: Letters, gap: Span, reading: Letters, spoken: Span) -> List<Guide> {
   require gap.start <= gap.end <= word.count(), spoken.start <= spoken.end <= reading.count()
 
+  uncut = trimmed_guides(word, gap, reading, spoken)
   bases = signs.split(word, gap)
   guides = signs.split(reading, spoken)
-  if signs.can_cut(word, bases, reading, guides) {
+  if uncut.size > 0 and signs.can_cut(word, bases, reading, guides) {
     piece_guides(word, bases, reading, guides, bases.size)
   } else {
-    [guide_over(word, gap, reading, spoken)]
+    uncut
   }
 }
 
@@ -455,11 +417,7 @@ spec fn piece_guides(
 
   if count <= 0 { return [] }
   piece_guides(word, bases, reading, guides, count - 1)
-    + unless_repeated(guide_over(word, bases[count - 1], reading, guides[count - 1]))
-}
-
-spec fn unless_repeated(guide: Guide) -> List<Guide> {
-  if guide.base == guide.reading { [] } else { [guide] }
+    + trimmed_guides(word, bases[count - 1], reading, guides[count - 1])
 }
 
 spec fn has_half_blank_gap(word: Letters, runs: [Span], reading: Letters, starts: [Size]) -> Bool {

@@ -22,6 +22,10 @@ pub fn trim(text: Letters, span: Span) -> Span {
     blank_if_spaces(text, result.start, result.end)
   }
 
+  claim if text.between(span.start, span.end).is_blank() { result.start == result.end } by {
+    blank_if_spaces(text, span.start, span.end)
+  }
+
   var start = span.start, end = span.end
   while start < end and is_space_at(text, start) { start += 1 }
   while start < end and is_space_at(text, end - 1) { end -= 1 }
@@ -41,20 +45,29 @@ fn is_space_at(text: Letters, k: Int) -> Bool {
   text.between(k, k + 1).is_blank()
 }
 
-// Returns what's between the signs among some letters. There's one more piece than there are signs,
-// so some may be empty, and each but the last ends at a sign.
+// Returns what's between the signs that a guide is compared by. There's one more piece than there
+// are such signs, so some may be empty. The other spaces stay at the ends of the pieces.
 pub fn split(text: Letters, span: Span) -> List<Span> {
   require span.start <= span.end <= text.count()
 
   claim never panics
   claim terminates
-  claim are_pieces(result, text, span.start, span.end)
+  claim are_pieces(result, text, span, span.end)
 
-  var pieces: List<Span> = [Span { start: span.start, end: span.start }]
+  var pieces: List<Span> = [Span { start: span.start, end: span.start }], are_compared = false
   for k in span.start..span.end {
-    invariant are_pieces(pieces, text, span.start, k)
+    invariant are_pieces(pieces, text, span, k)
+    invariant if span.start < k and is_space_at(text, k - 1) {
+      are_compared == is_compared(text, span, k - 1)
+    }
 
-    if is_sign_at(text, k) {
+    // Each run of spaces is only measured once.
+    is_space = is_space_at(text, k)
+    if is_space and (k == span.start or not is_space_at(text, k - 1)) {
+      are_compared = is_between_words(text, span, k)
+    }
+
+    if is_sign_at(text, k) and (are_compared or not is_space) {
       pieces.push(Span { start: k + 1, end: k + 1 })
     } else {
       pieces[pieces.size - 1].end = k + 1
@@ -64,19 +77,46 @@ pub fn split(text: Letters, span: Span) -> List<Span> {
   pieces
 }
 
-pub spec fn are_pieces(pieces: [Span], text: Letters, start: Int, end: Int) -> Bool {
-  pieces.size > 0
-    and pieces[0].start == start
-    and pieces[pieces.size - 1].end == end
-    and every piece in pieces { piece.end <= end and has_no_sign(text, piece) }
-    and every i in 1..pieces.size {
-      pieces[i].start == pieces[i - 1].end + 1 and is_sign_at(text, pieces[i - 1].end)
-    }
+// Whether the run of spaces that begins at `start` has a letter that isn't a sign on each side.
+fn is_between_words(text: Letters, span: Span, start: Size) -> Bool {
+  proved require span.start <= start < span.end <= text.count(), is_space_at(text, start)
+  proved require start == span.start or not is_space_at(text, start - 1)
+
+  claim result == is_compared(text, span, start)
+
+  var end = start
+  while end < span.end and is_space_at(text, end) { end += 1 }
+
+  span.start < start
+    and end < span.end
+    and not is_sign_at(text, start - 1)
+    and not is_sign_at(text, end)
 }
 
-pub spec fn has_no_sign(text: Letters, span: Span) -> Bool {
-  span.start <= span.end <= text.count()
-    and every k in span.start..span.end { not is_sign_at(text, k) }
+// Whether these are the pieces of the span, up to the letter `end`.
+pub spec fn are_pieces(pieces: [Span], text: Letters, span: Span, end: Int) -> Bool {
+  are_split(pieces, text)
+    and pieces[0].start == span.start
+    and pieces[pieces.size - 1].end == end
+    and every piece in pieces {
+      every k in piece.start..piece.end { not is_compared(text, span, k) }
+    }
+    and every i in 1..pieces.size { is_compared(text, span, pieces[i - 1].end) }
+}
+
+// Every sign is compared, except for the spaces at a guide's ends, which are trimmed, and those
+// that go with a sign that isn't a space.
+spec fn is_compared(text: Letters, span: Span, k: Int) -> Bool {
+  if not (span.start <= k < span.end <= text.count()) { return false }
+  if not is_space_at(text, k) { return is_sign_at(text, k) }
+
+  not are_spaces(text, span.start, k)
+    and not are_spaces(text, k, span.end)
+    and every j in span.start..span.end {
+      is_space_at(text, j)
+        or not is_sign_at(text, j)
+        or not are_spaces(text, min(j, k) + 1, max(j, k))
+    }
 }
 
 fn is_sign_at(text: Letters, k: Int) -> Bool {
@@ -89,7 +129,7 @@ fn is_sign_at(text: Letters, k: Int) -> Bool {
 }
 
 // Whether a base and its reading, once they're split, have the same signs in the same order, and
-// their empty pieces in the same places.
+// their blank pieces in the same places.
 pub fn pair_off(word: Letters, bases: [Span], reading: Letters, guides: [Span]) -> Bool {
   proved require are_split(bases, word) and are_split(guides, reading)
 
@@ -98,7 +138,11 @@ pub fn pair_off(word: Letters, bases: [Span], reading: Letters, guides: [Span]) 
   if bases.size != guides.size { return false }
 
   for i in 0..bases.size {
-    if (bases[i].start == bases[i].end) != (guides[i].start == guides[i].end) { return false }
+    if word.between(bases[i].start, bases[i].end).is_blank()
+        != reading.between(guides[i].start, guides[i].end).is_blank() {
+      return false
+    }
+
     if i == 0 { continue }
 
     written = word.between(bases[i - 1].end, bases[i].start)
@@ -109,8 +153,11 @@ pub fn pair_off(word: Letters, bases: [Span], reading: Letters, guides: [Span]) 
   true
 }
 
+// Whether the pieces are in order, with one letter between each two.
 pub spec fn are_split(pieces: [Span], text: Letters) -> Bool {
-  pieces.size > 0 and are_pieces(pieces, text, pieces[0].start, pieces[pieces.size - 1].end)
+  pieces.size > 0
+    and every piece in pieces { piece.start <= piece.end <= text.count() }
+    and every i in 1..pieces.size { pieces[i].start == pieces[i - 1].end + 1 }
 }
 
 pub spec fn can_cut(word: Letters, bases: [Span], reading: Letters, guides: [Span]) -> Bool {
@@ -124,7 +171,8 @@ pub spec fn can_cut(word: Letters, bases: [Span], reading: Letters, guides: [Spa
       )
     }
     and every i in 0..bases.size {
-      (bases[i].end > bases[i].start) == (guides[i].end > guides[i].start)
+      word.between(bases[i].start, bases[i].end).is_blank()
+        == reading.between(guides[i].start, guides[i].end).is_blank()
     }
 }
 
@@ -143,15 +191,4 @@ proof fn blank_if_spaces(text: Letters, start: Int, end: Int) {
     blank_if_spaces(text, start, end - 1)
     utf8_chars_join(text.between(start, end - 1), text.between(end - 1, end))
   }
-}
-
-// Every blank letter is a sign, so a piece that has a letter isn't blank.
-pub proof fn piece_is_not_blank(text: Letters, piece: Span) {
-  require piece.start < piece.end, has_no_sign(text, piece)
-  claim not text.between(piece.start, piece.end).is_blank()
-
-  utf8_chars_join(
-    text.between(piece.start, piece.start + 1),
-    text.between(piece.start + 1, piece.end),
-  )
 }

@@ -129,6 +129,11 @@ fn main() {
     segments.size == 3 and segments[1] == ruby.annotated("木", "き")
   })
 
+  check("many spaces beside a sign, and between words", () => {
+    spaces = " ".repeat(count)
+    ruby.align("木{spaces}、{spaces}木{spaces}木", "き、き{spaces}き").size == 5
+  })
+
   check("many guides to trim", () => {
     ruby.align("木 の".repeat(count), " きの".repeat(count)).size == 2 * count + 1
   })
