@@ -226,14 +226,51 @@ test "a guide that's over the whole word because no alignment fits is trimmed, b
   expect align("ねこ", "ねこ ") == [Segment { kind: :plain, text: "ねこ", reading: "ねこ " }]
 }
 
-test "trimming plays no part in deciding which alignments fit" {
-  // Each of these would have just one alignment without its space.
-  expect aligned("お茶", " おちゃ") == "[お茶/おちゃ]"
+test "if no alignment fits, spaces are ignored" {
+  expect aligned("私はパンを食べる", "わたしは　パンを　たべる") == "[私/わたし]はパンを[食/た]べる"
+  expect aligned("はい、私はパンを食べる。", "はい、　わたしは　パンを　たべる。")
+    == "はい、[私/わたし]はパンを[食/た]べる。"
+  expect aligned("私は　りんごを食べる", "わたしはりんごをたべる")
+    == "[私/わたし]は　りんごを[食/た]べる"
+  expect aligned("　お茶", "おちゃ") == "　お[茶/ちゃ]"
+  expect aligned("お茶", " おちゃ") == "お[茶/ちゃ]"
+}
+
+test "if the only alignment pairs a blank with something else, spaces are ignored" {
+  expect aligned("母は　はしる", "ははははしる") == "[母/はは]は　はしる"
+}
+
+test "a space that's ignored is kept in a plain segment" {
+  expect align("これはペンです", "これは　ペンです")
+    == [Segment { kind: :plain, text: "これはペンです", reading: "これは　ペンです" }]
+  expect align("食べる", "たべる\n")
+    == [annotated("食", "た"), Segment { kind: :plain, text: "べる", reading: "べる\n" }]
+}
+
+test "spaces are only ignored in finding the alignment, so a guide is cut as usual" {
+  expect aligned("山田 太郎です", "やまだ たろうで す") == "[山田/やまだ] [太郎/たろう]です"
+  expect aligned("山田太郎です", "やまだ たろうで す") == "[山田太郎/やまだ たろう]です"
+}
+
+test "a ケ is between kanji if only ignored spaces part them" {
+  expect aligned("関 ケ 原の戦い", "せきがはらのたたかい") == "[関 ケ 原/せきがはら]の[戦/たたか]い"
+  expect aligned("抜 ケ 道", "ぬけみち") == "[抜/ぬ] ケ [道/みち]"
+}
+
+test "if several alignments fit only when spaces are ignored, the one guide is trimmed" {
+  expect align("物の怪だ", "もののけだ\n")
+    == [annotated("物の怪だ", "もののけだ"), Segment { kind: :plain, text: "", reading: "\n" }]
+}
+
+test "spaces aren't ignored if an alignment fits with them" {
+  // Without their spaces, the first of these has one alignment, and the second has two.
   expect aligned("木の木", "きのきの ") == "[木の木/きのきの ]"
+  expect aligned("木のか木", "きのかきの かき") == "[木/き]のか[木/きの かき]"
 }
 
 test "if more than one alignment fits, the reading stays over the whole word, spaces and all" {
   expect align(" 物の怪", "もののけ ") == [annotated(" 物の怪", "もののけ ")]
+  expect align("　物の怪", "もののけ") == [annotated("　物の怪", "もののけ")]
 }
 
 test "trimming never parts a letter from its marks" {
