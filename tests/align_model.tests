@@ -21,7 +21,7 @@ fn is_blank(letters: [Letter]) -> Bool { letters.all(letter => letter is :space 
 
 fn written(letters: [Letter]) -> Text { letters.map(letter => letter.text).join("") }
 
-data Part { is_plain: Bool, base: List<Letter>, reading: List<Letter> }
+data Part { is_plain: Bool, base: List<Letter>, reading: List<Letter>, is_gap: Bool = false }
 
 // Whether each letter of a word is phonetic.
 fn phonetic_letters(word: [Letter]) -> List<Bool> {
@@ -47,7 +47,12 @@ fn alignments(word: [Letter], reading: [Letter]) -> List<List<Part>> {
     is_plain = is_phonetic
       or word[..size] == reading[..taken]
       or (is_blank(word[..size]) and is_blank(reading[..taken]))
-    first = Part { is_plain, base: word[..size], reading: reading[..taken] }
+    first = Part {
+      is_plain,
+      base: word[..size],
+      reading: reading[..taken],
+      is_gap: not is_phonetic,
+    }
 
     for rest in alignments(word[size..], reading[taken..]) { found.push([first] + rest) }
   }
@@ -104,6 +109,27 @@ fn without_spaces(letters: [Letter]) -> (Int, Int) {
   (first, last + 1)
 }
 
+fn unspaced(letters: [Letter]) -> List<Letter> { letters.filter(letter => not is_blank([letter])) }
+
+// Puts the spaces back into an alignment that was found without them. Each part gets those after
+// it.
+fn respaced(parts: [Part], word: [Letter], reading: [Letter]) -> List<Part> {
+  first = parts.first() else return []
+  i = longest_start(word, first.base)
+  j = longest_start(reading, first.reading)
+  [Part { is_plain: not first.is_gap, base: word[..i], reading: reading[..j] }]
+    + respaced(parts[1..], word[i..], reading[j..])
+}
+
+// The size of the longest start of the letters that's `wanted` and spaces.
+fn longest_start(letters: [Letter], wanted: [Letter]) -> Int {
+  for size in reverse 0..=letters.size {
+    if unspaced(letters[..size]) == wanted { return size }
+  }
+
+  panic("a part isn't in its text")
+}
+
 fn with_guides_trimmed(parts: [Part]) -> List<Part> {
   parts.flat_map(each => if each.is_plain { [each] } else { trimmed(each) })
 }
@@ -147,7 +173,11 @@ fn expect_same_as_model(word: [Letter], reading: [Letter]) {
   expected: List<Segment> = match alignments(word, reading) {
     [only] if only.all(each => is_blank(each.base) == is_blank(each.reading)) =>
       with_plain_joined(with_guides_cut(with_guides_trimmed(only)))
-    [] | [_] => with_plain_joined(trimmed(Part { is_plain: false, base: word, reading }))
+    [] | [_] => match alignments(unspaced(word), unspaced(reading)) {
+      [only] =>
+        with_plain_joined(with_guides_cut(with_guides_trimmed(respaced(only, word, reading))))
+      else => with_plain_joined(trimmed(Part { is_plain: false, base: word, reading }))
+    }
     else => [Segment { kind: :annotated, text: written(word), reading: written(reading) }]
   }
 
@@ -284,4 +314,28 @@ test "however a sign is spaced, it's never under a guide" (
   }
 
   expect guides(word, reading) == List.filled(signs.size + 1, ruby.annotated("猫", "ねこ"))
+}
+
+// Nor does this. Each step is a kana, with or without a kanji before it, and the spaces before each
+// of those in the word and in the reading.
+test "however a sentence and its reading are spaced, only the kanji have guides" (
+  steps: List<((Spaces, Spaces)?, Spaces, Spaces, Bool)>,
+  ending: (Spaces, Spaces),
+) {
+  var word = "", reading = "", expected = List<Segment>()
+  for (kanji, before, spoken_before, is_katakana) in steps {
+    if kanji is some((written_space, spoken_space)) {
+      word.add("{spaces(written_space)}猫")
+      reading.add("{spaces(spoken_space)}ねこ")
+      expected.push(ruby.annotated("猫", "ねこ"))
+    }
+
+    word.add("{spaces(before)}{if is_katakana { "パ" } else { "の" }}")
+    reading.add("{spaces(spoken_before)}{if is_katakana { "ぱ" } else { "の" }}")
+  }
+
+  word.add("だ{spaces(ending.0)}")
+  reading.add("だ{spaces(ending.1)}")
+  expect guides(word, reading) == expected
+  expect_joins_back(word, reading)
 }
