@@ -1,15 +1,15 @@
 # Notes
 
 ## Open questions
-- Should a guide be trimmed when several alignments fit? The ticket on trimming says "each guide", but doesn't name rule 6, which keeps the reading over the whole word. The rule wins for now. So `　物の怪` with もののけ keeps its space under the guide, and can't be written.
+- When spaces are being ignored, is a ケ "straight" between two kanji if spaces part it from them? For now it is, since that look ignores every space. So `関 ケ 原の戦い` puts せきがはら over `関 ケ 原`. In the first look it isn't, so `池 ケ 谷` with いけがや is still split at its ケ.
 
 ## Rules that must always hold
 1. Removing the notes, and the marker of each escape, leaves the base text exactly as written. A bar with a space after it is never removed as a marker.
 2. A note belongs to the run of one script just before it, unless a marker says where its base starts.
 3. A note with no base is an error, and no call returns or writes one.
-4. The pieces of an aligned reading join back into the full reading, and the pieces of the word into the word. No guide has a blank base or reading.
+4. The pieces of an aligned reading join back into the full reading, and the pieces of the word into the word, spaces included. No guide has a blank base or reading.
 5. If exactly one alignment fits, the phonetic letters that the word and its reading share have no guide, unless that would leave a guide with a blank base or reading.
-6. If more than one alignment fits, the reading stays over the whole word.
+6. If more than one alignment fits, the reading stays over the whole word. If they fit the word and the reading as they're given, that guide isn't trimmed.
 7. In the package's own notations, changing the width of a note's bracket changes no segment.
 8. Whatever is written parses back, in the same notation, to the same base text with the same guides over the same characters. Writing fails rather than alter or drop a character or a guide.
 9. In each of the package's notations, whatever parsing returns can be written in that notation. In `web_novel`, so can any plain text.
@@ -32,7 +32,8 @@
 - 々, 〆, 〇, ヶ, ヵ, radicals and private-use characters count as kanji. ASCII and full-width digits count as Latin letters, and Braille is a script.
 - An accent or a variation selector goes with the letter before it. So do ー, ゛, ゜ and the repeat marks 〱 to 〵, but only after kana.
 - Parentheses may have spaces, `・` and Bopomofo's tone marks among their phonetic letters. Every blank character but CR and LF is a space there, in parsing and in writing.
-- If no alignment fits, the reading stays over the whole word, and that isn't an error.
+- If no alignment fits, or the only one pairs a blank with something that isn't blank, aligning looks again, ignoring every space. Unless exactly one fits then, the reading stays over the whole word, and that isn't an error.
+- The second look only finds where the guides go. Each is then trimmed and cut with its spaces put back, so `A Bです` with `ABで す` has a guide over `A B`. A space that carries an accent isn't ignored, and nor is a joiner after a letter.
 - In aligning, hiragana and katakana match. The segment is plain, and keeps the reading's own spelling.
 - The kanji on each side of a large ケ may have marks, and may be any character that counts as one, such as 々. A ケ that has a mark of its own, a half-width ｹ and any ケ in the reading are always phonetic.
 - A guide may start with a small kana. So 出し所 and だししょ have a second alignment, with ょ over 所, and the reading stays over the whole word.
@@ -42,9 +43,9 @@
 - A run of spaces straight before or after a sign that isn't a space goes with that sign, and isn't compared. A space that carries an accent is such a sign.
 - Any other space matches any space, one for one, and other signs match only themselves. If a guide's signs differ, or a cut would pair an empty piece with one that isn't, that guide stays as it is and the others are still cut.
 - Every blank character counts as a space, including a tab, a line break and a zero-width space. CR LF is one space. A sign includes its marks, so ☆ with a variation selector doesn't match ☆ without one. Radicals, Braille, ゛ and ゜ aren't signs.
-- Signs play no part in deciding how many alignments fit. A word that keeps its whole reading because several fit, or none, or because of a blank, isn't cut.
+- Cutting plays no part in deciding how many alignments fit. A word that keeps its whole reading because several fit, or none, or because of a blank, isn't cut.
 - Aligning takes the spaces off both ends of each guide's base and reading, before the guide is cut. If what's left of the two is the same, it's plain. Trimming plays no part in deciding which alignments fit.
-- A guide that's over the whole word because no alignment fits, or because of a blank, is trimmed too. One that's there because several fit isn't, by rule 6.
+- A guide that's over the whole word because no alignment fits, or because of a blank, is trimmed too. So is one that several fit only when spaces are ignored.
 - A space that's taken off a base goes in a plain segment's text. One that's taken off a reading goes in a plain segment's reading, by rule 4.
 - Trimming never parts a letter from its marks. So a zero-width joiner or non-joiner stays with the letter before it, and a space that carries an accent isn't taken off.
 - Two plain segments that `parse` or `align` returns are never neighbors. None has an empty text or reading, except that an aligned word may start or end with a plain one that has spaces on one side and nothing on the other.

@@ -83,14 +83,16 @@ Nothing is ever altered or dropped to make it fit. Instead `write` fails with a 
 | `:reading` | The base is sound, but the reading wouldn't read back. For example, it's blank, holds a line break or one of the pair's brackets, or isn't phonetic where those are parentheses. |
 
 ## Aligning
-The reading has to be the word with each run of phonetic letters kept, and each run of other characters replaced by one character or more. If it can be divided like that in exactly one way, the word is split. Otherwise the reading stays over the whole word, as it does for 物の怪 and もののけ, where either の could be the shared one. It also stays there if the split would leave a guide with only spaces for its base or its reading. A blank word or reading fails with an `AlignError`.
+The reading has to be the word with each run of phonetic letters kept, and each run of other characters replaced by one character or more. If it can be divided like that in exactly one way, the word is split. If there are several ways, the reading stays over the whole word, as it does for 物の怪 and もののけ, where either の could be the shared one. A blank word or reading fails with an `AlignError`.
+
+If there's no way, or the only one would leave a guide with only spaces for its base or its reading, `align` looks again, ignoring every space. If there's exactly one way then, the word is split, and each space that's outside a guide goes in a plain segment. So 私はパンを食べる and `わたしは　パンを　たべる` have guides over just 私 and 食. Otherwise the reading stays over the whole word.
 
 Each guide is *trimmed*: the spaces are taken off the start and the end of its base and of its reading, however many each has. So 大きい猫 and `おおきい　ねこ` put just ねこ over 猫.
 - Every blank character counts as a space, but a letter is never parted from its marks, which include the zero-width joiner and non-joiner. Spaces in the middle of a guide aren't trimmed.
 - A space that's taken off a base is plain text. One that's taken off a reading isn't shown. It's kept in the `reading` of the plain segment beside the guide, so `full_reading` still has it.
 - At an end of the word, that plain segment may have an empty `text` or `reading`. 猫 and `　ねこ` start with one whose `text` is empty and whose `reading` is the space.
 - If the trimmed reading just repeats its trimmed base, that piece is plain.
-- Trimming plays no part in deciding which alignments fit. A guide that's over the whole word is trimmed too, unless it's there because several alignments fit. Then it keeps its spaces.
+- Trimming plays no part in deciding which alignments fit. A guide that's over the whole word is trimmed too, unless several alignments fit the word and the reading as they're given. Then it keeps its spaces.
 - Parsing and writing don't trim, so `猫《 ねこ 》` keeps its spaces both ways.
 
 Once a word is split, each trimmed guide is cut at its *signs*, which are spaces, punctuation and symbols, if its base and its reading have the same ones in the same order. So はい、先生！ and はい、せんせい！ put せんせい over 先生 alone, and 山田　太郎 is split at its space. Spaces straight before or after another sign go with it: they aren't compared, and are plain if the cut is made. So はい、先生 and `はい、　せんせい` are cut too. Elsewhere any space matches any other, one for one. A guide stays as it is if its signs differ, as in 東京・大阪 and とうきょうおおさか, or if a cut would leave just one side of a piece empty. Signs don't help to choose between alignments, so 「物の怪」 keeps its whole reading, brackets and all.
@@ -124,8 +126,8 @@ Nothing proves that `write` accepts what it should. That's only tested.
 - If exactly one alignment fits, the word is split, unless that would pair a blank with something that isn't blank. Each run of characters that aren't phonetic letters gets its own part of the reading as a guide, and everything else is plain. A large ケ between kanji isn't a phonetic letter.
 - Each of those guides is trimmed of the spaces at its ends, and of nothing else. It's then cut at its signs exactly when both sides have the same ones in the same order, and no piece is empty on just one side. Spaces beside a sign that isn't a space don't count for that, and no piece keeps them under its guide.
 - A run or a piece has no guide if it's blank, or if its trimmed reading just repeats it.
-- If several alignments fit, the reading stays over the whole word, spaces and all, so `write` may refuse it.
-- If none fits, or the only one pairs a blank with something else, the trimmed reading is over the trimmed word, unless it just repeats it.
+- If several alignments fit the two as they're given, the reading stays over the whole word, spaces and all, so `write` may refuse it.
+- If none fits, or the only one pairs a blank with something else, the word is split in the same way if exactly one fits with every space ignored. Otherwise the trimmed reading is over the trimmed word, unless it just repeats it.
 - A plain piece sounds like its reading: part by part, the two are the same, are both blank or empty, or are spellings of one sound.
 
 ## What's only tested
@@ -133,7 +135,7 @@ The proofs take these facts about characters as given, so a slip in one wouldn't
 - Which script a character belongs to, which are marks, and which signs other than spaces parentheses may hold (`role`, `starts_with_kanji`, `starts_with_mark` and `is_reading_separator` in letters.stet).
 - Which letters are signs (`is_sign` in letters.stet). It's only proved that every blank one is.
 - Which letters are phonetic, and which spell one sound (`has_own_sound`, and `sound_of` in sounds.stet).
-- Where one letter ends and the next begins (`divide` in sounds.stet). It's only proved that no letter but the first starts with a mark or a voicing sign. Matching, trimming and cutting work on whole letters, so it's only tested that a space or a sign is parted from its neighbors. One that isn't, like a zero-width joiner after a letter, stays in its guide.
+- Where one letter ends and the next begins (`divide` in sounds.stet). It's only proved that no letter but the first starts with a mark or a voicing sign. Matching, ignoring spaces, trimming and cutting work on whole letters, so it's only tested that a space or a sign is parted from its neighbors. One that isn't, like a zero-width joiner after a letter, stays in its guide.
 
 tests/characters.tests tries these on whole blocks of characters, and on every mark, symbol and punctuation character in Unicode. These aren't proved either:
 - Which brackets and markers the five notations have, and the wording of the errors.

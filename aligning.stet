@@ -3,6 +3,7 @@ part of ruby
 
 import ./sounds { Letters }
 import ./signs
+import ./spacing { Unspaced }
 
 pub type AlignError = no_base | no_reading
 
@@ -22,9 +23,10 @@ AlignError is Shown {
 // reading. The guide is then cut at the spaces, punctuation and symbols that its base and its
 // reading share. 今日、東京 and きょう、とうきょう give 今日 (きょう), 、 and 東京 (とうきょう).
 //
-// If the letters line up in several ways, or in none, the reading stays over the whole word. It
-// also does if a guide would be left with only spaces for its base or its reading. That one guide
-// is never cut, and it's trimmed unless the letters line up in several ways.
+// If the letters line up in several ways, the reading stays over the whole word, spaces and all. If
+// they line up in none, or a guide would be left with only spaces for its base or its reading,
+// they're tried again with every space ignored. Unless they line up in just one way then, the
+// reading stays over the whole word, and that one guide is trimmed but never cut.
 pub fn align(word: Str, reading: Str) -> List<Segment> fails AlignError {
   claim never panics
   claim terminates
@@ -37,13 +39,16 @@ pub fn align(word: Str, reading: Str) -> List<Segment> fails AlignError {
 
   claim if succeeds { is_tidy_but_for_spaces(result) }
   claim if succeeds { are_notes_complete(result) }
-  claim if succeeds {
-    is_aligned(
-      result,
-      sounds.divide(word),
-      sounds.phonetic_runs(sounds.divide(word)),
-      sounds.divide(reading),
-    )
+
+  spec base = sounds.divide(word)
+  spec guide = sounds.divide(reading)
+  claim if succeeds { is_aligned(result, base, sounds.phonetic_runs(base), guide) }
+  claim if succeeds
+      and has_spaces(base, guide)
+      and needs_second_look(base, sounds.phonetic_runs(base), guide)
+      and spacing.without_spaces(base) returns bare_word
+      and spacing.without_spaces(guide) returns bare_reading {
+    is_aligned_without_spaces(result, bare_word, sounds.phonetic_runs(bare_word.kept), bare_reading)
   }
 
   // A reader who says a plain segment as it's written never says the wrong thing.
@@ -56,9 +61,37 @@ pub fn align(word: Str, reading: Str) -> List<Segment> fails AlignError {
   spoken = sounds.divide(reading)
   runs = sounds.phonetic_runs(written)
   match sounds.find_alignment(written, runs, spoken) {
-    :only(starts) => split_at_gaps(written, runs, spoken, starts) else unsplit(written, spoken)
-    :nowhere => unsplit(written, spoken)
+    :only(starts) => split_at_gaps(written, runs, spoken, starts) else look_again(written, spoken)
+    :nowhere => look_again(written, spoken)
     :several => [annotated(word, reading)]
+  }
+}
+
+// Splits the word if just one alignment fits when every space is ignored.
+fn look_again(word: Letters, reading: Letters) -> List<Segment> {
+  proved require not word.text.is_blank(), not reading.text.is_blank()
+
+  claim joined_texts(result) == word.text and joined_readings(result) == reading.text
+  claim is_well_formed(result)
+  claim if has_spaces(word, reading) {
+    is_aligned_without_spaces(
+      result,
+      spacing.without_spaces(word),
+      sounds.phonetic_runs(spacing.without_spaces(word).kept),
+      spacing.without_spaces(reading),
+    )
+  } else {
+    guides_in(result) == unsplit_guides(word, reading)
+  }
+
+  if not (spacing.has_space(word) or spacing.has_space(reading)) { return unsplit(word, reading) }
+
+  written = spacing.without_spaces(word)
+  spoken = spacing.without_spaces(reading)
+  runs = sounds.phonetic_runs(written.kept)
+  match sounds.find_alignment(written.kept, runs, spoken.kept) {
+    :only(starts) => split_with_spaces(written, runs, spoken, starts)
+    :nowhere | :several => unsplit(word, reading)
   }
 }
 
@@ -122,6 +155,51 @@ fn split_at_gaps(word: Letters, runs: [Span], reading: Letters, starts: [Size]) 
     add_run(edit segments, word, runs[i], reading, starts[i])
   }
 
+  segments
+}
+
+// Splits a word at the gaps of an alignment that was found without its spaces, and puts those back.
+fn split_with_spaces(
+  word: Unspaced,
+  runs: [Span],
+  reading: Unspaced,
+  starts: [Size],
+) -> List<Segment> {
+  proved require sounds.are_in_order(runs, word.kept.count()),
+    sounds.is_alignment(word.kept, runs, reading.kept, starts)
+
+  claim joined_texts(result) == word.all.text and joined_readings(result) == reading.all.text
+  claim is_well_formed(result)
+  claim guides_in(result) == spaced_guides(word, runs, reading, starts, runs.size)
+
+  var segments = List<Segment>()
+  add_spaced_run(edit segments, word, runs[0], reading, starts[0])
+  for i in 1..runs.size {
+    invariant reaches(
+      segments,
+      word.all,
+      word.bounds[runs[i - 1].end],
+      reading.all,
+      reading.bounds[sounds.end_of(runs[i - 1], starts[i - 1])],
+    )
+    invariant is_well_formed(segments)
+    invariant guides_in(segments) == spaced_guides(word, runs, reading, starts, i)
+
+    gap = Span { start: runs[i - 1].end, end: runs[i].start }
+    spoken = Span { start: starts[i - 1] + (gap.start - runs[i - 1].start), end: starts[i] }
+    proof spacing.is_not_blank(word, gap)
+    proof spacing.is_not_blank(reading, spoken)
+    add_cut_guide(
+      edit segments,
+      word.all,
+      word.with_spaces(gap),
+      reading.all,
+      reading.with_spaces(spoken),
+    )
+    add_spaced_run(edit segments, word, runs[i], reading, starts[i])
+  }
+
+  add_spaces(edit segments, word.last_spaces(), reading.last_spaces())
   segments
 }
 
@@ -231,7 +309,34 @@ fn add_run(edit segments: List<Segment>, word: Letters, run: Span, reading: Lett
   )
 }
 
-// Adds what was trimmed from one end of a guide. Either side may be empty.
+// Adds a run that was matched without its spaces, along with those that come before each letter.
+fn add_spaced_run(
+  edit segments: List<Segment>,
+  word: Unspaced,
+  run: Span,
+  reading: Unspaced,
+  start: Size,
+) {
+  spec end = sounds.end_of(run, start)
+
+  proved require run.start <= run.end <= word.kept.count(), end <= reading.kept.count()
+  proved require reading.kept.sounds()[start..end] == word.kept.sounds()[run.start..run.end]
+  proved require is_well_formed(segments),
+    reaches(segments, word.all, word.bounds[run.start], reading.all, reading.bounds[start])
+
+  claim is_well_formed(segments)
+    and reaches(segments, word.all, word.bounds[run.end], reading.all, reading.bounds[end])
+  claim guides_in(segments) == guides_in(old segments)
+
+  proof spacing.run_sounds_alike(word, run, reading, start)
+  add_plain(
+    edit segments,
+    word.between(run.start, run.end),
+    reading.between(start, start + (run.end - run.start)),
+  )
+}
+
+// Adds the spaces from one end of a guide or of the word. Either side may be empty.
 fn add_spaces(edit segments: List<Segment>, text: Str, reading: Str) {
   proved require text.is_blank(), reading.is_blank(), is_well_formed(segments)
 
@@ -268,8 +373,8 @@ fn add_plain(edit segments: List<Segment>, text: Str, reading: Str) {
 // What it means to be aligned. Only claims use the rest of this file.
 
 // If just one alignment fits, and it pairs blanks only with blanks, the segments have exactly the
-// guides that it needs. If several fit, the reading is over the whole word. Otherwise it's over the
-// whole word once both are trimmed.
+// guides that it needs. If several fit, the reading is over the whole word. Otherwise, unless there
+// are spaces to ignore, it's over the whole word once both are trimmed.
 spec fn is_aligned(segments: [Segment], word: Letters, runs: [Span], reading: Letters) -> Bool {
   if not sounds.are_runs(runs, word, word.count()) { return false }
 
@@ -293,8 +398,70 @@ spec fn is_aligned(segments: [Segment], word: Letters, runs: [Span], reading: Le
     pieces_of(segments)
       == [Piece { kind: :annotated, text: word.text.bytes, reading: reading.text.bytes }]
   } else {
-    guides_in(segments) == unsplit_guides(word, reading)
+    has_spaces(word, reading) or guides_in(segments) == unsplit_guides(word, reading)
   }
+}
+
+spec fn has_spaces(word: Letters, reading: Letters) -> Bool {
+  any k in 0..word.count() { signs.is_space_at(word, k) }
+    or any k in 0..reading.count() { signs.is_space_at(reading, k) }
+}
+
+// Whether no alignment fits, or the only one pairs a blank with something else.
+spec fn needs_second_look(word: Letters, runs: [Span], reading: Letters) -> Bool {
+  require sounds.are_in_order(runs, word.count())
+
+  every starts: List<Size> {
+    if sounds.is_alignment(word, runs, reading, starts) {
+      sounds.is_only_alignment(word, runs, reading, starts)
+        and has_half_blank_gap(word, runs, reading, starts)
+    }
+  }
+}
+
+// If just one alignment fits without the spaces, the segments have exactly the guides that it
+// needs. Otherwise the reading is over the whole word, once both are trimmed.
+spec fn is_aligned_without_spaces(
+  segments: [Segment],
+  word: Unspaced,
+  runs: [Span],
+  reading: Unspaced,
+) -> Bool {
+  if not sounds.are_runs(runs, word.kept, word.kept.count()) { return false }
+
+  is_split = any starts: List<Size> {
+    sounds.is_only_alignment(word.kept, runs, reading.kept, starts)
+  }
+
+  if not is_split {
+    return guides_in(segments) == unsplit_guides(word.all, reading.all)
+  }
+
+  every starts: List<Size> {
+    if sounds.is_alignment(word.kept, runs, reading.kept, starts) {
+      guides_in(segments) == spaced_guides(word, runs, reading, starts, runs.size)
+    }
+  }
+}
+
+// The guides for each gap between the first `count` runs, once the spaces are put back.
+spec fn spaced_guides(
+  word: Unspaced,
+  runs: [Span],
+  reading: Unspaced,
+  starts: [Size],
+  count: Int,
+) -> List<Guide> {
+  require sounds.are_in_order(runs, word.kept.count()),
+    sounds.is_alignment(word.kept, runs, reading.kept, starts),
+    count <= runs.size
+
+  if count <= 1 { return [] }
+
+  gap = word.with_spaces(gap_span(runs, count - 1))
+  spoken = reading.with_spaces(spoken_span(runs, starts, count - 1))
+  spaced_guides(word, runs, reading, starts, count - 1)
+    + cut_guides(word.all, gap, reading.all, spoken)
 }
 
 spec fn unsplit_guides(word: Letters, reading: Letters) -> List<Guide> {

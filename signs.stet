@@ -32,11 +32,11 @@ pub fn trim(text: Letters, span: Span) -> Span {
   Span { start, end }
 }
 
-spec fn are_spaces(text: Letters, start: Int, end: Int) -> Bool {
+pub spec fn are_spaces(text: Letters, start: Int, end: Int) -> Bool {
   0 <= start <= end <= text.count() and every k in start..end { is_space_at(text, k) }
 }
 
-fn is_space_at(text: Letters, k: Int) -> Bool {
+pub fn is_space_at(text: Letters, k: Int) -> Bool {
   require 0 <= k < text.count()
 
   claim never panics
@@ -182,7 +182,7 @@ spec fn are_one_sign(a: Str, b: Str) -> Bool {
 }
 
 // Some letters are blank exactly when each of them is.
-proof fn blank_if_spaces(text: Letters, start: Int, end: Int) {
+pub proof fn blank_if_spaces(text: Letters, start: Int, end: Int) {
   require 0 <= start <= end <= text.count()
   decreases end - start
   claim text.between(start, end).is_blank() == are_spaces(text, start, end)

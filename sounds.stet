@@ -13,7 +13,7 @@ const letter_end: u8 = 0xff
 
 // A text, divided into the characters that a person sees, which this file calls letters. Letter k
 // is text[bounds[k]..bounds[k + 1]].
-pub type Letters { pub readonly text: Str, pub readonly bounds: List<Size> }
+pub type Letters { pub readonly text: Text, pub readonly bounds: List<Size> }
   claim @bounds.size > 0 and @bounds[0] == 0 and @bounds[@bounds.size - 1] == @text.size
   claim every bound in @bounds { @text.is_boundary(bound) }
   claim every j in 0..@bounds.size {
@@ -24,8 +24,6 @@ pub type Letters { pub readonly text: Str, pub readonly bounds: List<Size> }
   claim every bound in @bounds { bound == 0 or not letters.starts_with_mark(@text[bound..]) }
 
 pub fn divide(text: Str) -> Letters {
-  from text
-
   claim never panics
   claim terminates
   claim result.text == text
@@ -44,6 +42,16 @@ pub fn divide(text: Str) -> Letters {
   // The last bound is added here, since unicode doesn't claim that the graphemes reach the end.
   if not text.is_empty() { bounds.push(text.size) }
   Letters { text, bounds }
+}
+
+// Adds a letter, which stays apart from the one before it, even if `divide` would join them.
+pub fn Letters.push(edit self, letter: Str) {
+  require letter.size > 0, @count() == 0 or not letters.starts_with_mark(letter)
+
+  claim @text == old @text + letter.bytes and @bounds == old @bounds + [@text.size]
+
+  @text.add(letter)
+  @bounds.push(@text.size)
 }
 
 pub fn Letters.count(self) -> Size {

@@ -142,6 +142,18 @@ fn main() {
     ruby.align("a の".repeat(count), " aの".repeat(count)).size == 1
   })
 
+  check("many spaces to ignore", () => {
+    ruby.align("木の か".repeat(count), "き のか ".repeat(count)).size == 2 * count
+  })
+
+  check("many spaces in one run of kana", () => {
+    ruby.align("の".repeat(count), "の ".repeat(count)).size == 1
+  })
+
+  check("many alignments once spaces are ignored", () => {
+    stays_whole("木の".repeat(count) + "か", "の".repeat(3 * count) + " か")
+  })
+
   check("many alignments", () => stays_whole("木の".repeat(count), "の".repeat(3 * count)))
   check("an anchor that nearly matches everywhere", () => {
     stays_whole("木{"の".repeat(count)}か木", "の".repeat(2 * count))

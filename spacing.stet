@@ -1,0 +1,140 @@
+// Leaving the spaces out of a text, so that it can be aligned without them, and putting them back.
+import ./letters { Span }
+import ./signs { are_spaces, is_space_at }
+import ./sounds { Letters }
+
+// A text's letters, and just those that aren't spaces. Kept letter k stands for the letters of
+// `all` from bounds[k] up to bounds[k + 1], which are any spaces before it and then itself.
+pub type Unspaced {
+  pub readonly all: read Letters,
+  pub readonly kept: Letters,
+  pub readonly bounds: List<Size>,
+}
+  claim are_kept(@all, @kept, @bounds) and are_spaces(@all, @bounds[@kept.count()], @all.count())
+  claim every j in 0..@bounds.size {
+    every i in 0..j { @bounds[i] < @bounds[j] }
+  }
+
+// Whether the kept letters are the text's first ones that aren't spaces.
+spec fn are_kept(text: Letters, kept: Letters, bounds: [Size]) -> Bool {
+  bounds.size == kept.count() + 1
+    and bounds[0] == 0
+    and every bound in bounds { bound <= text.count() }
+    and every k in 0..kept.count() {
+      are_spaces(text, bounds[k], bounds[k + 1] - 1)
+        and not is_space_at(text, bounds[k + 1] - 1)
+        and kept.between(k, k + 1) == text.between(bounds[k + 1] - 1, bounds[k + 1])
+    }
+}
+
+pub fn has_space(text: Letters) -> Bool {
+  claim never panics
+  claim terminates
+  claim result == any k in 0..text.count() { is_space_at(text, k) }
+
+  for k in 0..text.count() {
+    if is_space_at(text, k) { return true }
+  }
+
+  false
+}
+
+pub fn without_spaces(text: Letters) -> Unspaced {
+  from text
+
+  claim never panics
+  claim terminates
+  claim identical(result.all, text)
+
+  var kept = sounds.divide(""), bounds: List<Size> = [0]
+  for k in 0..text.count() {
+    invariant are_kept(text, kept, bounds) and are_spaces(text, bounds[kept.count()], k)
+
+    if is_space_at(text, k) { continue }
+
+    prove k == 0 or not letters.starts_with_mark(text.between(k, k + 1))
+    kept.push(text.between(k, k + 1))
+    bounds.push(k + 1)
+  }
+
+  Unspaced { all: text, kept, bounds }
+}
+
+// Where some kept letters are among all of them, with the spaces that come before each.
+pub fn Unspaced.with_spaces(self, span: Span) -> Span {
+  require span.start <= span.end <= @kept.count()
+
+  claim never panics
+  claim terminates
+
+  Span { start: @bounds[span.start], end: @bounds[span.end] }
+}
+
+// The text of the kept letters from `start` up to `end`, with the spaces that come before each.
+pub fn Unspaced.between(self, start: Int, end: Int) -> Str {
+  from self
+  require 0 <= start <= end <= @kept.count()
+
+  @all.between(@bounds[start], @bounds[end])
+}
+
+// The spaces after the last kept letter.
+pub fn Unspaced.last_spaces(self) -> Str {
+  from self
+
+  claim result == @all.text.bytes[@all.bounds[@bounds[@kept.count()]]..]
+  claim result.is_blank()
+
+  proof signs.blank_if_spaces(@all, @bounds[@kept.count()], @all.count())
+  @all.between(@bounds[@kept.count()], @all.count())
+}
+
+pub proof fn is_not_blank(text: Unspaced, span: Span) {
+  require span.start < span.end <= text.kept.count()
+  claim not text.between(span.start, span.end).is_blank()
+
+  prove not is_space_at(text.all, text.bounds[span.start + 1] - 1)
+
+  signs.blank_if_spaces(text.all, text.bounds[span.start], text.bounds[span.end])
+}
+
+// A run sounds like the letters that it's matched with, whatever spaces are among them.
+pub proof fn run_sounds_alike(word: Unspaced, run: Span, reading: Unspaced, start: Int) {
+  spec end = sounds.end_of(run, start)
+
+  require run.start <= run.end <= word.kept.count(), 0 <= start, end <= reading.kept.count()
+  require reading.kept.sounds()[start..end] == word.kept.sounds()[run.start..run.end]
+  decreases run.end
+
+  claim sounds.sound_alike(word.between(run.start, run.end), reading.between(start, end))
+
+  if run.start < run.end {
+    run_sounds_alike(word, Span { ..run, end: run.end - 1 }, reading, start)
+    letter_sounds_alike(word, run.end - 1, reading, end - 1)
+    sounds.both_sound_alike(
+      word.between(run.start, run.end - 1),
+      word.between(run.end - 1, run.end),
+      reading.between(start, end - 1),
+      reading.between(end - 1, end),
+    )
+  } else {
+    sounds.one_part_sounds_alike([], [])
+  }
+}
+
+proof fn letter_sounds_alike(word: Unspaced, i: Int, reading: Unspaced, j: Int) {
+  require 0 <= i < word.kept.count(), 0 <= j < reading.kept.count()
+  require word.kept.sounds()[i] == reading.kept.sounds()[j]
+  claim sounds.sound_alike(word.between(i, i + 1), reading.between(j, j + 1))
+
+  spec spaces = word.all.between(word.bounds[i], word.bounds[i + 1] - 1)
+  spec spoken_spaces = reading.all.between(reading.bounds[j], reading.bounds[j + 1] - 1)
+  spec letter = word.kept.between(i, i + 1)
+  spec spoken = reading.kept.between(j, j + 1)
+
+  signs.blank_if_spaces(word.all, word.bounds[i], word.bounds[i + 1] - 1)
+  signs.blank_if_spaces(reading.all, reading.bounds[j], reading.bounds[j + 1] - 1)
+  sounds.one_part_sounds_alike(spaces, spoken_spaces)
+  sounds.one_part_sounds_alike(letter, spoken)
+  sounds.both_sound_alike(spaces, letter, spoken_spaces, spoken)
+}
