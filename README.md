@@ -51,7 +51,7 @@ For another notation, write `ruby.Notation { brackets: [ruby.Brackets { open: "(
 - Parentheses are a note only if they hold phonetic letters (kana, Hangul or Bopomofo) and follow kanji or a marker. So `東京(1964年)` stays as it is.
 - A note that has no base, has no reading or isn't closed on its line fails with a `ParseError`, which has the `problem` and its `line`, `column` and byte `offset`.
 
-`web_novel` has *escapes*, and so does a notation of your own with `has_escapes: true`. A marker straight before an opening bracket that would start a note is then removed, and the bracket is plain text, as in `｜《スキル》` or `猫｜(オス)`. `東京|(1964年)` keeps its bar, since that parenthesis would start no note. What follows the bracket is read as usual, and no base reaches back past it. There are no escapes inside a reading.
+`web_novel` has *escapes*, and so does a notation of your own with `has_escapes: true`. A marker straight before an opening bracket that would start a note is then removed, and the bracket is plain text, as in `｜《スキル》` or `猫｜(オス)`. `東京|(1964年)` has no escape, since that parenthesis would start no note, so it keeps its bar unless a later note uses it. What follows the bracket is read as usual, and no base reaches back past it. There are no escapes inside a reading.
 
 Nothing shows that the bar in `a|b そうだ（たぶん）` is stray, so it's taken for a marker, and the aside becomes a reading. For text like that, use a notation whose only marker is `｜`: `ruby.Notation { ..ruby.web_novel, markers: ["｜"] }`.
 
@@ -100,6 +100,13 @@ Once a word is split, each trimmed guide is cut at its *signs*, which are spaces
 A full-width ケ in the word, with a kanji straight before it and straight after it, counts as a kanji. So 池ケ谷 keeps いけがや over all of it, as 池ヶ谷 does.
 
 Hiragana and katakana match each other. A plain segment then keeps the reading's own spelling, so 消しゴム and けしごむ give a plain しゴム whose `reading` is しごむ. It keeps the reading's own spaces too.
+
+## Limits
+- A bar before parentheses that aren't a note is still a marker for the next note on its line. So `東京|(1964年)の猫《ねこ》` puts ねこ over `(1964年)の猫`.
+- In parsing, names such as 関ケ原 and 丸ノ内 need a marker, since their katakana ends the base.
+- Aligning needs particles spelled as they're written. 私は花 with わたしわはな is split wrongly, with わたしわ over 私 and な over 花.
+- Brackets other than parentheses take whatever they hold for a reading, even a title or a footnote's number.
+- A pair's `other_form` closes a note, but opens one only if it's listed as a pair too.
 
 ## What's proved
 `parse` and `align` always end, and never panic, unless memory runs out. No guide that they return has a blank base or reading, and two plain segments are never neighbors. No segment has an empty text or reading, except a plain one from `align` that has only spaces on its other side.

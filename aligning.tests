@@ -318,3 +318,7 @@ test "small and voiced kana don't match their plain forms" {
   expect aligned("行つた", "いった") == "[行つた/いった]"
   expect aligned("食へる", "たべる") == "[食へる/たべる]"
 }
+
+test "a particle that's spelled as it's spoken can match the wrong letter" {
+  expect aligned("私は花", "わたしわはな") == "[私/わたしわ]は[花/な]"
+}

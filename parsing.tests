@@ -295,3 +295,14 @@ test "an escape covers the whole of a long bracket, unless that starts with a bl
   expect parse("f<|>(((x)))", own) == [plain("f(((x)))")]
   expect parse("<|> [x]", own) fails ParseError { problem: :no_base, .. }
 }
+
+test "the limits that README.md gives" {
+  expect parse("東京|(1964年)の猫《ねこ》", web_novel)
+    == [plain("東京"), annotated("(1964年)の猫", "ねこ")]
+  expect parse("丸ノ内《まるのうち》") == [plain("丸ノ"), annotated("内", "まるのうち")]
+  expect parse("文献[1]", square_brackets) == [annotated("文献", "1")]
+
+  pair = Brackets { open: "<", close: ">", other_form: Form { open: "＜", close: "＞" } }
+  expect parse("犬<いぬ＞猫＜ねこ＞", Notation { brackets: [pair] })
+    == [annotated("犬", "いぬ"), plain("猫＜ねこ＞")]
+}
