@@ -22,9 +22,7 @@ pub fn trim(text: Letters, span: Span) -> Span {
     blank_if_spaces(text, result.start, result.end)
   }
 
-  claim if text.between(span.start, span.end).is_blank() { result.start == result.end } by {
-    blank_if_spaces(text, span.start, span.end)
-  }
+  claim if text.between(span.start, span.end).is_blank() { result.start == result.end }
 
   var start = span.start, end = span.end
   while start < end and is_space_at(text, start) { start += 1 }

@@ -93,8 +93,6 @@ pub proof fn is_not_blank(text: Unspaced, span: Span) {
   require span.start < span.end <= text.kept.count()
   claim not text.between(span.start, span.end).is_blank()
 
-  prove not is_space_at(text.all, text.bounds[span.start + 1] - 1)
-
   signs.blank_if_spaces(text.all, text.bounds[span.start], text.bounds[span.end])
 }
 
@@ -117,8 +115,6 @@ pub proof fn run_sounds_alike(word: Unspaced, run: Span, reading: Unspaced, star
       reading.between(start, end - 1),
       reading.between(end - 1, end),
     )
-  } else {
-    sounds.one_part_sounds_alike([], [])
   }
 }
 
@@ -132,6 +128,7 @@ proof fn letter_sounds_alike(word: Unspaced, i: Int, reading: Unspaced, j: Int) 
   spec letter = word.kept.between(i, i + 1)
   spec spoken = reading.kept.between(j, j + 1)
 
+  // The spaces before the two letters are both blank, so they sound alike too.
   signs.blank_if_spaces(word.all, word.bounds[i], word.bounds[i + 1] - 1)
   signs.blank_if_spaces(reading.all, reading.bounds[j], reading.bounds[j + 1] - 1)
   sounds.one_part_sounds_alike(spaces, spoken_spaces)
