@@ -221,7 +221,9 @@ fn add_cut_guide(
 
   bases = signs.split(word, gap)
   guides = signs.split(reading, spoken)
-  if is_repeated(word, gap, reading, spoken) or not signs.pair_off(word, bases, reading, guides) {
+  if bases.size == 1
+      or not signs.pair_off(word, bases, reading, guides)
+      or is_repeated(word, gap, reading, spoken) {
     add_guide(edit segments, word, gap, reading, spoken)
     return
   }

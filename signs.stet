@@ -60,12 +60,13 @@ pub fn split(text: Letters, span: Span) -> List<Span> {
     }
 
     // Each run of spaces is only measured once.
-    is_space = is_space_at(text, k)
+    is_sign = is_sign_at(text, k)
+    is_space = is_sign and is_space_at(text, k)
     if is_space and (k == span.start or not is_space_at(text, k - 1)) {
       are_compared = is_between_words(text, span, k)
     }
 
-    if is_sign_at(text, k) and (are_compared or not is_space) {
+    if is_sign and (are_compared or not is_space) {
       pieces.push(Span { start: k + 1, end: k + 1 })
     } else {
       pieces[pieces.size - 1].end = k + 1
