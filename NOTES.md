@@ -1,8 +1,5 @@
 # Notes
 
-## Open questions
-- When spaces are being ignored, is a ケ "straight" between two kanji if spaces part it from them? For now it is, since that look ignores every space. So `関 ケ 原の戦い` puts せきがはら over `関 ケ 原`. In the first look it isn't, so `池 ケ 谷` with いけがや is still split at its ケ.
-
 ## Rules that must always hold
 1. Removing the notes, and the marker of each escape, leaves the base text exactly as written. A bar with a space after it is never removed as a marker.
 2. A note belongs to the run of one script just before it, unless a marker says where its base starts.
@@ -36,6 +33,7 @@
 - The second look only finds where the guides go. Each is then trimmed and cut with its spaces put back, so `A Bです` with `ABで す` has a guide over `A B`. A space that carries an accent isn't ignored, and nor is a joiner after a letter.
 - In aligning, hiragana and katakana match. The segment is plain, and keeps the reading's own spelling.
 - The kanji on each side of a large ケ may have marks, and may be any character that counts as one, such as 々. A ケ that has a mark of its own, a half-width ｹ and any ケ in the reading are always phonetic.
+- Ignored spaces don't part a ケ from its kanji in the second look, so `関 ケ 原の戦い` puts せきがはら over `関 ケ 原`. Spaces do in the first look, so `池 ケ 谷` with いけがや is split at its ケ.
 - A guide may start with a small kana. So 出し所 and だししょ have a second alignment, with ょ over 所, and the reading stays over the whole word.
 - In aligning, half-width and decomposed letters match their usual forms, and は゛ is the one letter ば. Small and voiced kana don't match their plain forms, and ー matches only a long-vowel sign.
 - In aligning, repeat marks such as ゝ and 〳〵, punctuation and spaces aren't phonetic letters. A run of other characters gets no guide if its part of the reading is exactly the same, like the T of Tシャツ, or if both are only spaces.
