@@ -1,17 +1,4 @@
-// Reads segments as the tests write them, where ⟨base/reading⟩ is an annotated one and each stretch
-// between those is a plain one.
-fn segments_of(text: Str) -> List<Segment> {
-  var segments = List<Segment>()
-  for part in text.split_text("⟩") {
-    (before, note) = part.cut_text("⟨")
-    if before != "" { segments.push(plain(before)) }
-    if note is some(inside) and inside.cut('/') is (base, some(reading)) {
-      segments.push(annotated(base, reading))
-    }
-  }
-
-  segments
-}
+import ./tests/shorthand { segments_of }
 
 fn written(text: Str, notation: Notation = aozora) -> Text { write(segments_of(text), notation) }
 
