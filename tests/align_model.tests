@@ -1,6 +1,7 @@
 // Compares `align` with a slow model that lists every alignment. The model knows only the letters
 // below, and shares no logic with the package.
 import ruby { Segment }
+import ./short_lists { lists_of }
 
 table Letter   | text: Str    | sound: Str {
   kanji        | "木"         | ""
@@ -184,22 +185,11 @@ fn expect_same_as_model(word: [Letter], reading: [Letter]) {
   expect ruby.align(written(word), written(reading)) == expected
 }
 
-// Every list of these letters, from one letter long up to `longest`.
-fn all_words(letters: [Letter], longest: Int) -> List<List<Letter>> {
-  var words = List<List<Letter>>(), latest: List<List<Letter>> = [[]]
-  for _ in 0..longest {
-    latest = latest.flat_map(word => letters.map(letter => word + [letter]))
-    words.extend(latest)
-  }
-
-  words
-}
-
 test "every short word aligns as the model does" {
   set_time_limit(120s)
 
-  readings = all_words([:ka, :no], 6)
-  for word in all_words([:kanji, :ka, :no], 5) {
+  readings = lists_of<Letter>([:ka, :no], 6)
+  for word in lists_of<Letter>([:kanji, :ka, :no], 5) {
     for reading in readings { expect_same_as_model(word, reading) }
   }
 }
@@ -207,8 +197,8 @@ test "every short word aligns as the model does" {
 test "every short word with spaces aligns as the model does" {
   set_time_limit(120s)
 
-  readings = all_words([:ka, :no, :space, :wide_space], 4)
-  for word in all_words([:kanji, :no, :space], 4) {
+  readings = lists_of<Letter>([:ka, :no, :space, :wide_space], 4)
+  for word in lists_of<Letter>([:kanji, :no, :space], 4) {
     for reading in readings { expect_same_as_model(word, reading) }
   }
 }
@@ -216,8 +206,8 @@ test "every short word with spaces aligns as the model does" {
 test "every short word with signs aligns as the model does" {
   set_time_limit(120s)
 
-  readings = all_words([:kanji, :no, :comma, :star, :wide_space], 4)
-  for word in all_words([:kanji, :no, :comma, :space], 4) {
+  readings = lists_of<Letter>([:kanji, :no, :comma, :star, :wide_space], 4)
+  for word in lists_of<Letter>([:kanji, :no, :comma, :space], 4) {
     for reading in readings { expect_same_as_model(word, reading) }
   }
 }
@@ -225,8 +215,8 @@ test "every short word with signs aligns as the model does" {
 test "every short guide with spaces and signs is cut as the model does" {
   set_time_limit(120s)
 
-  readings = all_words([:no, :comma, :wide_space], 5)
-  for word in all_words([:kanji, :comma, :space], 5) {
+  readings = lists_of<Letter>([:no, :comma, :wide_space], 5)
+  for word in lists_of<Letter>([:kanji, :comma, :space], 5) {
     for reading in readings { expect_same_as_model(word, reading) }
   }
 }
@@ -234,8 +224,8 @@ test "every short guide with spaces and signs is cut as the model does" {
 test "every short word with ケ aligns as the model does" {
   set_time_limit(120s)
 
-  readings = all_words([:kanji, :ga, :ke, :katakana_ke], 4)
-  for word in all_words([:kanji, :ke, :katakana_ke, :space], 4) {
+  readings = lists_of<Letter>([:kanji, :ga, :ke, :katakana_ke], 4)
+  for word in lists_of<Letter>([:kanji, :ke, :katakana_ke, :space], 4) {
     for reading in readings { expect_same_as_model(word, reading) }
   }
 }

@@ -1,6 +1,7 @@
 // Compares `parse` with a slow model, for any notation. The model knows only the characters below,
 // and shares no logic with the package.
 import ruby { ParseError, Problem, Segment }
+import ./short_lists { lists_of }
 
 table Token   | text: Str {
   kanji       | "猫"
@@ -204,15 +205,6 @@ fn expect_same_as_model(tokens: [Token], style: Style, notation: ruby.Notation) 
   expect ruby.parse(written(tokens), notation) == expected
 }
 
-// Calls `check` with every list of these tokens, up to `longest` of them.
-fn each_text(tokens: [Token], longest: Int, check: fn([Token])) {
-  for size in 0..=longest {
-    for n in 0..tokens.size.pow(size) {
-      check(List.filled_by(size, i => tokens[n / tokens.size.pow(i) % tokens.size]))
-    }
-  }
-}
-
 test "every short text parses as the model does" {
   set_time_limit(120s)
 
@@ -224,7 +216,7 @@ test "every short text parses as the model does" {
   has_escapes = each(true, false)
   style = Style { ..web_novel, has_escapes }
   notation = ruby.Notation { ..ruby.web_novel, has_escapes }
-  each_text(tokens, 5, text => expect_same_as_model(text, style, notation))
+  for text in lists_of(tokens, 5) { expect_same_as_model(text, style, notation) }
 }
 
 test "every short text of letters, marks and line breaks gives a note the model's base" {
@@ -232,7 +224,7 @@ test "every short text of letters, marks and line breaks gives a note the model'
 
   note = each<List<Token>>([:open, :kana, :close], [:open_round, :kana, :close_round])
   tokens = Token.all.filter(token => token is not :open | :close | :open_round | :close_round)
-  each_text(tokens, 4, text => expect_same_as_model(text + note, web_novel, ruby.web_novel))
+  for text in lists_of(tokens, 4) { expect_same_as_model(text + note, web_novel, ruby.web_novel) }
 }
 
 // In these, symbols repeat, overlap or hold one another.
@@ -261,7 +253,9 @@ test "every short text parses as the model does, when symbols overlap" {
 
   style = Style { ..overlapping[each(0..overlapping.size)], has_escapes: each(true, false) }
   notation = notation_of(style)
-  each_text([:kanji, :kana, :open, :close], 7, text => expect_same_as_model(text, style, notation))
+  for text in lists_of<Token>([:kanji, :kana, :open, :close], 7) {
+    expect_same_as_model(text, style, notation)
+  }
 }
 
 test "every short run of markers and spaces gives a note the model's base" {
@@ -275,9 +269,9 @@ test "every short run of markers and spaces gives a note the model's base" {
   )
   style = Style { ..web_novel, markers, has_escapes: each(true, false) }
   notation = notation_of(style)
-  each_text([:kanji, :marker, :bar, :space], 6, text => {
+  for text in lists_of<Token>([:kanji, :marker, :bar, :space], 6) {
     expect_same_as_model(text + [:open, :kana, :close], style, notation)
-  })
+  }
 }
 
 // Random tokens would seldom make a note, so whole ones are mixed in. A number picks one of the

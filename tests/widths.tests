@@ -1,6 +1,7 @@
 // In the package's own notations, the ASCII and full-width forms of a bracket are one bracket. So a
 // text has to parse as it would if they were all ASCII, whichever of them are widened.
 import ruby { Notation, Segment }
+import ./short_lists { lists_of }
 
 table Shape | ascii: Str | wide: Str          | notation: Notation {
   square    | "[]"       | "［］"             | ruby.square_brackets
@@ -66,14 +67,7 @@ test "the width of a bracket changes no segment of a short text" {
     :kana,
     :marker,
   ]
-  for size in 0..=5 {
-    for n in 0..tokens.size.pow(size) {
-      expect_same_as_ascii(
-        List.filled_by(size, i => tokens[n / tokens.size.pow(i) % tokens.size]),
-        shape,
-      )
-    }
-  }
+  for text in lists_of(tokens, 5) { expect_same_as_ascii(text, shape) }
 }
 
 // Random tokens would seldom make a note, so whole ones are mixed in.

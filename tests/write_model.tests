@@ -1,5 +1,6 @@
 // Compares `write` with slow models, which know the rules of reading only by calling `parse`.
 import ruby { Brackets, Notation, Segment, WriteError }
+import ./short_lists { lists_of }
 
 const notations: List<Notation> = [
   ruby.aozora,
@@ -104,15 +105,6 @@ fn expect_same_as_model(segments: [Segment], notation: Notation, marks_every_bas
   expect (segments, actual) == (segments, expected)
 }
 
-// Calls `check` with every list of these parts, up to `longest` of them.
-fn each_list(parts: [Text], longest: Int, check: fn([Text])) {
-  for size in 0..=longest {
-    for n in 0..parts.size.pow(size) {
-      check(List.filled_by(size, i => parts[n / parts.size.pow(i) % parts.size]))
-    }
-  }
-}
-
 // The characters that matter most to a notation. Its last pair gives the full-width brackets.
 fn alphabet(notation: Notation) -> List<Text> {
   first = notation.brackets[0]
@@ -124,13 +116,13 @@ test "every short text is written as the model does, wherever a base starts in i
   set_time_limit(120s)
 
   notation = each(ruby.aozora, ruby.parentheses, ruby.web_novel)
-  each_list(alphabet(notation), 4, parts => {
+  for parts in lists_of(alphabet(notation), 4) {
     expect_same_as_model(parts.map(part => ruby.plain(part)), notation, false)
     for start in 0..parts.size {
       note = ruby.annotated(parts[start..].join(""), "ね")
       expect_same_as_model([ruby.plain(parts[..start].join("")), note], notation, false)
     }
-  })
+  }
 }
 
 test "every short base and reading is written as the model does" {
@@ -138,12 +130,12 @@ test "every short base and reading is written as the model does" {
 
   notation = notations[each(0..notations.size)]
   marks_every_base = each(false, true)
-  each_list(alphabet(notation), 3, parts => {
+  for parts in lists_of(alphabet(notation), 3) {
     for start in 0..=parts.size {
       note = ruby.annotated(parts[..start].join(""), parts[start..].join(""))
       expect_same_as_model([note], notation, marks_every_base)
     }
-  })
+  }
 }
 
 table Part     | text: Str {
@@ -211,10 +203,10 @@ test "every short text that parses can be written in its notation" {
 
   notation = notations[each(0..notations.size)]
   pair = notation.brackets[notation.brackets.size - 1]
-  each_list(alphabet(notation) + ["{pair.open}ね{pair.close}"], 4, parts => {
+  for parts in lists_of(alphabet(notation) + ["{pair.open}ね{pair.close}"], 4) {
     expect_written_if_parsed(parts.join(""), notation)
     expect_written_if_parsed("{parts.join("")}猫{pair.open}ね{pair.close}", notation)
-  })
+  }
 }
 
 // A part may have a note after it, and the number picks its brackets.
@@ -289,7 +281,7 @@ test "with symbols that overlap, a short text is written if it can be, with no m
   set_time_limit(120s)
 
   notation = Notation { ..overlapping[each(0..overlapping.size)], has_escapes: each(false, true) }
-  each_list(["猫", "ね", "|", "(", ")"], 4, parts => {
+  for parts in lists_of<Text>(["猫", "ね", "|", "(", ")"], 4) {
     for start in 0..=parts.size {
       var segments: List<Segment> = [ruby.plain(parts[..start].join(""))]
       if start < parts.size { segments.push(ruby.annotated(parts[start..].join(""), "ね")) }
@@ -308,7 +300,7 @@ test "with symbols that overlap, a short text is written if it can be, with no m
         sound.filter(((_, marked)) => marked.size < used.size and marked.all(i => used.has(i))),
       ) == (written, [])
     }
-  })
+  }
 }
 
 // Any character can be part of a caller's symbol, even a letter, a mark or a line break.
