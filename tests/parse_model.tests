@@ -1,39 +1,10 @@
-// Compares `parse` with a slow model, for any notation. The model knows only the characters below,
-// and shares no logic with the package.
+// Compares `parse` with a slow model, for any notation. The model knows only the characters in
+// tokens.tests, and shares no logic with the package.
 import ruby { ParseError, Problem, Segment }
 import ./short_lists { lists_of }
-
-table Token   | text: Str {
-  kanji       | "猫"
-  kana        | "ね"
-  katakana    | "ネ"
-  latin       | "a"
-  accent      | "\u{301}"
-  long_vowel  | "ー"
-  space       | " "
-  no_break    | "\u{a0}"
-  line_feed   | "\n"
-  line_return | "\r"
-  marker      | "｜"
-  bar         | "|"
-  open        | "《"
-  close       | "》"
-  open_round  | "("
-  close_round | ")"
-  open_wide   | "（"
-  close_wide  | "）"
+import ./tokens {
+  Form, Markers, Pair, Pairs, Style, Token, as_characters, notation_of, style_of, written,
 }
-
-data Form { open: List<Token>, close: List<Token> }
-
-data Pair {
-  open: List<Token>,
-  close: List<Token>,
-  is_also_prose: Bool = false,
-  other: Form? = none,
-}
-
-data Style { pairs: List<Pair>, markers: List<List<Token>>, has_escapes: Bool = false }
 
 const web_novel: Style = Style {
   pairs: [
@@ -55,28 +26,12 @@ const web_novel: Style = Style {
   has_escapes: true,
 }
 
-fn written(tokens: [Token]) -> Text { tokens.map(token => token.text).join("") }
-
-fn notation_of(style: Style) -> ruby.Notation {
-  ruby.Notation {
-    brackets: style.pairs.map(pair => ruby.Brackets {
-      open: written(pair.open),
-      close: written(pair.close),
-      is_also_prose: pair.is_also_prose,
-      other_form: pair.other.map(form => ruby.Form {
-        open: written(form.open),
-        close: written(form.close),
-      }),
-    }),
-    markers: style.markers.map(marker => written(marker)),
-    has_escapes: style.has_escapes,
-  }
-}
-
 fn is_line_break(token: Token) -> Bool { token is :line_feed | :line_return }
 
+fn is_mark(token: Token) -> Bool { token is :accent | :joiner }
+
 fn is_blank(tokens: [Token]) -> Bool {
-  tokens.all(token => token is :space | :no_break or is_line_break(token))
+  tokens.all(token => token is :space | :no_break | :joiner or is_line_break(token))
 }
 
 fn is_at(tokens: [Token], symbol: [Token], at: Int) -> Bool {
@@ -140,7 +95,7 @@ fn last_marker(tokens: [Token], at: Int, style: Style) -> (Int, Int)? {
 fn is_word(tokens: [Token]) -> Bool {
   letter = tokens[0]
   letter is :kanji | :kana | :katakana | :latin and tokens.all(token => {
-    token == letter or token == :accent or (token == :long_vowel and letter is :kana | :katakana)
+    token == letter or is_mark(token) or (token == :long_vowel and letter is :kana | :katakana)
   })
 }
 
@@ -154,7 +109,9 @@ fn is_note(tokens: [Token], at: Int, pair: Pair, style: Style) -> Bool {
   (inside, _) = content(tokens, at, pair) else return false
   follows_kanji = word_start(tokens[..at]) is some(start) and tokens[start] == :kanji
   inside.any(token => token is :kana | :katakana)
-    and inside.all(token => token is :kana | :katakana | :accent | :long_vowel | :space | :no_break)
+    and inside.all(
+      token => token is :kana | :katakana | :long_vowel | :space | :no_break or is_mark(token)
+    )
     and (follows_kanji or last_marker(tokens, at, style) is not none)
 }
 
@@ -208,10 +165,18 @@ fn expect_same_as_model(tokens: [Token], style: Style, notation: ruby.Notation) 
 test "every short text parses as the model does" {
   set_time_limit(120s)
 
-  tokens = Token.all.filter(token => {
-    token is not :katakana | :accent | :long_vowel | :no_break
-      and token is not :line_return | :bar | :open_wide | :close_wide
-  })
+  tokens: List<Token> = [
+    :kanji,
+    :kana,
+    :latin,
+    :space,
+    :line_feed,
+    :marker,
+    :open,
+    :close,
+    :open_round,
+    :close_round,
+  ]
 
   has_escapes = each(true, false)
   style = Style { ..web_novel, has_escapes }
@@ -223,7 +188,11 @@ test "every short text of letters, marks and line breaks gives a note the model'
   set_time_limit(120s)
 
   note = each<List<Token>>([:open, :kana, :close], [:open_round, :kana, :close_round])
-  tokens = Token.all.filter(token => token is not :open | :close | :open_round | :close_round)
+  tokens = Token.all.filter(token => {
+    token is not :open | :close | :open_round | :close_round | :aside
+      and token is not :open_square | :close_square | :open_curly | :close_curly
+  })
+
   for text in lists_of(tokens, 4) { expect_same_as_model(text + note, web_novel, ruby.web_novel) }
 }
 
@@ -281,12 +250,12 @@ type Piece = one(Token) | note(u8, Few, Few) | marker(u8) | open(u8) | close(u8)
 
 fn tokens_of(piece: Piece, style: Style) -> List<Token> {
   match piece {
-    :one(token) => [token]
+    :one(token) => as_characters([token])
     :note(n, base, reading) => {
       pair = style.pairs[n % style.pairs.size]
       both = forms(pair)
       close = both[n / style.pairs.size % both.size].close
-      [Token.kanji] + base + pair.open + [Token.kana] + reading + close
+      as_characters([Token.kanji] + base + pair.open + [Token.kana] + reading + close)
     }
     :marker(n) => if style.markers.is_empty() { [] } else { style.markers[n % style.markers.size] }
     :open(n) => style.pairs[n % style.pairs.size].open
@@ -306,28 +275,13 @@ test "longer texts parse as the model does" (pieces: List<Piece>) {
   expect_same_from_each_piece(pieces, web_novel, ruby.web_novel)
 }
 
-// Any token can be part of a caller's symbol, even a letter, a mark or a line break.
-type Symbol = List<Token> where 1 <= it.size <= 3
-type Pairs = List<(Symbol, Symbol, Bool, (Symbol, Symbol)?)> where 1 <= it.size <= 3
-type Markers = List<Symbol> where it.size <= 3
-
 test "any notation parses as the model does" (
   pairs: Pairs,
   markers: Markers,
   has_escapes: Bool,
   pieces: List<Piece>,
 ) {
-  style = Style {
-    pairs: pairs.map(((open, close, is_also_prose, other)) => Pair {
-      open,
-      close,
-      is_also_prose,
-      other: other.map(form => Form { open: form.0, close: form.1 }),
-    }),
-    markers: markers.map(marker => marker),
-    has_escapes,
-  }
-
+  style = style_of(pairs, markers, has_escapes)
   expect_same_from_each_piece(pieces, style, notation_of(style))
 }
 

@@ -1,6 +1,7 @@
 // Compares `write` with slow models, which know the rules of reading only by calling `parse`.
 import ruby { Brackets, Notation, Segment, WriteError }
 import ./short_lists { lists_of }
+import ./tokens { Markers, Pairs, Token, notation_of, style_of }
 
 const notations: List<Notation> = [
   ruby.aozora,
@@ -138,45 +139,17 @@ test "every short base and reading is written as the model does" {
   }
 }
 
-table Part     | text: Str {
-  kanji        | "猫"
-  kana         | "ね"
-  katakana     | "ネ"
-  latin        | "a"
-  accent       | "\u{301}"
-  joiner       | "\u{200d}"
-  long_vowel   | "ー"
-  space        | " "
-  line_feed    | "\n"
-  line_return  | "\r"
-  marker       | "｜"
-  bar          | "|"
-  open         | "《"
-  close        | "》"
-  open_round   | "("
-  close_round  | ")"
-  open_wide    | "（"
-  close_wide   | "）"
-  open_square  | "["
-  close_square | "］"
-  open_curly   | "\u{ff5b}"
-  close_curly  | "}"
-  aside        | "(ね)"
-}
-
-fn joined(parts: [Part]) -> Text { parts.map(part => part.text).join("") }
-
 // Random parts would seldom make a sound note, so some have just a few.
-type Few = List<Part> where it.size <= 3
-type Piece = text(Few) | word(Part) | base(Few) | note(Few, Few)
+type Few = List<Token> where it.size <= 3
+type Piece = text(Few) | word(Token) | base(Few) | note(Few, Few)
 type Pieces = List<Piece> where it.size <= 10
 
 fn segment_of(piece: Piece) -> Segment {
   match piece {
-    :text(parts) => Segment { kind: :plain, text: joined(parts), reading: "《" }
+    :text(parts) => Segment { kind: :plain, text: tokens.written(parts), reading: "《" }
     :word(part) => ruby.annotated(if part is :kana | :latin { part.text } else { "猫" }, "ねこ")
-    :base(parts) => ruby.annotated("猫{joined(parts)}", "ねこ")
-    :note(base, reading) => ruby.annotated(joined(base), joined(reading))
+    :base(parts) => ruby.annotated("猫{tokens.written(parts)}", "ねこ")
+    :note(base, reading) => ruby.annotated(tokens.written(base), tokens.written(reading))
   }
 }
 
@@ -210,7 +183,7 @@ test "every short text that parses can be written in its notation" {
 }
 
 // A part may have a note after it, and the number picks its brackets.
-test "a longer text that parses can be written in its notation" (parts: List<(Part, u8?)>) {
+test "a longer text that parses can be written in its notation" (parts: List<(Token, u8?)>) {
   for notation in notations {
     var source = ""
     for (part, note) in parts {
@@ -227,7 +200,7 @@ test "a longer text that parses can be written in its notation" (parts: List<(Pa
   }
 }
 
-test "any plain text can be written in web_novel" (parts: List<(Part, Text?)>) {
+test "any plain text can be written in web_novel" (parts: List<(Token, Text?)>) {
   segments = parts.map(((part, other)) => ruby.plain("{part.text}{other else ""}"))
   expect ruby.parse(ruby.write(segments, ruby.web_novel), ruby.web_novel) == tidied(segments)
 }
@@ -303,11 +276,6 @@ test "with symbols that overlap, a short text is written if it can be, with no m
   }
 }
 
-// Any character can be part of a caller's symbol, even a letter, a mark or a line break.
-type Symbol = List<Part> where 1 <= it.size <= 2
-type Pairs = List<(Symbol, Symbol, Bool, (Symbol, Symbol)?)> where 1 <= it.size <= 3
-type Markers = List<Symbol> where it.size <= 3
-
 test "whatever is written in any notation reads back" (
   pairs: Pairs,
   markers: Markers,
@@ -315,16 +283,7 @@ test "whatever is written in any notation reads back" (
   pieces: Pieces,
   marks_every_base: Bool,
 ) {
-  notation = Notation {
-    brackets: pairs.map(((open, close, is_also_prose, other)) => Brackets {
-      open: joined(open),
-      close: joined(close),
-      is_also_prose,
-      other_form: other.map(form => ruby.Form { open: joined(form.0), close: joined(form.1) }),
-    }),
-    markers: markers.map(marker => joined(marker)),
-    has_escapes,
-  }
+  notation = notation_of(style_of(pairs, markers, has_escapes))
 
   // Each segment is kept if it can be written, and the notation's own brackets are mixed in.
   var segments = List<Segment>()
