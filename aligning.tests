@@ -36,7 +36,7 @@ test "if more than one alignment fits, the reading stays over the whole word" {
     == "⟨取り扱い説明書/とりあつかいせつめいしょ⟩"
 }
 
-test "if no alignment fits, the reading stays over the whole word" {
+test "if no alignment fits in either look, the reading stays over the whole word" {
   expect aligned("今日は", "こんにちわ") == "⟨今日は/こんにちわ⟩"
   expect aligned("食べる", "べる") == "⟨食べる/べる⟩"
   expect aligned("ともだち", "ライバル") == "⟨ともだち/ライバル⟩"
@@ -69,10 +69,6 @@ test "any other ケ is a phonetic letter, and so are other kana between kanji" {
   expect aligned("抜{ke}道", "ぬけみち") == "⟨抜/ぬ⟩{ke}⟨道/みち⟩"
   expect aligned("逃ケ\u{3099}道", "にげみち") == "⟨逃/に⟩ケ\u{3099}⟨道/みち⟩"
   expect aligned("抜け道", "ぬケ道") == "⟨抜/ぬ⟩け道"
-}
-
-test "in parsing, a large ケ still ends a base" {
-  expect parse("関ケ原《せきがはら》") == [plain("関ケ"), annotated("原", "せきがはら")]
 }
 
 test "a letter is never parted from its marks" {
@@ -276,11 +272,6 @@ test "if more than one alignment fits, the reading stays over the whole word, sp
 test "trimming never parts a letter from its marks" {
   expect aligned("猫\u{200d} ", "ねこ\u{200c}") == "⟨猫\u{200d}/ねこ\u{200c}⟩ "
   expect aligned("猫 \u{301} ", "ねこ") == "⟨猫 \u{301}/ねこ⟩ "
-}
-
-test "parsing and writing don't trim" {
-  expect parse("猫《 ねこ 》", aozora) == [annotated("猫", " ねこ ")]
-  expect write([annotated("猫", " ねこ ")], aozora) == "猫《 ねこ 》"
 }
 
 test "a blank word or reading is an error" {

@@ -80,6 +80,10 @@ test "a note with no reading is an error" {
   expect parse(each("猫《》", "猫《 \u{3000}》")) fails ParseError { problem: :no_reading, .. }
 }
 
+test "a reading keeps the spaces at its ends" {
+  expect parse("猫《 ねこ 》", aozora) == [annotated("猫", " ねこ ")]
+}
+
 test "a note has to be closed on its line, before the next one opens" {
   text = each("猫《", "猫《ねこ", "猫《ね\nこ》", "猫《ね\rこ》", "猫《ねこと犬《いぬ》")
   expect parse(text) fails ParseError { problem: :unclosed, offset: 3, .. }
@@ -296,12 +300,21 @@ test "an escape covers the whole of a long bracket, unless that starts with a bl
   expect parse("<|> [x]", own) fails ParseError { problem: :no_base, .. }
 }
 
-test "the limits that README.md gives" {
+test "a bar before parentheses that aren't a note is still a marker for the next note" {
   expect parse("東京|(1964年)の猫《ねこ》", web_novel)
     == [plain("東京"), annotated("(1964年)の猫", "ねこ")]
-  expect parse("丸ノ内《まるのうち》") == [plain("丸ノ"), annotated("内", "まるのうち")]
-  expect parse("文献[1]", square_brackets) == [annotated("文献", "1")]
+}
 
+test "the katakana in a name ends its base, even a large ケ" {
+  expect parse("関ケ原《せきがはら》") == [plain("関ケ"), annotated("原", "せきがはら")]
+  expect parse("丸ノ内《まるのうち》") == [plain("丸ノ"), annotated("内", "まるのうち")]
+}
+
+test "brackets other than parentheses take whatever they hold for a reading" {
+  expect parse("文献[1]", square_brackets) == [annotated("文献", "1")]
+}
+
+test "a pair's other form closes a note, but doesn't open one" {
   pair = Brackets { open: "<", close: ">", other_form: Form { open: "＜", close: "＞" } }
   expect parse("犬<いぬ＞猫＜ねこ＞", Notation { brackets: [pair] })
     == [annotated("犬", "いぬ"), plain("猫＜ねこ＞")]

@@ -31,6 +31,10 @@ test "plain segments are written as one text, without their readings" {
   expect write([plain("一"), plain(""), plain("番"), annotated("猫", "ねこ")]) == "一番｜猫《ねこ》"
 }
 
+test "a reading is written with the spaces at its ends" {
+  expect write([annotated("猫", " ねこ ")], aozora) == "猫《 ねこ 》"
+}
+
 test "parentheses need kanji or a marker, and a phonetic reading" {
   expect written("⟨cat/キャット⟩", parentheses) == "｜cat(キャット)"
   expect written("⟨猫/cat⟩", parentheses) fails WriteError { problem: :reading, segment: 0 }

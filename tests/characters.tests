@@ -226,7 +226,6 @@ test "other characters aren't phonetic letters, so they join the kanji under a g
     "ヵ",
     "・",
     "。",
-    " ",
     "a",
     "1",
     "я",
@@ -235,9 +234,11 @@ test "other characters aren't phonetic letters, so they join the kanji under a g
   )
 
   // The reading has a sign that the word lacks, so the guide isn't cut at any of these.
-  // A space would be trimmed from its end, so that gets a kanji after it.
-  (base, reading) = if other == " " { ("木 木", "き！ ぎ") } else { ("木{other}", "き！{other}") }
-  expect ruby.align(base, reading) == [annotated(base, reading)]
+  expect ruby.align("木{other}", "き！{other}") == [annotated("木{other}", "き！{other}")]
+}
+
+test "a space isn't a phonetic letter, so it joins the kanji on each side under a guide" {
+  expect ruby.align("木 木", "き！ ぎ") == [annotated("木 木", "き！ ぎ")]
 }
 
 test "a large ケ stays under its guide between any kanji, and beside no other script" {
