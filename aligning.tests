@@ -243,14 +243,37 @@ test "a space that's ignored is kept in a plain segment" {
     == [annotated("食", "た"), Segment { kind: :plain, text: "べる", reading: "べる\n" }]
 }
 
+test "an ignored space goes in the reading of the plain segment beside it, with its own spelling" {
+  expect align("ﾊﾟﾝを食べる", "ぱん　を　タベル") == [
+    Segment { kind: :plain, text: "ﾊﾟﾝを", reading: "ぱん　を　" },
+    annotated("食", "タ"),
+    Segment { kind: :plain, text: "べる", reading: "ベル" },
+  ]
+}
+
+test "a guide that's found without the spaces is cut at its signs" {
+  expect align("「関ケ原」へ行く", "「せきがはら」　へ　いく") == [
+    plain("「"),
+    annotated("関ケ原", "せきがはら"),
+    Segment { kind: :plain, text: "」へ", reading: "」　へ　" },
+    annotated("行", "い"),
+    plain("く"),
+  ]
+}
+
+test "a reading that only repeats its base without the spaces is still a guide" {
+  expect aligned("A Bです", "ABで す") == "⟨A B/AB⟩です"
+}
+
 test "spaces are only ignored in finding the alignment, so a guide is cut as usual" {
   expect aligned("山田 太郎です", "やまだ たろうで す") == "⟨山田/やまだ⟩ ⟨太郎/たろう⟩です"
   expect aligned("山田太郎です", "やまだ たろうで す") == "⟨山田太郎/やまだ たろう⟩です"
 }
 
-test "a ケ is between kanji if only ignored spaces part them" {
+test "spaces part a ケ from its kanji in the first look, but not in the second" {
   expect aligned("関 ケ 原の戦い", "せきがはらのたたかい") == "⟨関 ケ 原/せきがはら⟩の⟨戦/たたか⟩い"
   expect aligned("抜 ケ 道", "ぬけみち") == "⟨抜/ぬ⟩ ケ ⟨道/みち⟩"
+  expect aligned("池 ケ 谷", "いけがや") == "⟨池/い⟩ ケ ⟨谷/がや⟩"
 }
 
 test "if several alignments fit only when spaces are ignored, the one guide is trimmed" {
@@ -288,6 +311,10 @@ test "hiragana and katakana match, and each side keeps its own spelling" {
   expect aligned("食べ物", "タベモノ") == "⟨食/タ⟩べ⟨物/モノ⟩"
   expect aligned("ァヴ音", "ぁゔおん") == "ァヴ⟨音/おん⟩"
   expect aligned("ラーメン", "らーめん") == "ラーメン"
+}
+
+test "a guide that would start with a small kana makes a second alignment" {
+  expect aligned("出し所", "だししょ") == "⟨出し所/だししょ⟩"
 }
 
 test "a letter in the other kind of kana can make a second alignment" {

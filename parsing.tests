@@ -1,3 +1,5 @@
+import ./tests/shorthand { shown }
+
 test "a note belongs to the run of one script before it" {
   expect parse("吾輩《わがはい》は猫《ねこ》である")
     == [annotated("吾輩", "わがはい"), plain("は"), annotated("猫", "ねこ"), plain("である")]
@@ -110,6 +112,11 @@ test "a marker says where a base starts" {
   expect parse("{bar} New York 《 ニュー ヨーク》") fails ParseError { problem: :no_base, .. }
 }
 
+test "a word with an okina needs a marker" {
+  expect shown(parse("Hawai\u{2bb}i《ハワイ》", aozora)) == "Hawai\u{2bb}⟨i/ハワイ⟩"
+  expect shown(parse("｜Hawai\u{2bb}i《ハワイ》", aozora)) == "⟨Hawai\u{2bb}i/ハワイ⟩"
+}
+
 test "a marker that starts no base is ordinary text" {
   expect parse("a|b｜") == [plain("a|b｜")]
   expect parse("a|b｜c猫《ねこ》") == [plain("a|b"), annotated("c猫", "ねこ")]
@@ -182,6 +189,10 @@ test "parentheses are a note if they hold phonetic letters and follow kanji or a
     == [plain("お"), annotated("茶", "ちゃ")]
   expect parse("｜API(エーピーアイ)", parentheses) == [annotated("API", "エーピーアイ")]
   expect parse("漢字(한자)로", parentheses) == [annotated("漢字", "한자"), plain("로")]
+}
+
+test "parentheses may hold a middle dot, but not a comma" {
+  expect shown(parse("猫(ね・こ)と犬(いぬ、イヌ)", web_novel)) == "⟨猫/ね・こ⟩と犬(いぬ、イヌ)"
 }
 
 test "a no-break space, a thin space or a tab doesn't hide a note in parentheses" {
@@ -268,6 +279,15 @@ test "an error after an escape has its place in the text as it was written" {
   }
 
   expect parse(text, aozora) fails ParseError { problem: :no_base, offset: 3, line: 1, column: 2 }
+}
+
+test "an error's line counts CR and CR LF, and its column counts code points" {
+  expect parse("一行目\r｜《x》\r\n𠮟《しか》る。《だめ》", web_novel) fails ParseError {
+    problem: :no_base,
+    offset: 44,
+    line: 3,
+    column: 8,
+  }
 }
 
 test "there are no escapes inside a reading" {

@@ -93,6 +93,12 @@ test "the first segment at fault is reported, and its base before its reading" {
   expect written("《⟨/⟩") fails WriteError { problem: :plain_text, segment: 0 }
 }
 
+test "plain text that only one notation can escape changes which segment is the first at fault" {
+  text = "⟨猫/ねこ⟩犬(オス)⟨ 鳥/とり⟩"
+  expect written(text, parentheses) fails WriteError { problem: :plain_text, segment: 1 }
+  expect written(text, web_novel) fails WriteError { problem: :base, segment: 2 }
+}
+
 test "a refusal says which segment, and why" {
   expect "{WriteError { problem: :base, segment: 2 }}"
     == "segment 2: the base wouldn't read back in this notation"
@@ -144,6 +150,12 @@ test "plain text is escaped where it would start a note" {
     == "彼は｜《炎》と猫｜(オス)を東京(1964年)で見《み》た"
   expect write([plain("猫"), plain("(オ"), plain("ス)")], web_novel) == "猫｜(オス)"
   expect written("《《そうだ（たぶん）", web_novel) == "｜《｜《そうだ（たぶん）"
+}
+
+test "straight after a note, a bracket is escaped, but parentheses start no note and aren't" {
+  segments = segments_of("⟨炎/ほのお⟩《剣》と⟨黒い猫/くろいねこ⟩(オス)")
+  expect write(segments, web_novel, marks_every_base: true)
+    == "｜炎《ほのお》｜《剣》と｜黒い猫《くろいねこ》(オス)"
 }
 
 test "plain parentheses with a no-break space among their kana would start a note" {
