@@ -1,14 +1,10 @@
 // Converts long books, as a publisher's program would. javascript.sh runs this too.
 import ruby
+import ./timing { check }
 
 fn rewrite(line: Str, notation: ruby.Notation) {
   book = line.repeat(50_000)
-  started = Clock.monotonic()
-  if ruby.write(ruby.parse(book, notation), notation) != book { panic("{line}: wrong answer") }
-
-  elapsed = Clock.monotonic() - started
-  Console.print("{line.trim()}: {elapsed}")
-  if elapsed > 10s { panic("{line}: too slow") }
+  check(line.trim(), () => ruby.write(ruby.parse(book, notation), notation) == book, limit: 10s)
 }
 
 fn main() {

@@ -2,18 +2,7 @@
 // would take many minutes if the work grew with the square of its size. A slower build can be given
 // a smaller number of repeats, as its argument.
 import ruby
-
-fn check(
-  name: Str,
-  passes: fn() -> Bool fails ruby.ParseError | ruby.WriteError | ruby.AlignError,
-) {
-  started = Clock.monotonic()
-  if not passes() { panic("{name}: wrong answer") }
-
-  elapsed = Clock.monotonic() - started
-  Console.print("{name}: {elapsed}")
-  if elapsed > 30s { panic("{name}: too slow") }
-}
+import ./timing { check }
 
 fn is_all_plain(text: Str, notation: ruby.Notation = ruby.web_novel) -> Bool {
   ruby.parse(text, notation) == [ruby.plain(text)]
