@@ -120,7 +120,7 @@ Hiragana and katakana match each other. A plain segment then keeps the reading's
 - A text is refused exactly when a note has no base, has no reading or isn't closed. The error has the first such note's problem, and the offset, line and column of its opening bracket.
 - If `parse` succeeds, no base or reading is blank, and no opening bracket is left in a segment's text, apart from those that prose uses too and those that were escaped. So a note with no base can't get into the text. A reading isn't searched for other pairs of brackets, so `漢字《かん(じ)》` has the reading `かん(じ)`.
 
-grammar.stet has the rules in full, and `parse` is proved to give exactly their answer.
+specs/grammar.stet has the rules in full, and `parse` is proved to give exactly their answer.
 
 **Writing,** for every list of segments and every notation:
 - Whatever is written parses back to the same base text, with the same guides over the same characters. That rule is checked on every call: `write` parses its own text, and would panic rather than return one that differs. It can't panic anywhere else, unless memory runs out, and it always ends.

@@ -29,7 +29,7 @@ pub fn parse(source: Str, notation: Notation = aozora) -> List<Segment> fails Pa
   claim never panics
   claim terminates
 
-  // It returns just what the rules in grammar.stet say, and fails just where they do.
+  // It returns just what the rules in specs/grammar.stet say, and fails just where they do.
   claim if succeeds { pieces_of(result) == parsed(source, 0, notation) }
   claim if fails e {
     parsed(source, 0, notation) fails fault and is_report_of(e, fault, source)

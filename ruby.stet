@@ -4,7 +4,8 @@
 
 pub module
 
-part notations, grammar, parsing, writing, aligning
+part notations, parsing, writing, aligning
+part specs/grammar, specs/spelling
 
 pub type Kind = plain | annotated
 
