@@ -106,46 +106,6 @@ pub fn parse(source: Str, notation: Notation = aozora) -> List<Segment> fails Pa
   segments
 }
 
-// Whether source[start..done] is `text` with its escapes, whatever plain text comes after it.
-spec fn is_plain_so_far(
-  source: [u8],
-  start: Int,
-  done: Int,
-  text: [u8],
-  notation: Notation,
-) -> Bool {
-  0 <= start <= done and every end in done..=source.size {
-    if has_no_note(source[done..end], notation) {
-      spells_plain(source[start..end], text + source[done..end], notation)
-    }
-  }
-}
-
-proof fn one_more_escape(
-  source: [u8],
-  start: Int,
-  done: Int,
-  text: [u8],
-  escape: Escape,
-  notation: Notation,
-) {
-  require is_plain_so_far(source, start, done, text, notation),
-    is_escape(source, done, escape, notation)
-
-  spec before = text + source[done..escape.start]
-  spec after = before + source[escape.bracket..escape.end]
-  claim is_plain_so_far(source, start, escape.end, after, notation)
-}
-
-spec fn is_escape(source: [u8], done: Int, escape: Escape, notation: Notation) -> Bool {
-  notation.has_escapes
-    and 0 <= done <= escape.start < escape.bracket < escape.end <= source.size
-    and has_no_note(source[done..escape.start], notation)
-    and not letters.is_blank_at(source, escape.bracket)
-    and any marker in notation.markers { marker == source[escape.start..escape.bracket] }
-    and any pair in notation.brackets { pair.open == source[escape.bracket..escape.end] }
-}
-
 type Markup = note(Note) | escape(Escape)
 
 // A marker from byte `start` of the source, and then an opening bracket from `bracket` up to `end`.
@@ -160,61 +120,25 @@ fn next_markup(source: Str, done: Size, notation: Notation) -> Markup? fails Par
   from source
   require source.is_boundary(done)
 
-  claim if succeeds and result is some(:note(note)) {
-    done <= note.start < note.end
-      and source.is_boundary(note.start)
-      and source.is_boundary(note.end)
-      and not (note.base.is_blank() or note.reading.is_blank())
-      and has_no_note(source.bytes[done..note.start], notation)
-      and has_no_note(note.base, notation)
-      and is_one_line(note.base)
-      and is_one_line(note.reading)
-      and any pair in notation.brackets {
-        spells_note(
-          source.bytes[note.start..note.end],
-          note.base,
-          note.reading,
-          pair,
-          notation.markers,
-        )
-      }
-  }
-
-  claim if succeeds and result is some(:escape(escape)) {
-    first_escape(source, done, notation)
-      == WrittenEscape { start: escape.start, bracket: escape.bracket, end: escape.end }
-  } else {
-    first_escape(source, done, notation) is none
-  }
-
-  claim if succeeds and result is some(:escape(escape)) {
-    is_escape(source, done, escape, notation)
-      and source.is_boundary(escape.start)
-      and source.is_boundary(escape.bracket)
-      and source.is_boundary(escape.end)
-  }
-
-  claim if succeeds and result is some(:note(note)) {
-    first_note(source, done, notation) == as_written(note)
-  }
-
-  claim if succeeds and result is none {
-    first_note(source, done, notation) == none and has_no_note(source.bytes[done..], notation)
-  }
-
-  claim if fails e {
-    first_note(source, done, notation) fails fault and is_report_of(e, fault, source)
-  }
-
-  claim if fails e {
-    any pair in notation.brackets { appears_at(source, pair.open, e.offset) }
-  }
+  claim if succeeds { is_next_markup(result, source, done, notation) }
+  claim if fails e { is_next_fault(e, source, done, notation) }
 
   stop = scan(source, done, source.size, notation)
   pair = try stop.pair
   prove note_start(source, done, notation) == stop.at
   if escape_at(stop, notation) is some(escape) { return :escape(escape) }
-  :note(read_note(source, done, stop.marker, stop.at, pair))
+
+  note = read_note(source, done, stop.marker, stop.at, pair)
+
+  // Naming the pair saves the prover a long search.
+  prove spells_note(
+    source.bytes[note.start..note.end],
+    note.base,
+    note.reading,
+    pair,
+    notation.markers,
+  )
+  :note(note)
 }
 
 fn escape_at(stop: Stop, notation: Notation) -> Escape? {
@@ -295,27 +219,6 @@ fn scan(source: Str, done: Size, end: Size, notation: Notation) -> Stop {
   Stop { at: end, marker, pair: none }
 }
 
-spec fn is_working_marker(source: Str, done: Int, span: Span, at: Int, notation: Notation) -> Bool {
-  done <= span.start < span.end
-    and span.start < at <= source.size
-    and source.is_boundary(span.start)
-    and source.is_boundary(span.end)
-    and is_one_line(source.bytes[span.start..at])
-    and not letters.is_blank_at(source, span.end)
-    and any symbol in notation.markers { symbol == source.bytes[span.start..span.end] }
-}
-
-spec fn as_written(note: Note) -> WrittenNote {
-  WrittenNote {
-    start: note.start,
-    end: note.end,
-    base: note.base.bytes,
-    reading: note.reading.bytes,
-  }
-}
-
-spec fn as_range(span: Span?) -> Range? { Range { start: (try span).start, end: (try span).end } }
-
 // Tells a note from an aside such as 東京(1964年), whose text would be lost if it became a reading.
 fn opens_note(source: Str, done: Size, marker: Span?, at: Size, pair: Brackets) -> Bool {
   proved require done <= at and source.is_boundary(done) and appears_at(source, pair.open, at)
@@ -335,13 +238,7 @@ fn read_note(source: Str, done: Size, marker: Span?, at: Size, pair: Brackets) -
     fails ParseError {
   from source
   proved require done <= at and source.is_boundary(done) and appears_at(source, pair.open, at)
-  proved require if marker is some(span) {
-    done <= span.start < at
-      and span.start < span.end
-      and source.is_boundary(span.start)
-      and source.is_boundary(span.end)
-      and is_one_line(source.bytes[span.start..at])
-  }
+  proved require if marker is some(span) { starts_on_line_before(source, done, span, at) }
 
   claim if succeeds {
     source.is_boundary(result.start) and source.is_boundary(result.end)
@@ -360,31 +257,36 @@ fn read_note(source: Str, done: Size, marker: Span?, at: Size, pair: Brackets) -
 
   proof utf8_match(source, pair.open, at)
   after = source[at + pair.open.size..]
-  close = find_close(after, pair) else fail error(source, at, :unclosed)
+  close = find_close(after, pair) else fail parse_error_at(source, at, :unclosed)
   reading = after[..close.start]
-  lead = marker else unmarked(source, done, at) else fail error(source, at, :no_base)
+  base_start = marker?.end
+    else unmarked_base_start(source, done, at)
+    else fail parse_error_at(source, at, :no_base)
 
   // A caller's long marker can overlap the bracket.
-  if lead.end > at or source[lead.end..at].is_blank() { fail error(source, at, :no_base) }
-  if reading.is_blank() { fail error(source, at, :no_reading) }
-
-  end = at + pair.open.size + close.end
-  Note { start: lead.start, end, base: source[lead.end..at], reading }
-}
-
-// Where a marker would go, to mark the word that source[done..at] ends with.
-fn unmarked(source: Str, done: Size, at: Size) -> Span? {
-  proved require done <= at and source.is_boundary(done) and source.is_boundary(at)
-
-  claim if result is some(span) { done <= span.start < at and source.is_boundary(span.start) }
-  claim if result is some(span) { is_one_line(source.bytes[span.start..at]) }
-  claim (result is none) == (longest_word(source.bytes[done..at]) is none)
-  claim if result is some(span) {
-    span.start == span.end and longest_word(source.bytes[done..at]) == span.start - done
+  if base_start > at or source[base_start..at].is_blank() {
+    fail parse_error_at(source, at, :no_base)
   }
 
-  start = done + (try letters.last_word(source[done..at])).start
-  Span { start, end: start }
+  if reading.is_blank() { fail parse_error_at(source, at, :no_reading) }
+
+  end = at + pair.open.size + close.end
+  Note { start: marker?.start else base_start, end, base: source[base_start..at], reading }
+}
+
+// Where the base of a note at `at` starts if it has no marker, which is where the last word does.
+fn unmarked_base_start(source: Str, done: Size, at: Size) -> Size? {
+  proved require done <= at and source.is_boundary(done) and source.is_boundary(at)
+
+  claim (result is none) == (longest_word(source.bytes[done..at]) is none)
+  claim if result is some(start) {
+    done <= start < at
+      and source.is_boundary(start)
+      and is_one_line(source.bytes[start..at])
+      and longest_word(source.bytes[done..at]) == start - done
+  }
+
+  done + (try letters.last_word(source[done..at])).start
 }
 
 // Finds the closing bracket, in either form, given the text after an opening one. The search stops
@@ -449,7 +351,8 @@ fn is_at(text: Str, symbol: Symbol, at: Size) -> Bool {
 
 fn is_line_break(byte: u8) -> Bool { byte is '\n' | '\r' }
 
-fn error(source: Str, offset: Size, problem: Problem) -> ParseError {
+// The error for a faulty note, with the line and the column of the byte at `offset`.
+fn parse_error_at(source: Str, offset: Size, problem: Problem) -> ParseError {
   require source.is_boundary(offset)
 
   claim result.problem == problem and result.offset == offset and is_placed_right(result, source)

@@ -5,7 +5,7 @@
 pub module
 
 part notations, parsing, writing, aligning
-part specs/grammar, specs/spelling
+part specs/grammar, specs/spelling, proofs/parsing
 
 pub type Kind = plain | annotated
 

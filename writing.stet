@@ -284,7 +284,8 @@ fn Draft.is_base_read_back(self, done: Size, place: Place) -> Bool {
   before = @text[done..place.bracket.start]
   needs_kanji = @notation.brackets.first() is some(pair) and pair.is_also_prose
   not @marks_every_base
-    and unmarked(@text, done, place.bracket.start) == place.lead
+    and place.lead.start == place.lead.end
+    and unmarked_base_start(@text, done, place.bracket.start) == place.lead.start
     and (not needs_kanji or letters.is_last_word_kanji(before))
 }
 
