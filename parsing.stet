@@ -170,17 +170,17 @@ fn scan(source: Str, done: Size, end: Size, notation: Notation) -> Stop {
     is_working_marker(source, done, span, result.at, notation)
   }
 
-  // `marker` is the one that a note would use. `latest` may be one that's ordinary text.
-  var marker: Span? = none, latest: Span? = none
+  var markers = PassedMarkers {}
   for at in done..end {
     invariant every pair in notation.brackets {
       pair.is_also_prose or every passed in done..at { not appears_at(source, pair.open, passed) }
     }
 
-    invariant as_range(marker) == base_marker(source, done, at, notation)
-    invariant as_range(latest) == last_marker(source, done, at, notation)
     invariant every passed in done..at { note_pair(source, done, passed, notation) is none }
-    invariant if marker is some(span) { is_working_marker(source, done, span, at, notation) }
+    invariant are_passed(markers, source, done, at, notation)
+    invariant if markers.working is some(span) {
+      is_working_marker(source, done, span, at, notation)
+    }
 
     // No bracket starts inside a character, so none is skipped.
     prove every pair in notation.brackets {
@@ -191,32 +191,68 @@ fn scan(source: Str, done: Size, end: Size, notation: Notation) -> Stop {
 
     if not source.is_boundary(at) { continue }
 
-    for i, pair in notation.brackets {
-      invariant every j in 0..i {
-        not is_note_at(source, done, as_range(marker), at, notation.brackets[j])
-      }
-
-      if is_at(source, pair.open, at) and opens_note(source, done, marker, at, pair) {
-        prove note_pair(source, done, at, notation) == pair
-        return Stop { at, marker, pair }
-      }
+    if opening_pair(source, done, markers.working, at, notation) is some(pair) {
+      prove note_pair(source, done, at, notation) == pair
+      return Stop { at, marker: markers.working, pair }
     }
 
-    if is_line_break(source[at]) {
-      marker = none
-      latest = none
-    } else if longest_size_at(source, notation.markers, at) is some(size) {
-      // The | inside a marker such as <|> isn't another one.
-      after = at + size
-      if latest is some(outer) and after <= outer.end { continue }
-      latest = Span { start: at, end: after }
+    markers.pass(source, at, notation)
+  }
 
-      // A bar with a blank after it separates things, as in a title or a table.
-      if not letters.starts_with_blank(source[after..]) { marker = latest }
+  Stop { at: end, marker: markers.working, pair: none }
+}
+
+// What a scan remembers of the markers on its line. A note would use the `working` one. The
+// `last_seen` one may be ordinary text, but a shorter marker inside it still doesn't count.
+type PassedMarkers { working: Span? = none, last_seen: Span? = none }
+
+// Takes account of the character at `at`, which may start a marker or end the line.
+fn PassedMarkers.pass(edit self, source: Str, at: Size, notation: Notation) {
+  require at < source.size
+
+  claim every done in 0..=at {
+    if are_passed(old self, source, done, at, notation) {
+      are_passed(self, source, done, at + 1, notation)
     }
   }
 
-  Stop { at: end, marker, pair: none }
+  if is_line_break(source[at]) {
+    self = PassedMarkers {}
+  } else if longest_size_at(source, notation.markers, at) is some(size) {
+    // The | inside a marker such as <|> isn't another one.
+    end = at + size
+    if @last_seen is some(outer) and end <= outer.end { return }
+    @last_seen = Span { start: at, end }
+
+    // A bar with a blank after it separates things, as in a title or a table.
+    if not letters.starts_with_blank(source[end..]) { @working = @last_seen }
+  }
+}
+
+// The first pair of brackets that opens a note at `at`.
+fn opening_pair(
+  source: Str,
+  done: Size,
+  marker: Span?,
+  at: Size,
+  notation: Notation,
+) -> read Brackets? {
+  from notation
+  require at <= source.size
+  proved require done <= at and source.is_boundary(done)
+
+  claim result
+    == notation.brackets.first_where(pair => is_note_at(source, done, as_range(marker), at, pair))
+
+  for i, pair in notation.brackets {
+    invariant every j in 0..i {
+      not is_note_at(source, done, as_range(marker), at, notation.brackets[j])
+    }
+
+    if is_at(source, pair.open, at) and opens_note(source, done, marker, at, pair) { return pair }
+  }
+
+  none
 }
 
 // Tells a note from an aside such as 東京(1964年), whose text would be lost if it became a reading.
@@ -259,32 +295,29 @@ fn read_note(source: Str, done: Size, marker: Span?, at: Size, pair: Brackets) -
   after = source[at + pair.open.size..]
   close = find_close(after, pair) else fail parse_error_at(source, at, :unclosed)
   reading = after[..close.start]
-  base_start = marker?.end
-    else unmarked_base_start(source, done, at)
-    else fail parse_error_at(source, at, :no_base)
 
-  // A caller's long marker can overlap the bracket.
-  if base_start > at or source[base_start..at].is_blank() {
-    fail parse_error_at(source, at, :no_base)
+  // Without a marker, nothing comes between the start of the note and its base.
+  lead = marker else {
+    start = unmarked_base_start(source, done, at) else fail parse_error_at(source, at, :no_base)
+    Span { start, end: start }
   }
 
+  // A caller's long marker can overlap the bracket.
+  if lead.end > at or source[lead.end..at].is_blank() { fail parse_error_at(source, at, :no_base) }
   if reading.is_blank() { fail parse_error_at(source, at, :no_reading) }
 
   end = at + pair.open.size + close.end
-  Note { start: marker?.start else base_start, end, base: source[base_start..at], reading }
+  Note { start: lead.start, end, base: source[lead.end..at], reading }
 }
 
 // Where the base of a note at `at` starts if it has no marker, which is where the last word does.
 fn unmarked_base_start(source: Str, done: Size, at: Size) -> Size? {
   proved require done <= at and source.is_boundary(done) and source.is_boundary(at)
 
+  claim if result is some(start) { done <= start < at and source.is_boundary(start) }
+  claim if result is some(start) { is_one_line(source.bytes[start..at]) }
   claim (result is none) == (longest_word(source.bytes[done..at]) is none)
-  claim if result is some(start) {
-    done <= start < at
-      and source.is_boundary(start)
-      and is_one_line(source.bytes[start..at])
-      and longest_word(source.bytes[done..at]) == start - done
-  }
+  claim if result is some(start) { longest_word(source.bytes[done..at]) == start - done }
 
   done + (try letters.last_word(source[done..at])).start
 }
@@ -346,7 +379,8 @@ fn is_at(text: Str, symbol: Symbol, at: Size) -> Bool {
   claim result == appears_at(text, symbol, at)
   claim if result { text.is_boundary(at) and text.is_boundary(at + symbol.size) }
 
-  text.bytes[at..].starts_with(symbol)
+  // The first byte settles it nearly everywhere, and is much quicker to test.
+  text.get(at) == symbol[0] and text.bytes[at..].starts_with(symbol)
 }
 
 fn is_line_break(byte: u8) -> Bool { byte is '\n' | '\r' }

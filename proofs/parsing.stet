@@ -61,6 +61,20 @@ spec fn is_escape(source: [u8], done: Int, escape: Escape, notation: Notation) -
     and any pair in notation.brackets { pair.open == source[escape.bracket..escape.end] }
 }
 
+// Whether these are the markers that a scan from `done` remembers when it reaches `at`.
+spec fn are_passed(
+  markers: PassedMarkers,
+  source: Str,
+  done: Int,
+  at: Int,
+  notation: Notation,
+) -> Bool {
+  require 0 <= done, at <= source.size
+
+  as_range(markers.working) == base_marker(source, done, at, notation)
+    and as_range(markers.last_seen) == last_marker(source, done, at, notation)
+}
+
 spec fn is_working_marker(source: Str, done: Int, span: Span, at: Int, notation: Notation) -> Bool {
   starts_on_line_before(source, done, span, at)
     and not letters.is_blank_at(source, span.end)
