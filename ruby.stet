@@ -4,7 +4,7 @@
 
 pub module
 
-part notations, parsing, writing, aligning
+part notations, parsing, writing, drafts, aligning
 part specs/grammar, specs/spelling, proofs/parsing
 
 pub type Kind = plain | annotated
