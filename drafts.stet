@@ -193,7 +193,7 @@ fn Draft.is_base_read_back(self, done: Size, marker: Span?, base: Span) -> Bool 
   needs_kanji = @request.notation.brackets.first() is some(pair) and pair.is_also_prose
   not @request.marks_every_base
     and unmarked_base_start(@text, done, base.end) == base.start
-    and (not needs_kanji or letters.is_last_word_kanji(@text[done..base.end]))
+    and (not needs_kanji or characters.is_last_word_kanji(@text[done..base.end]))
 }
 
 fn Draft.is_reading_read_back(self, span: Span) -> Bool {
@@ -201,7 +201,7 @@ fn Draft.is_reading_read_back(self, span: Span) -> Bool {
   reading = @text[span.start..span.end]
   find_close(@text[span.start..], pair)?.start == reading.size
     and not reading.is_blank()
-    and (not pair.is_also_prose or letters.is_phonetic_text(reading))
+    and (not pair.is_also_prose or characters.is_phonetic_text(reading))
 }
 
 // Only claims use the rest of this file.

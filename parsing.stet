@@ -1,7 +1,8 @@
 // Reading the notes in a text.
 part of ruby
 
-import ./letters { Span, is_all_blank, is_one_line }
+import ./characters { is_all_blank, is_one_line }
+import ./spans { Span }
 
 pub type Problem = no_base | no_reading | unclosed
 
@@ -225,7 +226,7 @@ fn PassedMarkers.pass(edit self, source: Str, at: Size, notation: Notation) {
     @last_seen = Span { start: at, end }
 
     // A bar with a blank after it separates things, as in a title or a table.
-    if not letters.starts_with_blank(source[end..]) { @working = @last_seen }
+    if not characters.starts_with_blank(source[end..]) { @working = @last_seen }
   }
 }
 
@@ -265,8 +266,8 @@ fn opens_note(source: Str, done: Size, marker: Span?, at: Size, pair: Brackets) 
 
   after = source[at + pair.open.size..]
   close = find_close(after, pair) else return false
-  letters.is_phonetic_text(after[..close.start])
-    and (marker is not none or letters.is_last_word_kanji(source[done..at]))
+  characters.is_phonetic_text(after[..close.start])
+    and (marker is not none or characters.is_last_word_kanji(source[done..at]))
 }
 
 // Reads the note whose opening bracket is at `at`.
@@ -319,7 +320,7 @@ fn unmarked_base_start(source: Str, done: Size, at: Size) -> Size? {
   claim (result is none) == (longest_word(source.bytes[done..at]) is none)
   claim if result is some(start) { longest_word(source.bytes[done..at]) == start - done }
 
-  done + (try letters.last_word(source[done..at])).start
+  done + (try characters.last_word(source[done..at])).start
 }
 
 // Finds the closing bracket, in either form, given the text after an opening one. The search stops

@@ -1,5 +1,6 @@
 // Trimming a guide, and cutting it at its signs, which are its spaces, punctuation and symbols.
-import ./letters { Span }
+import ./characters
+import ./spans { Span }
 import ./sounds { Letters }
 
 // Returns some letters without the spaces at their start and their end.
@@ -124,7 +125,7 @@ fn is_sign_at(text: Letters, k: Int) -> Bool {
   claim never panics
   claim terminates
 
-  letters.is_sign(text.between(k, k + 1))
+  characters.is_sign(text.between(k, k + 1))
 }
 
 // Whether a base and its reading, once they're split, have the same signs in the same order, and

@@ -3,7 +3,8 @@
 part proofs/sounds
 
 import unicode
-import ./letters { Span }
+import ./characters
+import ./spans { Span }
 import ./placement { Fit }
 
 // Each character that a person sees is written between these. UTF-8 has neither, so a match can't
@@ -21,7 +22,9 @@ pub type Letters { pub readonly text: Text, pub readonly bounds: List<Size> }
   }
 
   // No letter is parted from its marks.
-  claim every bound in @bounds { bound == 0 or not letters.starts_with_mark(@text[bound..]) }
+  claim every bound in @bounds {
+    bound == 0 or not characters.starts_with_mark(@text[bound..])
+  }
 
 pub fn divide(text: Str) -> Letters {
   claim never panics
@@ -36,7 +39,7 @@ pub fn divide(text: Str) -> Letters {
 
     // Unicode makes a grapheme of a few marks, such as the ゛ of は゛.
     start = text.size - graphemes.rest.size
-    if not letters.starts_with_mark(text[start..]) { bounds.push(start) }
+    if not characters.starts_with_mark(text[start..]) { bounds.push(start) }
   }
 
   // The last bound is added here, since unicode doesn't claim that the graphemes reach the end.
@@ -46,7 +49,7 @@ pub fn divide(text: Str) -> Letters {
 
 // Adds a letter, which stays apart from the one before it, even if `divide` would join them.
 pub fn Letters.push(edit self, letter: Str) {
-  require letter.size > 0, @count() == 0 or not letters.starts_with_mark(letter)
+  require letter.size > 0, @count() == 0 or not characters.starts_with_mark(letter)
 
   claim @text == old @text + letter.bytes and @bounds == old @bounds + [@text.size]
 
@@ -84,7 +87,7 @@ pub fn phonetic_runs(word: Letters) -> List<Span> {
     invariant are_runs(runs, word, k)
 
     last = runs[runs.size - 1]
-    if letters.has_own_sound(word.between(k, k + 1)) and not is_ke_between_kanji(word, k) {
+    if characters.has_own_sound(word.between(k, k + 1)) and not is_ke_between_kanji(word, k) {
       runs[runs.size - 1].end = k + 1
     } else if last.start == k and k > 0 {
       // The letter before wasn't phonetic either, so the gap grows.
@@ -101,8 +104,8 @@ pub fn phonetic_runs(word: Letters) -> List<Span> {
 fn is_ke_between_kanji(word: Letters, k: Size) -> Bool {
   0 < k < word.count() - 1
     and word.between(k, k + 1) == "ケ"
-    and letters.starts_with_kanji(word.between(k - 1, k))
-    and letters.starts_with_kanji(word.between(k + 1, k + 2))
+    and characters.starts_with_kanji(word.between(k - 1, k))
+    and characters.starts_with_kanji(word.between(k + 1, k + 2))
 }
 
 // Whether these are the runs of phonetic letters among the word's first `count` letters.
@@ -127,14 +130,14 @@ pub spec fn are_in_order(runs: [Span], count: Int) -> Bool {
 
 spec fn is_phonetic_at(word: Letters, k: Int) -> Bool {
   0 <= k < word.count()
-    and letters.has_own_sound(word.between(k, k + 1))
+    and characters.has_own_sound(word.between(k, k + 1))
     and not (word.between(k, k + 1) == "ケ"
       and is_kanji_at(word, k - 1)
       and is_kanji_at(word, k + 1))
 }
 
 spec fn is_kanji_at(word: Letters, k: Int) -> Bool {
-  0 <= k < word.count() and letters.starts_with_kanji(word.between(k, k + 1))
+  0 <= k < word.count() and characters.starts_with_kanji(word.between(k, k + 1))
 }
 
 // Whether the word's runs can start at these letters of the reading. Each has to sound like the
@@ -206,7 +209,7 @@ pub spec fn sound_alike(text: [u8], reading: [u8]) -> Bool {
 
 spec fn are_one_sound(a: [u8], b: [u8]) -> Bool {
   a == b
-    or (letters.is_all_blank(a) and letters.is_all_blank(b))
+    or (characters.is_all_blank(a) and characters.is_all_blank(b))
     or (min(a.size, b.size) > 0
       and is_utf8(a)
       and is_utf8(b)
@@ -308,7 +311,7 @@ fn sound_of(letter: Str) -> Text? {
   claim never panics
   claim terminates
 
-  if not letters.has_own_sound(letter) { return none }
+  if not characters.has_own_sound(letter) { return none }
 
   // Taking ゛ or ゜ apart gives a space and a combining mark.
   Text.from_chars(unicode.nfkd(letter).chars.filter(c => c != ' ').map(to_hiragana))

@@ -1,5 +1,6 @@
 // Leaving the spaces out of a text, so that it can be aligned without them, and putting them back.
-import ./letters { Span }
+import ./characters
+import ./spans { Span }
 import ./signs { are_spaces, is_space_at }
 import ./sounds { Letters }
 
@@ -52,7 +53,7 @@ pub fn without_spaces(text: Letters) -> Unspaced {
 
     if is_space_at(text, k) { continue }
 
-    prove k == 0 or not letters.starts_with_mark(text.between(k, k + 1))
+    prove k == 0 or not characters.starts_with_mark(text.between(k, k + 1))
     kept.push(text.between(k, k + 1))
     bounds.push(k + 1)
   }

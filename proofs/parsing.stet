@@ -56,7 +56,7 @@ spec fn is_escape(source: [u8], done: Int, escape: Escape, notation: Notation) -
   notation.has_escapes
     and 0 <= done <= escape.start < escape.bracket < escape.end <= source.size
     and has_no_note(source[done..escape.start], notation)
-    and not letters.is_blank_at(source, escape.bracket)
+    and not characters.is_blank_at(source, escape.bracket)
     and any marker in notation.markers { marker == source[escape.start..escape.bracket] }
     and any pair in notation.brackets { pair.open == source[escape.bracket..escape.end] }
 }
@@ -77,7 +77,7 @@ spec fn are_passed(
 
 spec fn is_working_marker(source: Str, done: Int, span: Span, at: Int, notation: Notation) -> Bool {
   starts_on_line_before(source, done, span, at)
-    and not letters.is_blank_at(source, span.end)
+    and not characters.is_blank_at(source, span.end)
     and any symbol in notation.markers { symbol == source.bytes[span.start..span.end] }
 }
 

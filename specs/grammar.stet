@@ -100,12 +100,12 @@ spec fn is_note_at(source: [u8], done: Int, marker: Range?, at: Int, pair: Brack
 
   after = source[at + pair.open.size..]
   close = closing_bracket(after, pair) else return false
-  letters.is_phonetic(after[..close.start])
+  characters.is_phonetic(after[..close.start])
     and (marker is not none or ends_in_kanji(source[done..at]))
 }
 
 spec fn ends_in_kanji(text: [u8]) -> Bool {
-  any start in 0..text.size { letters.is_word_from(text, start, :han) }
+  any start in 0..text.size { characters.is_word_from(text, start, :han) }
 }
 
 spec fn note_at(source: [u8], done: Int, marker: Range?, at: Int, pair: Brackets) -> WrittenNote
@@ -137,12 +137,15 @@ spec fn note_at(source: [u8], done: Int, marker: Range?, at: Int, pair: Brackets
 
 // Where the longest word that the text ends with begins.
 spec fn longest_word(text: [u8]) -> Int? {
-  claim if result is some(start) { 0 <= start < text.size and letters.starts_word(text, start) }
-  claim every start in 0..text.size {
-    if letters.starts_word(text, start) { result is some(first) and first <= start }
+  claim if result is some(start) {
+    0 <= start < text.size and characters.starts_word(text, start)
   }
 
-  range_list(0, text.size).find_where(start => letters.starts_word(text, start))
+  claim every start in 0..text.size {
+    if characters.starts_word(text, start) { result is some(first) and first <= start }
+  }
+
+  range_list(0, text.size).find_where(start => characters.starts_word(text, start))
 }
 
 // The marker that a note at `at` would use, which is the last that has no blank straight after it.
@@ -154,7 +157,7 @@ spec fn base_marker(source: [u8], done: Int, at: Int, notation: Notation) -> Ran
   }
 
   last = try last_marker(source, done, at, notation)
-  if letters.is_blank_at(source, last.end) {
+  if characters.is_blank_at(source, last.end) {
     base_marker(source, done, last.start, notation)
   } else {
     last

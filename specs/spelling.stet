@@ -36,7 +36,7 @@ pub spec fn spells_plain(written: [u8], text: [u8], notation: Notation) -> Bool 
 
 // Whether `written` is a marker and then the text, which is an opening bracket and then no note.
 pub spec fn spells_escape(written: [u8], text: [u8], notation: Notation) -> Bool {
-  not letters.is_blank_at(text, 0)
+  not characters.is_blank_at(text, 0)
     and any marker in notation.markers { written == marker.bytes + text }
     and any pair in notation.brackets {
       appears_at(text, pair.open, 0) and has_no_note(text[pair.open.size..], notation)
@@ -69,7 +69,7 @@ pub spec fn other_close(pair: Brackets) -> [u8] {
 // Whether `written` is the note, alone or after a marker.
 pub spec fn is_written_as(written: [u8], note: [u8], base: [u8], markers: [Symbol]) -> Bool {
   // A bar with a space after it separates things, so it's never removed with a note.
-  is_marked = not letters.is_blank_at(base, 0)
+  is_marked = not characters.is_blank_at(base, 0)
     and any marker in markers { written == marker.bytes + note }
 
   written == note or is_marked

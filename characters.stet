@@ -1,9 +1,6 @@
 // What the package knows about characters: which of them make up one word, and which spell sounds.
 import unicode { Script }
 
-// A range of the bytes or the letters of a text.
-pub data Span { start: Size, end: Size }
-
 // The part that a character plays in a word.
 type Role =
   | letter(Script)
