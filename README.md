@@ -142,7 +142,7 @@ The proofs take these facts about characters as given, so a slip in one wouldn't
 - Which script a character belongs to, which are marks, and which signs other than spaces parentheses may hold (`role`, `starts_with_kanji`, `starts_with_mark` and `is_reading_separator` in characters.stet).
 - Which letters are signs (`is_sign` in characters.stet). It's only proved that every blank one is.
 - Which letters are phonetic, and which spell one sound (`has_own_sound`, and `sound_of` in sounds.stet).
-- Where one letter ends and the next begins (`divide` in sounds.stet). It's only proved that no letter but the first starts with a mark or a voicing sign. Matching, ignoring spaces, trimming and cutting work on whole letters, so it's only tested that a space or a sign is parted from its neighbors. One that isn't, like a zero-width joiner after a letter, stays in its guide.
+- Where one letter ends and the next begins (`divide` in letters.stet). It's only proved that no letter but the first starts with a mark or a voicing sign. Matching, ignoring spaces, trimming and cutting work on whole letters, so it's only tested that a space or a sign is parted from its neighbors. One that isn't, like a zero-width joiner after a letter, stays in its guide.
 
 tests/characters.tests tries these on whole blocks of characters, and on every mark, symbol and punctuation character in Unicode. These aren't proved either:
 - Which brackets and markers the five notations have, and the wording of the errors.

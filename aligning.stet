@@ -1,8 +1,11 @@
 // Narrowing a word's reading to the parts of the word that need a guide.
 part of ruby
 
-import ./sounds { Letters }
+import ./alignments { end_of, find_alignment, is_alignment, is_only_alignment }
+import ./letters { Letters }
+import ./runs { are_in_order, are_runs, phonetic_runs }
 import ./signs
+import ./sounds { sounds_in }
 import ./spacing { Unspaced }
 
 pub type AlignError = no_base | no_reading
@@ -40,15 +43,15 @@ pub fn align(word: Str, reading: Str) -> List<Segment> fails AlignError {
   claim if succeeds { is_tidy_but_for_spaces(result) }
   claim if succeeds { are_notes_complete(result) }
 
-  spec base = sounds.divide(word)
-  spec guide = sounds.divide(reading)
-  claim if succeeds { is_aligned(result, base, sounds.phonetic_runs(base), guide) }
+  spec base = letters.divide(word)
+  spec guide = letters.divide(reading)
+  claim if succeeds { is_aligned(result, base, phonetic_runs(base), guide) }
   claim if succeeds
       and has_spaces(base, guide)
-      and needs_second_look(base, sounds.phonetic_runs(base), guide)
+      and needs_second_look(base, phonetic_runs(base), guide)
       and spacing.without_spaces(base) returns bare_word
       and spacing.without_spaces(guide) returns bare_reading {
-    is_aligned_without_spaces(result, bare_word, sounds.phonetic_runs(bare_word.kept), bare_reading)
+    is_aligned_without_spaces(result, bare_word, phonetic_runs(bare_word.kept), bare_reading)
   }
 
   // A reader who says a plain segment as it's written never says the wrong thing.
@@ -57,10 +60,10 @@ pub fn align(word: Str, reading: Str) -> List<Segment> fails AlignError {
   if word.is_blank() { fail :no_base }
   if reading.is_blank() { fail :no_reading }
 
-  written = sounds.divide(word)
-  spoken = sounds.divide(reading)
-  runs = sounds.phonetic_runs(written)
-  match sounds.find_alignment(written, runs, spoken) {
+  written = letters.divide(word)
+  spoken = letters.divide(reading)
+  runs = phonetic_runs(written)
+  match find_alignment(written, runs, spoken) {
     :only(starts) => split_at_gaps(written, runs, spoken, starts) else look_again(written, spoken)
     :nowhere => look_again(written, spoken)
     :several => [annotated(word, reading)]
@@ -77,7 +80,7 @@ fn look_again(word: Letters, reading: Letters) -> List<Segment> {
     is_aligned_without_spaces(
       result,
       spacing.without_spaces(word),
-      sounds.phonetic_runs(spacing.without_spaces(word).kept),
+      phonetic_runs(spacing.without_spaces(word).kept),
       spacing.without_spaces(reading),
     )
   } else {
@@ -88,8 +91,8 @@ fn look_again(word: Letters, reading: Letters) -> List<Segment> {
 
   written = spacing.without_spaces(word)
   spoken = spacing.without_spaces(reading)
-  runs = sounds.phonetic_runs(written.kept)
-  match sounds.find_alignment(written.kept, runs, spoken.kept) {
+  runs = phonetic_runs(written.kept)
+  match find_alignment(written.kept, runs, spoken.kept) {
     :only(starts) => split_with_spaces(written, runs, spoken, starts)
     :nowhere | :several => unsplit(word, reading)
   }
@@ -110,8 +113,7 @@ fn unsplit(word: Letters, reading: Letters) -> List<Segment> {
 // Gives each gap the part of the reading that's between its two runs, and makes plain segments of
 // what's left. Returns none if a gap is blank and its part isn't, or the other way around.
 fn split_at_gaps(word: Letters, runs: [Span], reading: Letters, starts: [Size]) -> List<Segment>? {
-  proved require sounds.are_in_order(runs, word.count())
-    and sounds.is_alignment(word, runs, reading, starts)
+  proved require are_in_order(runs, word.count()) and is_alignment(word, runs, reading, starts)
 
   claim never panics
   claim (result is none) == has_half_blank_gap(word, runs, reading, starts)
@@ -125,13 +127,7 @@ fn split_at_gaps(word: Letters, runs: [Span], reading: Letters, starts: [Size]) 
   var segments = List<Segment>()
   add_run(edit segments, word, runs[0], reading, starts[0])
   for i in 1..runs.size {
-    invariant reaches(
-      segments,
-      word,
-      runs[i - 1].end,
-      reading,
-      sounds.end_of(runs[i - 1], starts[i - 1]),
-    )
+    invariant reaches(segments, word, runs[i - 1].end, reading, end_of(runs[i - 1], starts[i - 1]))
     invariant is_well_formed(segments)
     invariant guides_in(segments) == needed_guides(word, runs, reading, starts, i)
     invariant every j in 1..i {
@@ -165,8 +161,8 @@ fn split_with_spaces(
   reading: Unspaced,
   starts: [Size],
 ) -> List<Segment> {
-  proved require sounds.are_in_order(runs, word.kept.count()),
-    sounds.is_alignment(word.kept, runs, reading.kept, starts)
+  proved require are_in_order(runs, word.kept.count()),
+    is_alignment(word.kept, runs, reading.kept, starts)
 
   claim joined_texts(result) == word.all.text and joined_readings(result) == reading.all.text
   claim is_well_formed(result)
@@ -180,7 +176,7 @@ fn split_with_spaces(
       word.all,
       word.bounds[runs[i - 1].end],
       reading.all,
-      reading.bounds[sounds.end_of(runs[i - 1], starts[i - 1])],
+      reading.bounds[end_of(runs[i - 1], starts[i - 1])],
     )
     invariant is_well_formed(segments)
     invariant guides_in(segments) == spaced_guides(word, runs, reading, starts, i)
@@ -247,8 +243,8 @@ fn add_cut_guide(
 fn is_repeated(word: Letters, gap: Span, reading: Letters, spoken: Span) -> Bool {
   proved require gap.start <= gap.end <= word.count(), spoken.start <= spoken.end <= reading.count()
 
-  inner = signs.trim(word, gap)
-  inner_spoken = signs.trim(reading, spoken)
+  inner = spacing.trim(word, gap)
+  inner_spoken = spacing.trim(reading, spoken)
   word.between(inner.start, inner.end) == reading.between(inner_spoken.start, inner_spoken.end)
 }
 
@@ -269,8 +265,8 @@ fn add_guide(
   claim is_well_formed(segments) and reaches(segments, word, gap.end, reading, spoken.end)
   claim guides_in(segments) == guides_in(old segments) + trimmed_guides(word, gap, reading, spoken)
 
-  inner = signs.trim(word, gap)
-  inner_spoken = signs.trim(reading, spoken)
+  inner = spacing.trim(word, gap)
+  inner_spoken = spacing.trim(reading, spoken)
   add_spaces(
     edit segments,
     word.between(gap.start, inner.start),
@@ -294,10 +290,10 @@ fn add_guide(
 
 // Adds a run of phonetic letters, which the reading has from its letter `start`.
 fn add_run(edit segments: List<Segment>, word: Letters, run: Span, reading: Letters, start: Size) {
-  spec end = sounds.end_of(run, start)
+  spec end = end_of(run, start)
 
   proved require run.start <= run.end <= word.count(), end <= reading.count()
-  proved require reading.sounds()[start..end] == word.sounds()[run.start..run.end]
+  proved require sounds_in(reading)[start..end] == sounds_in(word)[run.start..run.end]
   proved require is_well_formed(segments), reaches(segments, word, run.start, reading, start)
 
   claim is_well_formed(segments) and reaches(segments, word, run.end, reading, end)
@@ -319,10 +315,10 @@ fn add_spaced_run(
   reading: Unspaced,
   start: Size,
 ) {
-  spec end = sounds.end_of(run, start)
+  spec end = end_of(run, start)
 
   proved require run.start <= run.end <= word.kept.count(), end <= reading.kept.count()
-  proved require reading.kept.sounds()[start..end] == word.kept.sounds()[run.start..run.end]
+  proved require sounds_in(reading.kept)[start..end] == sounds_in(word.kept)[run.start..run.end]
   proved require is_well_formed(segments),
     reaches(segments, word.all, word.bounds[run.start], reading.all, reading.bounds[start])
 
@@ -378,21 +374,20 @@ fn add_plain(edit segments: List<Segment>, text: Str, reading: Str) {
 // guides that it needs. If several fit, the reading is over the whole word. Otherwise, unless there
 // are spaces to ignore, it's over the whole word once both are trimmed.
 spec fn is_aligned(segments: [Segment], word: Letters, runs: [Span], reading: Letters) -> Bool {
-  if not sounds.are_runs(runs, word, word.count()) { return false }
+  if not are_runs(runs, word, word.count()) { return false }
 
   is_split = any starts: List<Size> {
-    sounds.is_only_alignment(word, runs, reading, starts)
+    is_only_alignment(word, runs, reading, starts)
       and not has_half_blank_gap(word, runs, reading, starts)
   }
 
   has_several = any starts: List<Size> {
-    sounds.is_alignment(word, runs, reading, starts)
-      and not sounds.is_only_alignment(word, runs, reading, starts)
+    is_alignment(word, runs, reading, starts) and not is_only_alignment(word, runs, reading, starts)
   }
 
   if is_split {
     every starts: List<Size> {
-      if sounds.is_alignment(word, runs, reading, starts) {
+      if is_alignment(word, runs, reading, starts) {
         guides_in(segments) == needed_guides(word, runs, reading, starts, runs.size)
       }
     }
@@ -405,17 +400,17 @@ spec fn is_aligned(segments: [Segment], word: Letters, runs: [Span], reading: Le
 }
 
 spec fn has_spaces(word: Letters, reading: Letters) -> Bool {
-  any k in 0..word.count() { signs.is_space_at(word, k) }
-    or any k in 0..reading.count() { signs.is_space_at(reading, k) }
+  any k in 0..word.count() { spacing.is_space_at(word, k) }
+    or any k in 0..reading.count() { spacing.is_space_at(reading, k) }
 }
 
 // Whether no alignment fits, or the only one pairs a blank with something else.
 spec fn needs_second_look(word: Letters, runs: [Span], reading: Letters) -> Bool {
-  require sounds.are_in_order(runs, word.count())
+  require are_in_order(runs, word.count())
 
   every starts: List<Size> {
-    if sounds.is_alignment(word, runs, reading, starts) {
-      sounds.is_only_alignment(word, runs, reading, starts)
+    if is_alignment(word, runs, reading, starts) {
+      is_only_alignment(word, runs, reading, starts)
         and has_half_blank_gap(word, runs, reading, starts)
     }
   }
@@ -429,18 +424,16 @@ spec fn is_aligned_without_spaces(
   runs: [Span],
   reading: Unspaced,
 ) -> Bool {
-  if not sounds.are_runs(runs, word.kept, word.kept.count()) { return false }
+  if not are_runs(runs, word.kept, word.kept.count()) { return false }
 
-  is_split = any starts: List<Size> {
-    sounds.is_only_alignment(word.kept, runs, reading.kept, starts)
-  }
+  is_split = any starts: List<Size> { is_only_alignment(word.kept, runs, reading.kept, starts) }
 
   if not is_split {
     return guides_in(segments) == unsplit_guides(word.all, reading.all)
   }
 
   every starts: List<Size> {
-    if sounds.is_alignment(word.kept, runs, reading.kept, starts) {
+    if is_alignment(word.kept, runs, reading.kept, starts) {
       guides_in(segments) == spaced_guides(word, runs, reading, starts, runs.size)
     }
   }
@@ -454,8 +447,8 @@ spec fn spaced_guides(
   starts: [Size],
   count: Int,
 ) -> List<Guide> {
-  require sounds.are_in_order(runs, word.kept.count()),
-    sounds.is_alignment(word.kept, runs, reading.kept, starts),
+  require are_in_order(runs, word.kept.count()),
+    is_alignment(word.kept, runs, reading.kept, starts),
     count <= runs.size
 
   if count <= 1 { return [] }
@@ -534,8 +527,8 @@ spec fn needed_guides(
   starts: [Size],
   count: Int,
 ) -> List<Guide> {
-  require sounds.are_in_order(runs, word.count()),
-    sounds.is_alignment(word, runs, reading, starts),
+  require are_in_order(runs, word.count()),
+    is_alignment(word, runs, reading, starts),
     count <= runs.size
 
   if count <= 1 { return [] }
@@ -554,7 +547,7 @@ spec fn needed_guides(
 spec fn trimmed_guides(word: Letters, gap: Span, reading: Letters, spoken: Span) -> List<Guide> {
   require gap.start <= gap.end <= word.count(), spoken.start <= spoken.end <= reading.count()
 
-  guide = guide_over(word, signs.trim(word, gap), reading, signs.trim(reading, spoken))
+  guide = guide_over(word, spacing.trim(word, gap), reading, spacing.trim(reading, spoken))
   if guide.base == guide.reading { [] } else { [guide] }
 }
 
@@ -590,7 +583,7 @@ spec fn piece_guides(
 }
 
 spec fn has_half_blank_gap(word: Letters, runs: [Span], reading: Letters, starts: [Size]) -> Bool {
-  require sounds.are_in_order(runs, word.count()), sounds.is_alignment(word, runs, reading, starts)
+  require are_in_order(runs, word.count()), is_alignment(word, runs, reading, starts)
 
   any i in 1..runs.size { is_half_blank(gap_before(word, runs, reading, starts, i)) }
 }
@@ -599,8 +592,8 @@ spec fn is_half_blank(gap: Guide) -> Bool { is_all_blank(gap.base) != is_all_bla
 
 // The gap before run `i`, with its part of the reading.
 spec fn gap_before(word: Letters, runs: [Span], reading: Letters, starts: [Size], i: Int) -> Guide {
-  require sounds.are_in_order(runs, word.count()),
-    sounds.is_alignment(word, runs, reading, starts),
+  require are_in_order(runs, word.count()),
+    is_alignment(word, runs, reading, starts),
     1 <= i < runs.size
 
   guide_over(word, gap_span(runs, i), reading, spoken_span(runs, starts, i))
@@ -613,10 +606,9 @@ spec fn gap_span(runs: [Span], i: Int) -> Span {
 }
 
 spec fn spoken_span(runs: [Span], starts: [Size], i: Int) -> Span {
-  require 1 <= i < min(runs.size, starts.size),
-    0 <= sounds.end_of(runs[i - 1], starts[i - 1]) <= starts[i]
+  require 1 <= i < min(runs.size, starts.size), 0 <= end_of(runs[i - 1], starts[i - 1]) <= starts[i]
 
-  Span { start: sounds.end_of(runs[i - 1], starts[i - 1]), end: starts[i] }
+  Span { start: end_of(runs[i - 1], starts[i - 1]), end: starts[i] }
 }
 
 spec fn guide_over(word: Letters, base: Span, reading: Letters, spoken: Span) -> Guide {

@@ -1,48 +1,8 @@
-// Trimming a guide, and cutting it at its signs, which are its spaces, punctuation and symbols.
+// Cutting a guide at its signs, which are its spaces, punctuation and symbols.
 import ./characters
+import ./letters { Letters }
+import ./spacing { are_spaces, is_space_at }
 import ./spans { Span }
-import ./sounds { Letters }
-
-// Returns some letters without the spaces at their start and their end.
-pub fn trim(text: Letters, span: Span) -> Span {
-  require span.start <= span.end <= text.count()
-
-  claim never panics
-  claim terminates
-  claim span.start <= result.start <= result.end <= span.end
-  claim are_spaces(text, span.start, result.start) and are_spaces(text, result.end, span.end)
-  claim if result.start < result.end {
-    not is_space_at(text, result.start) and not is_space_at(text, result.end - 1)
-  }
-
-  claim text.between(span.start, result.start).is_blank()
-  claim text.between(result.end, span.end).is_blank()
-  claim text.between(result.start, result.end).is_blank()
-      == text.between(span.start, span.end).is_blank() by {
-    blank_if_spaces(text, span.start, span.end)
-    blank_if_spaces(text, result.start, result.end)
-  }
-
-  claim if text.between(span.start, span.end).is_blank() { result.start == result.end }
-
-  var start = span.start, end = span.end
-  while start < end and is_space_at(text, start) { start += 1 }
-  while start < end and is_space_at(text, end - 1) { end -= 1 }
-  Span { start, end }
-}
-
-pub spec fn are_spaces(text: Letters, start: Int, end: Int) -> Bool {
-  0 <= start <= end <= text.count() and every k in start..end { is_space_at(text, k) }
-}
-
-pub fn is_space_at(text: Letters, k: Int) -> Bool {
-  require 0 <= k < text.count()
-
-  claim never panics
-  claim terminates
-
-  text.between(k, k + 1).is_blank()
-}
 
 // Returns what's between the signs that a guide is compared by. There's one more piece than there
 // are such signs, so some may be empty. The other spaces stay at the ends of the pieces.
@@ -179,16 +139,4 @@ pub spec fn can_cut(word: Letters, bases: [Span], reading: Letters, guides: [Spa
 // Any space matches any other, and other signs match only themselves.
 spec fn are_one_sign(a: Str, b: Str) -> Bool {
   if a.is_blank() { b.is_blank() } else { a == b }
-}
-
-// Some letters are blank exactly when each of them is.
-pub proof fn blank_if_spaces(text: Letters, start: Int, end: Int) {
-  require 0 <= start <= end <= text.count()
-  decreases end - start
-  claim text.between(start, end).is_blank() == are_spaces(text, start, end)
-
-  if start < end {
-    blank_if_spaces(text, start, end - 1)
-    utf8_chars_join(text.between(start, end - 1), text.between(end - 1, end))
-  }
 }

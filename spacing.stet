@@ -1,8 +1,61 @@
-// Leaving the spaces out of a text, so that it can be aligned without them, and putting them back.
+// The spaces among a text's letters: trimming them off its ends, and leaving them all out.
 import ./characters
+import ./letters { Letters }
+import ./sounds { sounds_in }
 import ./spans { Span }
-import ./signs { are_spaces, is_space_at }
-import ./sounds { Letters }
+
+// Returns some letters without the spaces at their start and their end.
+pub fn trim(text: Letters, span: Span) -> Span {
+  require span.start <= span.end <= text.count()
+
+  claim never panics
+  claim terminates
+  claim span.start <= result.start <= result.end <= span.end
+  claim are_spaces(text, span.start, result.start) and are_spaces(text, result.end, span.end)
+  claim if result.start < result.end {
+    not is_space_at(text, result.start) and not is_space_at(text, result.end - 1)
+  }
+
+  claim text.between(span.start, result.start).is_blank()
+  claim text.between(result.end, span.end).is_blank()
+  claim text.between(result.start, result.end).is_blank()
+      == text.between(span.start, span.end).is_blank() by {
+    blank_if_spaces(text, span.start, span.end)
+    blank_if_spaces(text, result.start, result.end)
+  }
+
+  claim if text.between(span.start, span.end).is_blank() { result.start == result.end }
+
+  var start = span.start, end = span.end
+  while start < end and is_space_at(text, start) { start += 1 }
+  while start < end and is_space_at(text, end - 1) { end -= 1 }
+  Span { start, end }
+}
+
+pub spec fn are_spaces(text: Letters, start: Int, end: Int) -> Bool {
+  0 <= start <= end <= text.count() and every k in start..end { is_space_at(text, k) }
+}
+
+pub fn is_space_at(text: Letters, k: Int) -> Bool {
+  require 0 <= k < text.count()
+
+  claim never panics
+  claim terminates
+
+  text.between(k, k + 1).is_blank()
+}
+
+// Some letters are blank exactly when each of them is.
+pub proof fn blank_if_spaces(text: Letters, start: Int, end: Int) {
+  require 0 <= start <= end <= text.count()
+  decreases end - start
+  claim text.between(start, end).is_blank() == are_spaces(text, start, end)
+
+  if start < end {
+    blank_if_spaces(text, start, end - 1)
+    utf8_chars_join(text.between(start, end - 1), text.between(end - 1, end))
+  }
+}
 
 // A text's letters, and just those that aren't spaces. Kept letter k stands for the letters of
 // `all` from bounds[k] up to bounds[k + 1], which are any spaces before it and then itself.
@@ -47,7 +100,7 @@ pub fn without_spaces(text: Letters) -> Unspaced {
   claim terminates
   claim identical(result.all, text)
 
-  var kept = sounds.divide(""), bounds: List<Size> = [0]
+  var kept = letters.divide(""), bounds: List<Size> = [0]
   for k in 0..text.count() {
     invariant are_kept(text, kept, bounds) and are_spaces(text, bounds[kept.count()], k)
 
@@ -86,7 +139,7 @@ pub fn Unspaced.last_spaces(self) -> Str {
   claim result == @all.text.bytes[@all.bounds[@bounds[@kept.count()]]..]
   claim result.is_blank()
 
-  proof signs.blank_if_spaces(@all, @bounds[@kept.count()], @all.count())
+  proof blank_if_spaces(@all, @bounds[@kept.count()], @all.count())
   @all.between(@bounds[@kept.count()], @all.count())
 }
 
@@ -94,15 +147,15 @@ pub proof fn is_not_blank(text: Unspaced, span: Span) {
   require span.start < span.end <= text.kept.count()
   claim not text.between(span.start, span.end).is_blank()
 
-  signs.blank_if_spaces(text.all, text.bounds[span.start], text.bounds[span.end])
+  blank_if_spaces(text.all, text.bounds[span.start], text.bounds[span.end])
 }
 
 // A run sounds like the letters that it's matched with, whatever spaces are among them.
 pub proof fn run_sounds_alike(word: Unspaced, run: Span, reading: Unspaced, start: Int) {
-  spec end = sounds.end_of(run, start)
+  spec end = start + run.end - run.start
 
   require run.start <= run.end <= word.kept.count(), 0 <= start, end <= reading.kept.count()
-  require reading.kept.sounds()[start..end] == word.kept.sounds()[run.start..run.end]
+  require sounds_in(reading.kept)[start..end] == sounds_in(word.kept)[run.start..run.end]
   decreases run.end
 
   claim sounds.sound_alike(word.between(run.start, run.end), reading.between(start, end))
@@ -121,7 +174,7 @@ pub proof fn run_sounds_alike(word: Unspaced, run: Span, reading: Unspaced, star
 
 proof fn letter_sounds_alike(word: Unspaced, i: Int, reading: Unspaced, j: Int) {
   require 0 <= i < word.kept.count(), 0 <= j < reading.kept.count()
-  require word.kept.sounds()[i] == reading.kept.sounds()[j]
+  require sounds_in(word.kept)[i] == sounds_in(reading.kept)[j]
   claim sounds.sound_alike(word.between(i, i + 1), reading.between(j, j + 1))
 
   spec spaces = word.all.between(word.bounds[i], word.bounds[i + 1] - 1)
@@ -130,8 +183,8 @@ proof fn letter_sounds_alike(word: Unspaced, i: Int, reading: Unspaced, j: Int) 
   spec spoken = reading.kept.between(j, j + 1)
 
   // The spaces before the two letters are both blank, so they sound alike too.
-  signs.blank_if_spaces(word.all, word.bounds[i], word.bounds[i + 1] - 1)
-  signs.blank_if_spaces(reading.all, reading.bounds[j], reading.bounds[j + 1] - 1)
+  blank_if_spaces(word.all, word.bounds[i], word.bounds[i + 1] - 1)
+  blank_if_spaces(reading.all, reading.bounds[j], reading.bounds[j + 1] - 1)
   sounds.one_part_sounds_alike(spaces, spoken_spaces)
   sounds.one_part_sounds_alike(letter, spoken)
   sounds.both_sound_alike(spaces, letter, spoken_spaces, spoken)
