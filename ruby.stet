@@ -5,7 +5,7 @@
 pub module
 
 part notations, parsing, writing, drafts, aligning
-part specs/grammar, specs/spelling, proofs/parsing
+part specs/grammar, specs/spelling, specs/aligning, proofs/parsing
 
 pub type Kind = plain | annotated
 
