@@ -56,6 +56,13 @@ pub fn Letters.count(self) -> Size {
 
 pub fn Letters.whole(self) -> Span { Span { start: 0, end: @count() } }
 
+pub fn Letters.text_of(self, span: Span) -> Str {
+  from self
+  require span.start <= span.end <= @count()
+
+  @between(span.start, span.end)
+}
+
 // The text of the letters from `start` up to `end`.
 pub fn Letters.between(self, start: Int, end: Int) -> Str {
   from self

@@ -5,7 +5,8 @@
 pub module
 
 part notations, parsing, writing, drafts, aligning
-part specs/grammar, specs/spelling, specs/aligning, proofs/parsing
+part specs/grammar, specs/spelling, specs/aligning
+part proofs/parsing, proofs/aligning
 
 pub type Kind = plain | annotated
 

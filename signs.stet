@@ -90,24 +90,31 @@ fn is_sign_at(text: Letters, k: Int) -> Bool {
 
 // Whether a base and its reading, once they're split, have the same signs in the same order, and
 // their blank pieces in the same places.
-pub fn pair_off(word: Letters, bases: [Span], reading: Letters, guides: [Span]) -> Bool {
-  proved require are_split(bases, word) and are_split(guides, reading)
+pub fn pair_off(
+  word: Letters,
+  word_pieces: [Span],
+  reading: Letters,
+  reading_pieces: [Span],
+) -> Bool {
+  proved require are_split(word_pieces, word) and are_split(reading_pieces, reading)
 
-  claim result == can_cut(word, bases, reading, guides)
+  claim result == can_cut(word, word_pieces, reading, reading_pieces)
 
-  if bases.size != guides.size { return false }
+  if word_pieces.size != reading_pieces.size { return false }
 
-  for i in 0..bases.size {
-    if word.between(bases[i].start, bases[i].end).is_blank()
-        != reading.between(guides[i].start, guides[i].end).is_blank() {
+  for i in 0..word_pieces.size {
+    if word.between(word_pieces[i].start, word_pieces[i].end).is_blank()
+        != reading.between(reading_pieces[i].start, reading_pieces[i].end).is_blank() {
       return false
     }
 
     if i == 0 { continue }
 
-    written = word.between(bases[i - 1].end, bases[i].start)
-    spoken = reading.between(guides[i - 1].end, guides[i].start)
-    if written != spoken and not (written.is_blank() and spoken.is_blank()) { return false }
+    word_sign = word.between(word_pieces[i - 1].end, word_pieces[i].start)
+    reading_sign = reading.between(reading_pieces[i - 1].end, reading_pieces[i].start)
+    if word_sign != reading_sign and not (word_sign.is_blank() and reading_sign.is_blank()) {
+      return false
+    }
   }
 
   true
@@ -120,19 +127,24 @@ pub spec fn are_split(pieces: [Span], text: Letters) -> Bool {
     and every i in 1..pieces.size { pieces[i].start == pieces[i - 1].end + 1 }
 }
 
-pub spec fn can_cut(word: Letters, bases: [Span], reading: Letters, guides: [Span]) -> Bool {
-  require are_split(bases, word), are_split(guides, reading)
+pub spec fn can_cut(
+  word: Letters,
+  word_pieces: [Span],
+  reading: Letters,
+  reading_pieces: [Span],
+) -> Bool {
+  require are_split(word_pieces, word), are_split(reading_pieces, reading)
 
-  bases.size == guides.size
-    and every i in 0..bases.size - 1 {
+  word_pieces.size == reading_pieces.size
+    and every i in 0..word_pieces.size - 1 {
       are_one_sign(
-        word.between(bases[i].end, bases[i].end + 1),
-        reading.between(guides[i].end, guides[i].end + 1),
+        word.between(word_pieces[i].end, word_pieces[i].end + 1),
+        reading.between(reading_pieces[i].end, reading_pieces[i].end + 1),
       )
     }
-    and every i in 0..bases.size {
-      word.between(bases[i].start, bases[i].end).is_blank()
-        == reading.between(guides[i].start, guides[i].end).is_blank()
+    and every i in 0..word_pieces.size {
+      word.between(word_pieces[i].start, word_pieces[i].end).is_blank()
+        == reading.between(reading_pieces[i].start, reading_pieces[i].end).is_blank()
     }
 }
 

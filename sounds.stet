@@ -66,6 +66,7 @@ pub fn spell(reading: Letters) -> Spelling {
   claim every k in 0..=reading.count() { result.indexes.get(place_of(sounds_in(reading), k)) == k }
 
   var code = List<u8>(), indexes = Map<Int, Size>()
+  code.reserve(reading.text.size + 2 * reading.count())
   indexes[0] = 0
   for k in 0..reading.count() {
     invariant code == encoded(sounds_in(reading)[..k])
@@ -107,7 +108,12 @@ fn sound_of(letter: Str) -> Text? {
   if not characters.has_own_sound(letter) { return none }
 
   // Taking ゛ or ゜ apart gives a space and a combining mark.
-  Text.from_chars(unicode.nfkd(letter).chars.filter(c => c != ' ').map(to_hiragana))
+  var usual = ""
+  for c in unicode.nfkd(letter).chars {
+    if c != ' ' { usual.push_char(to_hiragana(c)) }
+  }
+
+  usual
 }
 
 fn to_hiragana(c: Char) -> Char {

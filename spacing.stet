@@ -1,7 +1,6 @@
 // The spaces among a text's letters: trimming them off its ends, and leaving them all out.
 import ./characters
 import ./letters { Letters }
-import ./sounds { sounds_in }
 import ./spans { Span }
 
 // Returns some letters without the spaces at their start and their end.
@@ -112,80 +111,4 @@ pub fn without_spaces(text: Letters) -> Unspaced {
   }
 
   Unspaced { all: text, kept, bounds }
-}
-
-// Where some kept letters are among all of them, with the spaces that come before each.
-pub fn Unspaced.with_spaces(self, span: Span) -> Span {
-  require span.start <= span.end <= @kept.count()
-
-  claim never panics
-  claim terminates
-
-  Span { start: @bounds[span.start], end: @bounds[span.end] }
-}
-
-// The text of the kept letters from `start` up to `end`, with the spaces that come before each.
-pub fn Unspaced.between(self, start: Int, end: Int) -> Str {
-  from self
-  require 0 <= start <= end <= @kept.count()
-
-  @all.between(@bounds[start], @bounds[end])
-}
-
-// The spaces after the last kept letter.
-pub fn Unspaced.last_spaces(self) -> Str {
-  from self
-
-  claim result == @all.text.bytes[@all.bounds[@bounds[@kept.count()]]..]
-  claim result.is_blank()
-
-  proof blank_if_spaces(@all, @bounds[@kept.count()], @all.count())
-  @all.between(@bounds[@kept.count()], @all.count())
-}
-
-pub proof fn is_not_blank(text: Unspaced, span: Span) {
-  require span.start < span.end <= text.kept.count()
-  claim not text.between(span.start, span.end).is_blank()
-
-  blank_if_spaces(text.all, text.bounds[span.start], text.bounds[span.end])
-}
-
-// A run sounds like the letters that it's matched with, whatever spaces are among them.
-pub proof fn run_sounds_alike(word: Unspaced, run: Span, reading: Unspaced, start: Int) {
-  spec end = start + run.end - run.start
-
-  require run.start <= run.end <= word.kept.count(), 0 <= start, end <= reading.kept.count()
-  require sounds_in(reading.kept)[start..end] == sounds_in(word.kept)[run.start..run.end]
-  decreases run.end
-
-  claim sounds.sound_alike(word.between(run.start, run.end), reading.between(start, end))
-
-  if run.start < run.end {
-    run_sounds_alike(word, Span { ..run, end: run.end - 1 }, reading, start)
-    letter_sounds_alike(word, run.end - 1, reading, end - 1)
-    sounds.both_sound_alike(
-      word.between(run.start, run.end - 1),
-      word.between(run.end - 1, run.end),
-      reading.between(start, end - 1),
-      reading.between(end - 1, end),
-    )
-  }
-}
-
-proof fn letter_sounds_alike(word: Unspaced, i: Int, reading: Unspaced, j: Int) {
-  require 0 <= i < word.kept.count(), 0 <= j < reading.kept.count()
-  require sounds_in(word.kept)[i] == sounds_in(reading.kept)[j]
-  claim sounds.sound_alike(word.between(i, i + 1), reading.between(j, j + 1))
-
-  spec spaces = word.all.between(word.bounds[i], word.bounds[i + 1] - 1)
-  spec spoken_spaces = reading.all.between(reading.bounds[j], reading.bounds[j + 1] - 1)
-  spec letter = word.kept.between(i, i + 1)
-  spec spoken = reading.kept.between(j, j + 1)
-
-  // The spaces before the two letters are both blank, so they sound alike too.
-  blank_if_spaces(word.all, word.bounds[i], word.bounds[i + 1] - 1)
-  blank_if_spaces(reading.all, reading.bounds[j], reading.bounds[j + 1] - 1)
-  sounds.one_part_sounds_alike(spaces, spoken_spaces)
-  sounds.one_part_sounds_alike(letter, spoken)
-  sounds.both_sound_alike(spaces, letter, spoken_spaces, spoken)
 }

@@ -105,57 +105,41 @@ pub proof fn letter_at_its_place(sounds: [[u8]], k: Int) {
 }
 
 // Texts that sound alike still do after one more part.
-proof fn joined_sound_alike(text: [u8], part: [u8], reading: [u8], spoken: [u8]) {
-  require sound_alike(text, reading), are_one_sound(part, spoken)
-  claim sound_alike(text + part, reading + spoken)
+proof fn joined_sound_alike(text: [u8], part: [u8], reading: [u8], reading_part: [u8]) {
+  require sound_alike(text, reading), are_one_sound(part, reading_part)
+  claim sound_alike(text + part, reading + reading_part)
 
   prove (text + part)[..text.size] == text and (text + part)[text.size..] == part
 }
 
-pub proof fn one_part_sounds_alike(part: [u8], spoken: [u8]) {
-  require are_one_sound(part, spoken)
-  claim sound_alike(part, spoken)
+pub proof fn one_part_sounds_alike(part: [u8], reading_part: [u8]) {
+  require are_one_sound(part, reading_part)
+  claim sound_alike(part, reading_part)
 }
 
 // They also do after any other texts that sound alike.
-pub proof fn both_sound_alike(text: [u8], more: [u8], reading: [u8], spoken: [u8]) {
-  require sound_alike(text, reading), sound_alike(more, spoken)
-  decreases more.size + spoken.size
-  claim sound_alike(text + more, reading + spoken)
+pub proof fn both_sound_alike(text: [u8], more: [u8], reading: [u8], more_reading: [u8]) {
+  require sound_alike(text, reading), sound_alike(more, more_reading)
+  decreases more.size + more_reading.size
+  claim sound_alike(text + more, reading + more_reading)
 
-  if more != spoken {
+  if more != more_reading {
     prove every i in 0..=more.size {
-      every j in 0..=spoken.size {
-        if i + j < more.size + spoken.size
-            and sound_alike(more[..i], spoken[..j])
-            and are_one_sound(more[i..], spoken[j..]) {
-          sound_alike(text + more, reading + spoken)
+      every j in 0..=more_reading.size {
+        if i + j < more.size + more_reading.size
+            and sound_alike(more[..i], more_reading[..j])
+            and are_one_sound(more[i..], more_reading[j..]) {
+          sound_alike(text + more, reading + more_reading)
         }
       }
     } by {
-      both_sound_alike(text, more[..i], reading, spoken[..j])
-      joined_sound_alike(text + more[..i], more[i..], reading + spoken[..j], spoken[j..])
+      both_sound_alike(text, more[..i], reading, more_reading[..j])
+      joined_sound_alike(
+        text + more[..i],
+        more[i..],
+        reading + more_reading[..j],
+        more_reading[j..],
+      )
     }
-  }
-}
-
-// A run sounds like the letters that it's matched with, from letter `start` of the reading.
-pub proof fn run_sounds_alike(word: Letters, run: Span, reading: Letters, start: Int) {
-  spec end = start + run.end - run.start
-
-  require run.start <= run.end <= word.count(), 0 <= start, end <= reading.count()
-  require sounds_in(reading)[start..end] == sounds_in(word)[run.start..run.end]
-  decreases run.end
-
-  claim sound_alike(word.between(run.start, run.end), reading.between(start, end))
-
-  if run.start < run.end {
-    run_sounds_alike(word, Span { ..run, end: run.end - 1 }, reading, start)
-    joined_sound_alike(
-      word.between(run.start, run.end - 1),
-      word.between(run.end - 1, run.end),
-      reading.between(start, end - 1),
-      reading.between(end - 1, end),
-    )
   }
 }
