@@ -182,7 +182,7 @@ fn add_piece(edit segments: List<Segment>, word: Letters, reading: Letters, piec
 // Returns a piece without the spaces at its ends. Returns none if it needs no guide, because the
 // reading just repeats it, with or without those spaces. The T of Tシャツ is such a piece, and so
 // is one that's only spaces.
-fn guide_within(word: Letters, reading: Letters, piece: Pairing) -> Pairing? {
+inline fn guide_within(word: Letters, reading: Letters, piece: Pairing) -> Pairing? {
   proved require is_in_range(word, reading, piece), not is_half_blank(word, reading, piece)
 
   claim match result {

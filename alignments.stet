@@ -4,7 +4,7 @@ part proofs/alignments
 import ./letters { Letters }
 import ./placement { Fit }
 import ./runs { are_in_order }
-import ./sounds { anchor, encoded, letter_at, place_of, sounds_in, spell }
+import ./sounds { encoded, letter_at, place_of, sounds_in, spell }
 import ./spans { Span }
 
 // Whether the word's runs can start at these letters of the reading. Each has to sound like the
@@ -54,10 +54,10 @@ pub fn find_alignment(word: Letters, runs: [Span], reading: Letters) -> Fit {
   claim (result is :nowhere)
     == every starts: List<Size> { not is_alignment(word, runs, reading, starts) }
 
-  anchors = runs.map(run => anchor(word, run))
-  spelling = spell(reading)
+  anchors = runs.map(run => spell(word, run))
+  code = spell(reading, reading.whole())
   prove are_anchors(anchors, word, runs)
-  fit = placement.find_fit(anchors, spelling.code)
+  fit = placement.find_fit(anchors, code)
   :only(places) = fit else {
     prove every starts: List<Size> { not is_only_alignment(word, runs, reading, starts) } by {
       only_alignment_is_only_fit(word, runs, reading, anchors, starts)
@@ -70,7 +70,7 @@ pub fn find_alignment(word: Letters, runs: [Span], reading: Letters) -> Fit {
     }
 
     prove every other: List<Size> {
-      if placement.fits(anchors, spelling.code, other) {
+      if placement.fits(anchors, code, other) {
         is_alignment(word, runs, reading, letters_at(sounds_in(reading), other))
       }
     } by {
@@ -81,8 +81,11 @@ pub fn find_alignment(word: Letters, runs: [Span], reading: Letters) -> Fit {
   }
 
   proof only_fit_is_only_alignment(word, runs, reading, anchors, places)
-  starts =
-    places.map(place => spelling.indexes.get(place) else panic("a match starts between letters"))
+  starts = sounds.letters_before(code, places)
+  prove every i in 0..places.size { starts[i] == letters_at(sounds_in(reading), places)[i] } by {
+    sounds.letters_before_place(sounds_in(reading), letters_at(sounds_in(reading), places)[i])
+  }
+
   prove starts == letters_at(sounds_in(reading), places)
   :only(starts)
 }

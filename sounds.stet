@@ -58,36 +58,41 @@ spec fn are_one_sound(a: [u8], b: [u8]) -> Bool {
       and sound(a) == sound(b))
 }
 
-// `indexes` gives the number of letters before each place in the code that's between two of them.
-pub data Spelling { code: List<u8>, indexes: Map<Int, Size> }
+// Returns the code for some of a text's letters.
+pub fn spell(text: Letters, span: Span) -> List<u8> {
+  proved require span.start <= span.end <= text.count()
 
-pub fn spell(reading: Letters) -> Spelling {
-  claim result.code == encoded(sounds_in(reading))
-  claim every k in 0..=reading.count() { result.indexes.get(place_of(sounds_in(reading), k)) == k }
-
-  var code = List<u8>(), indexes = Map<Int, Size>()
-  code.reserve(reading.text.size + 2 * reading.count())
-  indexes[0] = 0
-  for k in 0..reading.count() {
-    invariant code == encoded(sounds_in(reading)[..k])
-
-    add_letter(edit code, reading.between(k, k + 1))
-    indexes[code.size] = k + 1
-  }
-
-  Spelling { code, indexes }
-}
-
-// Returns the code for a run of the word's letters.
-pub fn anchor(word: Letters, run: Span) -> List<u8> {
-  proved require run.start <= run.end <= word.count()
-
-  claim result == encoded(sounds_in(word)[run.start..run.end])
+  claim result == encoded(sounds_in(text)[span.start..span.end])
 
   var code = List<u8>()
-  for k in run.start..run.end { add_letter(edit code, word.between(k, k + 1)) }
+  for k in span.start..span.end { add_letter(edit code, text.between(k, k + 1)) }
 
   code
+}
+
+// Returns the number of letters before each of these places in a code.
+pub fn letters_before(code: [u8], take places: List<Size>) -> List<Size> {
+  spec given = old places
+
+  proved require every place in places { place <= code.size }
+  proved require every i in 1..places.size { places[i - 1] <= places[i] }
+
+  claim result.size == given.size
+  claim every i, place in given { result[i] == letter_count(code[..place]) }
+
+  // Each place is replaced by its count, which saves making a list.
+  var count: Size = 0, done: Size = 0
+  for i in 0..places.size {
+    invariant places.size == given.size and places[i..] == given[i..]
+    invariant every j in 0..i { places[j] == letter_count(code[..given[j]]) }
+    invariant done == if i == 0 { 0 } else { given[i - 1] }
+    invariant count == letter_count(code[..done]) and count <= done
+
+    count += code[done..places[i]].count(byte => byte == letter_start)
+    done = replace(edit places[i], count)
+  }
+
+  places
 }
 
 fn add_letter(edit code: List<u8>, letter: Str) {

@@ -35,6 +35,23 @@ pub spec fn letter_at(sounds: [[u8]], place: Int) -> Int {
   letter_at(sounds[..sounds.size - 1], place)
 }
 
+pub spec fn letter_count(code: [u8]) -> Int { code.count(byte => byte == letter_start) }
+
+// The code has one start byte for each letter.
+pub proof fn letters_before_place(sounds: [[u8]], k: Int) {
+  require are_unframed(sounds), 0 <= k <= sounds.size
+  decreases k
+  claim letter_count(encoded(sounds)[..place_of(sounds, k)]) == k
+
+  if k > 0 {
+    letters_before_place(sounds, k - 1)
+    code_splits(sounds, k - 1, k)
+    prove letter_count(framed(sounds[k - 1])) == 1
+    prove encoded(sounds)[..place_of(sounds, k)]
+      == encoded(sounds)[..place_of(sounds, k - 1)] + framed(sounds[k - 1])
+  }
+}
+
 pub proof fn code_splits(sounds: [[u8]], j: Int, k: Int) {
   require 0 <= j <= k <= sounds.size
   claim place_of(sounds, k) == place_of(sounds, j) + encoded(sounds[j..k]).size
