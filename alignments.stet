@@ -56,7 +56,6 @@ pub fn find_alignment(word: Letters, runs: [Span], reading: Letters) -> Fit {
 
   anchors = runs.map(run => spell(word, run))
   code = spell(reading, reading.whole())
-  prove are_anchors(anchors, word, runs)
   fit = placement.find_fit(anchors, code)
   :only(places) = fit else {
     prove every starts: List<Size> { not is_only_alignment(word, runs, reading, starts) } by {
@@ -86,6 +85,5 @@ pub fn find_alignment(word: Letters, runs: [Span], reading: Letters) -> Fit {
     sounds.letters_before_place(sounds_in(reading), letters_at(sounds_in(reading), places)[i])
   }
 
-  prove starts == letters_at(sounds_in(reading), places)
   :only(starts)
 }

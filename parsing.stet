@@ -126,7 +126,6 @@ fn next_markup(source: Str, done: Size, notation: Notation) -> Markup? fails Par
 
   stop = scan(source, done, source.size, notation)
   pair = try stop.pair
-  prove note_start(source, done, notation) == stop.at
   if escape_at(stop, notation) is some(escape) { return :escape(escape) }
 
   note = read_note(source, done, stop.marker, stop.at, pair)
@@ -173,15 +172,7 @@ fn scan(source: Str, done: Size, end: Size, notation: Notation) -> Stop {
 
   var markers = PassedMarkers {}
   for at in done..end {
-    invariant every pair in notation.brackets {
-      pair.is_also_prose or every passed in done..at { not appears_at(source, pair.open, passed) }
-    }
-
-    invariant every passed in done..at { note_pair(source, done, passed, notation) is none }
     invariant are_passed(markers, source, done, at, notation)
-    invariant if markers.working is some(span) {
-      is_working_marker(source, done, span, at, notation)
-    }
 
     // No bracket starts inside a character, so none is skipped.
     prove every pair in notation.brackets {
@@ -193,7 +184,6 @@ fn scan(source: Str, done: Size, end: Size, notation: Notation) -> Stop {
     if not source.is_boundary(at) { continue }
 
     if opening_pair(source, done, markers.working, at, notation) is some(pair) {
-      prove note_pair(source, done, at, notation) == pair
       return Stop { at, marker: markers.working, pair }
     }
 
@@ -245,11 +235,7 @@ fn opening_pair(
   claim result
     == notation.brackets.first_where(pair => is_note_at(source, done, as_range(marker), at, pair))
 
-  for i, pair in notation.brackets {
-    invariant every j in 0..i {
-      not is_note_at(source, done, as_range(marker), at, notation.brackets[j])
-    }
-
+  for pair in notation.brackets {
     if is_at(source, pair.open, at) and opens_note(source, done, marker, at, pair) { return pair }
   }
 

@@ -83,8 +83,6 @@ pub fn letters_before(code: [u8], take places: List<Size>) -> List<Size> {
   // Each place is replaced by its count, which saves making a list.
   var count: Size = 0, done: Size = 0
   for i in 0..places.size {
-    invariant places.size == given.size and places[i..] == given[i..]
-    invariant every j in 0..i { places[j] == letter_count(code[..given[j]]) }
     invariant done == if i == 0 { 0 } else { given[i - 1] }
     invariant count == letter_count(code[..done]) and count <= done
 

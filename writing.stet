@@ -45,8 +45,6 @@ pub fn write(
   request = Request { segments, notation, marks_every_base }
   var draft = Draft { request }, first: Size = 0
   for i, segment in segments {
-    invariant draft.request.segments == segments and first <= i and are_plain(segments[first..i])
-
     if segment.kind == :plain { continue }
     draft.append(passage(request, first, i))
     first = i + 1

@@ -67,6 +67,7 @@ proof fn repeat_sounds_alike(word: Letters, reading: Letters, piece: Pairing, in
   spec word_after = word.between(inner.word.end, piece.word.end).bytes
   spec reading_after = reading.between(inner.reading.end, piece.reading.end).bytes
 
+  // Each of the three parts sounds alike, and so they do when they're joined.
   sounds.one_part_sounds_alike(word_before, reading_before)
   sounds.one_part_sounds_alike(same, same)
   sounds.one_part_sounds_alike(word_after, reading_after)

@@ -46,9 +46,6 @@ pub proof fn letters_before_place(sounds: [[u8]], k: Int) {
   if k > 0 {
     letters_before_place(sounds, k - 1)
     code_splits(sounds, k - 1, k)
-    prove letter_count(framed(sounds[k - 1])) == 1
-    prove encoded(sounds)[..place_of(sounds, k)]
-      == encoded(sounds)[..place_of(sounds, k - 1)] + framed(sounds[k - 1])
   }
 }
 
