@@ -26,6 +26,7 @@ fn Draft.add_plain(edit self, first: Size, end: Size, following: Str) {
   var source = base_text(run)
   size = source.size
   source.add(following)
+  @text.reserve(source.size)
 
   var done: Size = 0, owner = SegmentCursor {}
   while bracket_to_escape(source, done, size, @request.notation) is some(bracket) {

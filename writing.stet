@@ -86,8 +86,11 @@ fn passage_with(request: Request, first: Size, position: Size, is_marked: Bool) 
 
   claim result.request.segments == request.segments
 
-  var note = Draft { request }, draft = Draft { request }
+  var note = Draft { request }
   note.add_note(position, is_marked)
+  if first == position { return note }
+
+  var draft = Draft { request }
   draft.add_plain(first, position, following: note.text)
   draft.append(note)
   draft
